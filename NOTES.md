@@ -1,0 +1,40 @@
+# Notes
+
+## Open questions
+The brief leaves these open. Each has the answer that the app gives today.
+
+- **Does a stray leaf that's put inside a granted range join the grant?** No. The scholar keeps just the pages that they had, and their range is shown in two parts.
+- **Is a screen outdated when a leaf has only been added at the end?** Not for a grant, since no number has changed. Otherwise typing in a volume leaf by leaf would make a numbering for each leaf.
+- **What counts as looking again?** Pressing "Look again", or opening the screen afresh. Either clears the range. Pressing Grant a second time isn't enough.
+- **How much of the table of numbers may a scholar see?** All of it, with the reason for each renumbering, for a volume in which they may read something. So a reason shouldn't quote a restricted page.
+- **Can a leaf be turned over, if it was bound back to front?** No. Its front is always its front.
+
+## Rules that must always hold
+A *page* is one side of one physical leaf. A *numbering* is one order of a volume's leaves, counted from 1.
+
+1. Reordering or inserting leaves never changes which pages a scholar may read, or what's written on them.
+2. The ranges that are shown cover exactly those pages, in the current numbering.
+3. A grant made from a screen with outdated numbering is refused until the curator looks again.
+4. A grant is for exactly the pages that its range named when it was made. It can be revoked, but never altered or erased.
+5. A scholar is never sent a word of a page that they may not read, even the other side of one that they may.
+6. Whenever a leaf's number changes, the volume gets a new numbering, and the old one is kept as it was.
+7. No leaf is in a volume twice, and one that's transcribed or has ever been granted never leaves it.
+8. Only curators change volumes, transcriptions and grants.
+
+| Who | May see | May do |
+|-|-|-|
+| A visitor | The sign-in form | Join, as a scholar |
+| A scholar | Their own grants. While one is in force: its pages, and the volume's details and numberings | Read and search those pages |
+| A curator | Every volume, page, grant and account | Catalogue, transcribe, rearrange, grant and revoke. Invite and disable scholars |
+| An admin | The same | All that a curator may, and give out roles |
+
+## Other rules
+- A front is written "3r" (recto) and a back "3v" (verso). A range includes both of its ends.
+- Grants may overlap. A scholar reads every page that's in any grant in force, and ranges that touch are shown as one.
+- A grant may have a last day, which can't be in the past. It lasts until the end of that day in Cairo.
+- Pages are granted only to scholars whose accounts aren't disabled. Withdrawing an invitation revokes that person's grants.
+- No two volumes have the same shelfmark, ignoring case. A volume is never deleted.
+- A volume has 1 to 2,000 leaves, and a page up to 20,000 characters.
+- A rearrangement needs a reason, and is refused if the volume's leaves have changed since it was begun.
+- A leaf that was added by mistake can be taken out while it's blank and has never been granted.
+- A link to a page, and a transcription that's being typed, stay with the physical leaf.
