@@ -1,0 +1,131 @@
+// Physical pages, and the numbers that they go by. A Page is the same piece of paper for good,
+// while a Folio such as 3v only means something in one order of a volume's leaves. Permissions are
+// saved as Pages, and turned into Folios to be shown.
+
+pub type Side = front | back
+
+// A leaf keeps its id wherever it's moved, and no other leaf of its volume ever gets it.
+pub type LeafId = Int
+
+pub data Page { leaf: LeafId, side: Side }
+
+// `number` is the leaf's place in the volume, counted from 1.
+pub data Folio { number: Int, side: Side }
+
+// A range includes both of its ends.
+pub data Range { first: Folio, last: Folio }
+
+pub fn Folio.is_before(self, other: Folio) -> Bool {
+  @number < other.number or (@number == other.number and @side is :front and other.side is :back)
+}
+
+pub fn Range.has(self, folio: Folio) -> Bool {
+  // Everything else rests on this, so it's checked against plain counting.
+  claim result == (place(@first) <= place(folio) <= place(@last))
+
+  not folio.is_before(@first) and not @last.is_before(folio)
+}
+
+// How many pages a reader passes before coming to this one.
+spec fn place(folio: Folio) -> Int {
+  2 * (folio.number - 1) + (if folio.side is :back { 1 } else { 0 })
+}
+
+// Whether the range runs forward, and lies inside a volume of this many leaves.
+pub fn Range.fits(self, leaf_count: Int) -> Bool {
+  1 <= @first.number and @last.number <= leaf_count and not @last.is_before(@first)
+}
+
+// Returns the page that has this folio when the leaves are in this order.
+pub fn page_at(leaves: [LeafId], folio: Folio) -> Page? {
+  if folio.number < 1 or folio.number > leaves.size { return none }
+  Page { leaf: leaves[folio.number - 1], side: folio.side }
+}
+
+// Returns the pages that a range names, in reading order.
+pub fn pages_in(leaves: [LeafId], range: Range) -> List<Page> {
+  claim every page: Page {
+    result.has(page) == (any at in 0..leaves.size {
+      leaves[at] == page.leaf and range.has(Folio { number: at + 1, side: page.side })
+    })
+  }
+
+  var pages = List<Page>()
+  for at, leaf in leaves {
+    if range.has(Folio { number: at + 1, side: :front }) { pages.push(Page { leaf, side: :front }) }
+    if range.has(Folio { number: at + 1, side: :back }) { pages.push(Page { leaf, side: :back }) }
+  }
+
+  pages
+}
+
+// Writes a set of pages as ranges, in the numbers that this order gives them.
+pub fn ranges_of(leaves: [LeafId], pages: Set<Page>) -> List<Range> {
+  // The ranges cover these pages, and nothing else.
+  claim every folio: Folio { covers(result, folio) == is_among(leaves, pages, folio) }
+  claim are_tidy(result)
+
+  var ranges = List<Range>()
+  for at, leaf in leaves {
+    invariant every folio: Folio {
+      covers(ranges, folio) == (folio.number <= at and is_among(leaves, pages, folio))
+    }
+
+    invariant are_tidy(ranges) and every range in ranges { range.last.number <= at }
+
+    number = at + 1
+    if pages.has(Page { leaf, side: :front }) {
+      extend(edit ranges, Folio { number, side: :front })
+    }
+
+    if pages.has(Page { leaf, side: :back }) { extend(edit ranges, Folio { number, side: :back }) }
+  }
+
+  ranges
+}
+
+// Adds a folio that comes after all of the ranges, to the last of them if it can.
+fn extend(edit ranges: List<Range>, folio: Folio) {
+  proved require are_tidy(ranges) and every range in ranges { place(range.last) < place(folio) }
+  claim are_tidy(ranges) and every range in ranges { place(range.last) <= place(folio) }
+  claim every other: Folio {
+    covers(ranges, other) == (covers(old ranges, other) or other == folio)
+  }
+
+  if edit ranges.last() is some(range) and folio.follows(range.last) {
+    range.last = folio
+  } else {
+    ranges.push(Range { first: folio, last: folio })
+  }
+}
+
+fn Folio.follows(self, other: Folio) -> Bool {
+  match other.side {
+    :front => @side is :back and @number == other.number
+    :back => @side is :front and @number > other.number and @number - 1 == other.number
+  }
+}
+
+pub spec fn covers(ranges: [Range], folio: Folio) -> Bool {
+  any i in 0..ranges.size { ranges[i].has(folio) }
+}
+
+pub spec fn is_among(leaves: [LeafId], pages: Set<Page>, folio: Folio) -> Bool {
+  page_at(leaves, folio) is some(page) and pages.has(page)
+}
+
+// Each range runs forward, and they're in order with a gap after each, so no two could be joined.
+spec fn are_tidy(ranges: [Range]) -> Bool {
+  (every range in ranges { place(range.first) <= place(range.last) })
+    and every i in 1..ranges.size { place(ranges[i - 1].last) + 1 < place(ranges[i].first) }
+}
+
+// ## As people write them
+
+pub fn Folio.label(self) -> Text { "{@number}{if @side is :front { "r" } else { "v" }}" }
+
+pub fn Range.label(self) -> Text {
+  if @first == @last { @first.label() } else { "{@first.label()}–{@last.label()}" }
+}
+
+pub fn label_all(ranges: [Range]) -> Text { ranges.map(range => range.label()).join(", ") }
