@@ -1,8 +1,15 @@
 // What the server saves, and the rules that it follows. Rows are held in memory, and each change is
 // synced to a log on disk before the reply is sent.
+part rules
+
+import unicode
 import server/members
+import server/private_rows { Private }
 import server/saved_state
 import server/store
+import ../share/foliation { LeafId, pages_in }
+import ../share/numbering { Numbering, max_leaves }
+import ./grant { Grant, GrantIndexes }
 import ./roles { Role }
 
 // A form shows the message that follows each `where`.
@@ -19,12 +26,30 @@ pub type Description = Text where it.char_count() <= 1_000, "Keep this to 1,000 
 
 pub data Details { shelfmark: Shelfmark, title: Title, description: Description = "" }
 
-pub data Volume { details: Details }
+// Leaves get the ids 1, 2, 3 and so on as they join the volume, and `last_leaf_id` is the latest.
+pub data Volume { details: Details, numbering: Numbering, last_leaf_id: LeafId }
+
+pub data VolumeIndexes { shelfmark: store.Index<Text> }
+
+pub VolumeIndexes is store.Indexes<Text, Volume> {
+  fn add_keys(edit self, _id: Text, volume: Volume) {
+    @shelfmark.add_unique(unicode.name_key(volume.details.shelfmark))
+  }
+}
+
+pub type PageText = Text where it.char_count() <= 20_000, "A page holds up to 20,000 characters."
+
+pub data Transcription { front: PageText = "", back: PageText = "" }
 
 pub type State {
   // By user id. Show these to others, and not email addresses.
   pub names: store.Table<Text, UserName> = store.Table(),
-  pub volumes: store.Table<Text, Volume> = store.Table(),  // by id
+  pub volumes: store.Table<Text, Volume, store.InMemory, VolumeIndexes> = store.Table(),
+  // By the volume's id and the numbering's serial. The current one is in the Volume.
+  pub past_numberings: store.Table<(Text, Int), Numbering> = store.Table(),
+  // By the volume's id and the leaf's. A blank leaf has no row. Only access.stet can read these.
+  pub transcriptions: store.Table<(Text, LeafId), Private<Transcription>> = store.Table(),
+  pub grants: store.Table<Text, Grant, store.InMemory, GrantIndexes> = store.Table(),
 }
 
 pub State is store.Tables
@@ -50,15 +75,56 @@ pub State is saved_state.Stored {
   // This runs after every change, whichever mutation, job or sign-up made it. If a rule is broken,
   // nothing is saved.
   fn rules(before: State, after: State, edit tx: saved_state.Tx) {
-    // A new table won't compile until it's listed here. Give it a rule, or write `name: _`.
-    State { names, volumes } = after
+    // A new table won't compile until it's listed here. Give it a rule in rules.stet.
+    State { names, volumes: _, past_numberings: _, transcriptions: _, grants: _ } = after
     is_curator = tx.role >= Role.curator.rank()
 
     only_own_name = names.all_changes(before.names, (member_id, _, _) => member_id == tx.user_id)
     tx.guard_rule("only staff can set someone else's name", only_own_name or is_curator)
 
-    is_untouched = volumes.all_changes(before.volumes, (_, _, _) => false)
-    kept_curators = tx.keeps_rule("only curators change the collection", is_curator or is_untouched)
-    proved require kept_curators
+    only_curators = tx.keeps_rule(
+      "only curators change volumes, transcriptions and grants",
+      is_curator or collection_is_untouched(before, after),
+    )
+    proved require only_curators
+
+    access_stays = tx.keeps_rule(
+      "changing a volume changes no grant and no transcription",
+      rearranging_moves_only_leaves(before, after),
+    )
+    proved require access_stays
+
+    grants_stay =
+      tx.keeps_rule("a grant can only be revoked", grants_are_only_revoked(before, after))
+    proved require grants_stay
+
+    grants_match = tx.keeps_rule(
+      "a grant is for the pages that its range names in the current numbering",
+      new_grants_match_their_ranges(before, after),
+    )
+    proved require grants_match
+
+    history_stays = tx.keeps_rule(
+      "new numbers make a new numbering, and the old one is kept",
+      numberings_are_kept(before, after),
+    )
+    proved require history_stays
+
+    tx.guard_rule("a leaf that's in use stays in its volume", used_leaves_stay(before, after))
+    tx.guard_rule(
+      "each leaf has one place, and an id of its own",
+      leaves_are_distinct(before, after),
+    )
   }
+}
+
+// The leaves of a volume that are transcribed, or have ever been granted.
+pub fn State.leaves_in_use(self, volume_id: Str) -> Set<LeafId> {
+  var leaves = Set<LeafId>()
+  for (_, leaf) in @transcriptions.all().under(volume_id).keys() { leaves.add(leaf) }
+  for saved in @grants.all_with_key(it => it.volume, volume_id).values() {
+    for page in saved.terms.pages { leaves.add(page.leaf) }
+  }
+
+  leaves
 }

@@ -1,14 +1,55 @@
 // These tests break each rule in `State.rules` on purpose. The mutations never do, so nothing else
 // would notice if a rule were weakened or removed.
 
-fn sample_volume() -> Volume {
-  Volume { details: Details { shelfmark: "MS 1", title: "Optics" } }
+import ../share/foliation { back, front, span }
+import ./grant { Signature, Terms }
+
+fn volume_of(serial: Int, leaves: List<LeafId>) -> Volume {
+  Volume {
+    details: Details { shelfmark: "MS 1", title: "Optics" },
+    numbering: Numbering { serial, leaves, reason: "Rebound", since: Moment.epoch() },
+    last_leaf_id: max(5, leaves.max() else 0),
+  }
 }
 
+// There was once a fifth leaf, which has been taken out.
+fn sample_volume() -> Volume { volume_of(2, [1, 2, 3, 4]) }
+
+fn signature() -> Signature { Signature { curator_id: "ann", at: Moment.epoch() } }
+
+fn sample_grant() -> Grant {
+  range = span(back(1), front(2))
+  terms = Terms {
+    scholar_id: "sara",
+    volume_id: "optics",
+    pages: pages_in([1, 2, 3, 4], range),
+    range,
+    serial: 2,
+    last_day: none,
+    granted: signature(),
+  }
+
+  Grant { terms }
+}
+
+fn written(text: PageText) -> Private<Transcription> {
+  Private("optics", Transcription { front: text })
+}
+
+// Leaves 1 and 2 are granted, leaf 3 is transcribed, and leaf 4 is neither.
 fn sample_state() -> State {
   var sample = State {}
   sample.volumes.insert("optics", sample_volume())
+  sample.past_numberings.insert(("optics", 1), volume_of(1, [1, 2, 3, 4, 5]).numbering)
+  sample.transcriptions.insert(("optics", 3), written("On light"))
+  sample.grants.insert("first", sample_grant())
+  sample.grants.insert("ended", Grant { ..sample_grant(), revoked: signature() })
   sample
+}
+
+fn renumber(edit db: State, leaves: List<LeafId>) {
+  db.past_numberings.insert(("optics", 2), sample_volume().numbering)
+  db.volumes.put("optics", volume_of(3, leaves))
 }
 
 // Returns whether the rules let Ann make this edit, if she has this role.
@@ -26,9 +67,66 @@ test "only staff can set someone else's name" {
   expect is_allowed(:curator, db => db.names.put("bo", "Bo"))
 }
 
-test "only curators change volumes" {
-  var renamed = sample_volume()
-  renamed.details.title = "On Light"
-  expect is_allowed(:curator, db => db.volumes.put("optics", renamed))
-  expect not is_allowed(:scholar, db => db.volumes.put("optics", renamed))
+test "only curators change volumes, transcriptions and grants" {
+  role = each(Role.scholar, Role.curator)
+  may = role is :curator
+  expect may == is_allowed(role, db => db.volumes.put("optics", volume_of(2, [1, 2, 3, 4, 6])))
+  expect may
+    == is_allowed(role, db => db.past_numberings.put(("optics", 2), sample_volume().numbering))
+  expect may == is_allowed(role, db => db.transcriptions.put(("optics", 1), written("On mirrors")))
+  expect may == is_allowed(role, db => db.grants.put("second", sample_grant()))
+}
+
+test "a rearrangement can't change a grant or a transcription too" {
+  expect is_allowed(:curator, db => renumber(edit db, [2, 1, 3, 4]))
+  expect not is_allowed(:curator, db => {
+    renumber(edit db, [2, 1, 3, 4])
+    db.grants.put("first", Grant { ..sample_grant(), revoked: signature() })
+  })
+
+  expect not is_allowed(:curator, db => {
+    renumber(edit db, [2, 1, 3, 4])
+    db.transcriptions.put(("optics", 1), written("On light"))
+  })
+}
+
+test "a grant can be revoked, but not altered, erased or brought back" {
+  expect is_allowed(:curator, db => db.grants.put("first", Grant {
+    ..sample_grant(),
+    revoked: signature(),
+  }))
+
+  var altered = sample_grant()
+  altered.terms.scholar_id = "omar"
+  expect not is_allowed(:admin, db => db.grants.put("first", altered))
+  expect not is_allowed(:admin, db => db.grants.remove("first"))
+  expect not is_allowed(:admin, db => db.grants.put("ended", sample_grant()))
+}
+
+test "a new grant is in the current numbering, and has just its range's pages" {
+  var outdated = sample_grant(), wider = sample_grant()
+  outdated.terms.serial = 1
+  wider.terms.pages.push(foliation.Page { leaf: 2, side: :back })
+  expect not is_allowed(:curator, db => db.grants.put("second", outdated))
+  expect not is_allowed(:curator, db => db.grants.put("second", wider))
+}
+
+test "new numbers make a new numbering, and the old one is kept" {
+  expect not is_allowed(:curator, db => db.volumes.put("optics", volume_of(each(1, 2, 3), [
+    2, 1, 3, 4,
+  ])))
+  expect not is_allowed(:curator, db => db.past_numberings.remove(("optics", 1)))
+  expect not is_allowed(:curator, db => db.volumes.remove("optics"))
+}
+
+test "only a leaf that's blank and was never granted can be taken out" {
+  expect is_allowed(:curator, db => renumber(edit db, [1, 2, 3]))
+  expect not is_allowed(:curator, db => renumber(edit db, [1, 2, 4]))
+  expect not is_allowed(:curator, db => renumber(edit db, [1, 3, 4]))
+}
+
+test "no leaf is bound twice, or given an earlier leaf's id" {
+  expect is_allowed(:curator, db => renumber(edit db, [1, 6, 2, 3, 4]))
+  expect not is_allowed(:curator, db => renumber(edit db, [1, 1, 2, 3, 4]))
+  expect not is_allowed(:curator, db => renumber(edit db, [1, 5, 2, 3, 4]))
 }

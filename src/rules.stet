@@ -1,0 +1,72 @@
+// What each of the rules in `State.rules` tests, given the State before a change and after it.
+part of state
+
+fn collection_is_untouched(before: State, after: State) -> Bool {
+  after.volumes.all_changes(before.volumes, (_, _, _) => false)
+    and after.past_numberings.all_changes(before.past_numberings, (_, _, _) => false)
+    and readings_are_untouched(before, after)
+}
+
+// Grants and transcriptions name leaves by their ids, and are all that decides what a scholar
+// reads.
+fn readings_are_untouched(before: State, after: State) -> Bool {
+  after.grants.all_changes(before.grants, (_, _, _) => false)
+    and after.transcriptions.all_changes(before.transcriptions, (_, _, _) => false)
+}
+
+fn rearranging_moves_only_leaves(before: State, after: State) -> Bool {
+  after.volumes.all_old_rows(before.volumes, _ => false) or readings_are_untouched(before, after)
+}
+
+fn grants_are_only_revoked(before: State, after: State) -> Bool {
+  after.grants.all_changes(before.grants, (_, old_grant, new_grant) => {
+    was = old_grant else return true
+    now = new_grant else return false
+    now.terms == was.terms and (was.revoked is none or now.revoked == was.revoked)
+  })
+}
+
+fn new_grants_match_their_ranges(before: State, after: State) -> Bool {
+  after.grants.all_new_values(
+    before.grants,
+    saved => saved.terms,
+    terms => {
+      volume = after.volumes.get(terms.volume_id) else return false
+      terms.serial == volume.numbering.serial
+        and terms.range.fits(volume.numbering.leaves.size)
+        and terms.pages == pages_in(volume.numbering.leaves, terms.range)
+    },
+  )
+}
+
+// Leaves that are added at the end change no number, so they can join the current numbering.
+fn numberings_are_kept(before: State, after: State) -> Bool {
+  after.past_numberings.all_old_rows(before.past_numberings, _ => false)
+    and after.volumes.all_changes(before.volumes, (id, old_volume, new_volume) => {
+      was = old_volume?.numbering else return true
+      now = new_volume?.numbering else return false
+      if now.serial == was.serial { return now.leaves.starts_with(was.leaves) }
+      now.serial > was.serial and after.past_numberings.get((id, was.serial)) == was
+    })
+}
+
+fn used_leaves_stay(before: State, after: State) -> Bool {
+  after.volumes.all_changes(before.volumes, (id, _, volume) => {
+    bound = Set.of(volume?.numbering.leaves else [])
+    after.leaves_in_use(id).all(leaf => bound.has(leaf))
+  })
+}
+
+// A leaf that got an earlier one's id would take its place in the table of old and new numbers.
+fn leaves_are_distinct(before: State, after: State) -> Bool {
+  after.volumes.all_changes(before.volumes, (_, old_volume, new_volume) => {
+    volume = new_volume else return true
+    leaves = volume.numbering.leaves
+    known = Set.of(old_volume?.numbering.leaves else [])
+    last_id = old_volume?.last_leaf_id else 0
+    1 <= leaves.size <= max_leaves
+      and Set.of(leaves).size == leaves.size
+      and last_id <= volume.last_leaf_id
+      and leaves.all(leaf => known.has(leaf) or last_id < leaf <= volume.last_leaf_id)
+  })
+}
