@@ -2,6 +2,7 @@
 // synced to a log on disk before the reply is sent.
 part rules
 
+import fields
 import unicode
 import server/members
 import server/private_rows { Private }
@@ -25,6 +26,8 @@ pub type Title = Text
 pub type Description = Text where it.char_count() <= 1_000, "Keep this to 1,000 characters."
 
 pub data Details { shelfmark: Shelfmark, title: Title, description: Description = "" }
+
+pub Details is fields.Fields
 
 // Leaves get the ids 1, 2, 3 and so on as they join the volume, and `last_leaf_id` is the latest.
 pub data Volume { details: Details, numbering: Numbering, last_leaf_id: LeafId }

@@ -1,13 +1,68 @@
 // The catalogue of volumes, which only curators see.
-import server/backend { Staff }
-import ./state { State }
+import calls { Edit }
+import fields
+import unicode
+import server/backend { Staff, Tx }
+import ../share/numbering { LeafCount, Numbering }
+import ./access
+import ./state { State, Volume }
 
-pub data ListedVolume { key id: Text, shelfmark: Text, title: Text }
+pub type Details = state.Details
 
-export query list(_: Staff, db: State) -> List<ListedVolume> {
-  db.volumes.all().to_list().map(((id, volume)) => ListedVolume {
+pub data ListedVolume {
+  key id: Text,
+  details: Details,
+  leaf_count: Int,
+  transcribed_count: Int,
+  serial: Int,
+}
+
+pub ListedVolume is fields.Fields
+
+fn listed(db: State, id: Str, volume: Volume) -> ListedVolume {
+  ListedVolume {
     id,
-    shelfmark: volume.details.shelfmark,
-    title: volume.details.title,
-  })
+    details: volume.details,
+    leaf_count: volume.numbering.leaves.size,
+    transcribed_count: db.transcriptions.count_under(id),
+    serial: volume.numbering.serial,
+  }
+}
+
+export query list(staff: Staff, db: State) -> List<ListedVolume> {
+  access.all_volumes(db, staff).map(((id, volume)) => listed(db, id, volume))
+}
+
+export query one(staff: Staff, db: State, id: Text) -> ListedVolume {
+  listed(db, id, access.volume(db, staff, id))
+}
+
+export mutation add(
+  _: Staff,
+  edit db: State,
+  edit tx: Tx,
+  details: Details,
+  leaf_count: LeafCount,
+) -> Text {
+  id = tx.new_id()
+  check_shelfmark_is_free(db, id, details.shelfmark)
+  leaves = List.filled_by(leaf_count, at => at + 1)
+  first = Numbering { serial: 1, leaves, reason: "As first catalogued", since: tx.now }
+  db.volumes.insert(id, Volume { details, numbering: first, last_leaf_id: leaf_count })
+  id
+}
+
+export mutation describe(staff: Staff, edit db: State, id: Text, change: Edit<Details>) -> Details {
+  var volume = access.volume(db, staff, id)
+  volume.details = change.over(volume.details)
+  check_shelfmark_is_free(db, id, volume.details.shelfmark)
+  db.volumes.put(id, volume)
+  volume.details
+}
+
+fn check_shelfmark_is_free(db: State, id: Str, shelfmark: Str) {
+  (other_id, other) = db.volumes.find(it => it.shelfmark, unicode.name_key(shelfmark)) else return
+  if other_id != id {
+    fail calls.invalid("“{other.details.title}” already has that shelfmark.", field: "shelfmark")
+  }
 }

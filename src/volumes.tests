@@ -1,13 +1,57 @@
-import server/scenarios { anonymous }
+import test_tabs { css }
+import server/scenarios { TestClient, anonymous }
 import ./account { joined, signed_in }
 import ./main { play }
 
 with scenarios
+
+// Catalogues a blank volume, and returns its id. Each leaf's id is its first number.
+pub fn catalogued(
+  curator: TestClient,
+  leaf_count: LeafCount = 10,
+  shelfmark: Str = "MS 1",
+) -> Text {
+  curator.send(Server.volumes.add(Details { shelfmark, title: "Optics" }, leaf_count))
+}
 
 test "only curators see the catalogue, which starts empty" {
   play(() => {
     expect signed_in("admin").send(Server.volumes.list()).is_empty()
     expect joined("sara").send(Server.volumes.list()) fails e and e.kind is :forbidden
     expect anonymous().send(Server.volumes.list()) fails e and e.kind is :signed_out
+  })
+}
+
+test "no two volumes have the same shelfmark" {
+  play(() => {
+    curator = signed_in("admin")
+    (_, second) = (catalogued(curator), catalogued(curator, shelfmark: "MS 2"))
+    taken = "“Optics” already has that shelfmark."
+    expect catalogued(curator, shelfmark: " ms 1") fails e and e.message == taken
+    was = curator.send(Server.volumes.one(second)).details
+    change = Edit.of(was, Details { ..was, shelfmark: "MS 1" })
+    expect curator.send(Server.volumes.describe(second, change)) fails e and e.message == taken
+  })
+}
+
+test "a curator catalogues a volume, and corrects its title" with test_tabs {
+  play(() => {
+    tab = signed_in("admin").open_tab("/")
+    expect tab.is_visible("Nothing has been catalogued yet.")
+    tab.click("New volume")
+    tab.type(css("[name=title]"), "Optiks")
+    tab.type(css("[name=shelfmark]"), "MS 7")
+    tab.type("Number of leaves", "0")
+    tab.click("Add the volume")
+    expect tab.is_visible("Enter a number from 1 to 2,000.")
+    tab.type("Number of leaves", "١٢")
+    tab.click("Add the volume")
+    expect tab.texts(css(".facts")) == ["MS 7 · 12 leaves · Numbering 1"]
+
+    tab.click("Edit details")
+    tab.type("Title", "Optics")
+    tab.click("Save details")
+    tab.click("Volumes")
+    expect tab.texts(css("tbody td")) == ["Optics", "MS 7", "12", "0 of 12", "1"]
   })
 }

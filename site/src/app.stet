@@ -4,7 +4,8 @@ import calls { CallError }
 import site
 import ./layout { Layout }
 import ./account_screen
-import ./catalogue_screen
+import ./home_screen
+import ./leaves_screen
 import ./people_screen
 import ./reset_screens
 import ./sign_in { SignInForm }
@@ -17,9 +18,11 @@ const config = site.Config {}
 view ErrorPage(error: CallError) at else in Layout {
   // If a session has just ended, the layout is already offering a sign-in.
   if error.kind is :signed_out and not Server.session_ended {
-    <SignInForm/>
+    <main class="flow narrow"><SignInForm/></main>
   } else {
-    <h1>{error.message}</h1>
-    <a href="/">"Go to the reading room"</a>
+    <main class="flow narrow">
+      <h1>{error.message}</h1>
+      <a href="/">"Go to the reading room"</a>
+    </main>
   }
 }
