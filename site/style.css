@@ -23,6 +23,20 @@
 .progress { display: inline-flex; align-items: center; gap: 0.75rem }
 .progress progress { width: 5rem }
 
+/* Leaves */
+.paper { background: var(--paper); border: 1px solid var(--paper-edge); border-radius: 3px }
+.leaf-grid { display: grid; grid-template-columns: repeat(auto-fill, minmax(10rem, 1fr)); gap: 0.75rem; list-style: none; padding: 0; margin: 0 }
+.leaf-card { display: grid; grid-template-rows: auto 1fr 1fr; gap: 0.4rem; height: 100%; min-height: 9.5rem; padding: 0.6rem 0.75rem; color: inherit; text-decoration: none }
+.leaf-card.blank { background: none; border-style: dashed }
+.leaf-card:hover { border-color: var(--primary) }
+.leaf-card .opening { white-space: normal; display: -webkit-box; -webkit-box-orient: vertical; -webkit-line-clamp: 2; align-self: start }
+.leaf-card .opening + .opening { border-top: 1px solid var(--paper-edge); padding-top: 0.4rem }
+.leaf-number { font: 600 1.15rem var(--font-text); color: var(--primary-text) }
+.opening { display: block; min-width: 0; overflow: hidden; white-space: nowrap; text-overflow: ellipsis; font-family: var(--font-text); font-size: 0.95rem }
+.opening.muted { font-style: italic }
+.sides { display: grid; grid-template-columns: repeat(auto-fit, minmax(min(20rem, 100%), 1fr)); gap: 1rem }
+.sides textarea { min-height: 20rem; max-height: none; padding: 1.25rem; font: 1.2rem/1.9 var(--font-text) }
+
 /* Signing in */
 .sign-in { width: 100%; max-width: 24rem; margin-inline: auto }
 .signed-out { visibility: hidden }

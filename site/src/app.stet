@@ -8,6 +8,7 @@ import ./home_screen
 import ./leaves_screen
 import ./people_screen
 import ./reset_screens
+import ./transcribe_screen
 import ./sign_in { SignInForm }
 
 // The page's settings, which an ordinary app leaves as they are.

@@ -1,6 +1,45 @@
-// A volume's leaves.
+// A volume's leaves, laid out in order.
+import icons { Icon }
+import router
+import ../../src/leaves
 import ./volume_layout { VolumeLayout }
 
 view LeavesScreen(id: Text) at "/volumes/{id}" in VolumeLayout {
-  <p class="empty">"No leaf has been transcribed."</p>
+  live outline = await Server.leaves.outline(id)
+
+  <div class="row">
+    <p class="muted">"Choose a leaf to type in its front and its back."</p>
+    <button
+      class="end"
+      on.click={
+        leaf = await Server.leaves.append(id)
+        router.push("/volumes/{id}/leaves/{leaf}")
+      }
+    >
+      <Icon name={icons.plus}/>"Add a leaf at the end"
+    </button>
+  </div>
+  <ol class="leaf-grid">
+    for at, leaf in @outline.leaves {
+      <li>
+        <a
+          class="leaf-card paper"
+          class.blank={leaf.front.is_empty() and leaf.back.is_empty()}
+          href="/volumes/{id}/leaves/{leaf.id}"
+          aria-label="Leaf {at + 1}"
+        >
+          <span class="leaf-number">"{at + 1}"</span>
+          <Opening words={leaf.front} blank="Front is blank"/>
+          <Opening words={leaf.back} blank="Back is blank"/>
+        </a>
+      </li>
+    }
+  </ol>
+}
+
+// A page's first words.
+pub view Opening(words: Str, blank: Str = "Blank") {
+  <span class="opening" class.muted={words.is_empty()} dir="auto">
+    if words.is_empty() { {blank} } else { {words} }
+  </span>
 }

@@ -1,0 +1,88 @@
+// A volume's leaves and their transcriptions, for curators. A leaf is named by its id and never by
+// its number, so a text is saved on the right one even if it was moved while that was being typed.
+import calls { Edit }
+import server/backend { Staff }
+import server/private_rows { Private }
+import ../share/foliation { LeafId }
+import ../share/numbering { max_leaves }
+import ./access
+import ./excerpts
+import ./state { PageText, State, Transcription, Volume }
+
+pub data Sides { front: PageText = "", back: PageText = "" }
+
+fn Sides.new(saved: Transcription) -> Sides { Sides { front: saved.front, back: saved.back } }
+
+// `front` and `back` are each side's opening words.
+pub data Leaf { key id: LeafId, front: Text, back: Text, is_in_use: Bool }
+
+// The leaves in the order of the numbering that has this serial.
+pub data Outline { serial: Int, leaves: List<Leaf> }
+
+pub data OpenLeaf { number: Int, previous: LeafId?, next: LeafId?, text: Sides }
+
+export query outline(staff: Staff, db: State, id: Text) -> Outline {
+  current = access.volume(db, staff, id).numbering
+  in_use = db.leaves_in_use(id)
+  leaves = current.leaves.map(leaf => {
+    text = access.transcription(db, staff, id, leaf)
+    Leaf {
+      id: leaf,
+      front: excerpts.opening(text.front),
+      back: excerpts.opening(text.back),
+      is_in_use: in_use.has(leaf),
+    }
+  })
+
+  Outline { serial: current.serial, leaves }
+}
+
+export query open(staff: Staff, db: State, id: Text, leaf: LeafId) -> OpenLeaf {
+  volume = access.volume(db, staff, id)
+  number = number_in(volume, leaf)
+  OpenLeaf {
+    number,
+    previous: volume.numbering.leaves.get(number - 2),
+    next: volume.numbering.leaves.get(number),
+    text: Sides(access.transcription(db, staff, id, leaf)),
+  }
+}
+
+export mutation transcribe(
+  staff: Staff,
+  edit db: State,
+  id: Text,
+  leaf: LeafId,
+  change: Edit<Sides>,
+) -> Sides {
+  _ = number_in(access.volume(db, staff, id), leaf)
+  text = change.over(Sides(access.transcription(db, staff, id, leaf)))
+  if text.front.is_blank() and text.back.is_blank() {
+    db.transcriptions.remove((id, leaf))
+    return Sides {}
+  }
+
+  db.transcriptions.put((id, leaf), Private(id, Transcription {
+    front: text.front,
+    back: text.back,
+  }))
+
+  text
+}
+
+// Adds a blank leaf at the end. No leaf's number changes, so this isn't a new numbering.
+export mutation append(staff: Staff, edit db: State, id: Text) -> LeafId {
+  var volume = access.volume(db, staff, id)
+  if volume.numbering.leaves.size >= max_leaves {
+    fail calls.invalid("A volume can't have more than 2,000 leaves.")
+  }
+
+  volume.last_leaf_id += 1
+  volume.numbering.leaves.push(volume.last_leaf_id)
+  db.volumes.put(id, volume)
+  volume.last_leaf_id
+}
+
+fn number_in(volume: Volume, leaf: LeafId) -> Int {
+  volume.numbering.number_of(leaf) else fail calls.not_found("That leaf isn't in this volume.")
+}

@@ -1,0 +1,88 @@
+import test_tabs { css }
+import server/scenarios { TestClient }
+import ./account { signed_in }
+import ./main { play }
+import ./people { invited }
+import ./volumes { catalogued }
+
+with scenarios
+
+pub fn write(curator: TestClient, id: Str, leaf: LeafId, front: Str, back: Str) {
+  was = curator.send(Server.leaves.open(id, leaf)).text
+  _ = curator.send(Server.leaves.transcribe(id, leaf, Edit.of(was, Sides { front, back })))
+}
+
+// Catalogues ten leaves whose pages say which they are, from "front of A" to "back of J".
+pub fn transcribed(curator: TestClient, shelfmark: Str = "MS 1") -> Text {
+  id = catalogued(curator, shelfmark: shelfmark)
+  for at, letter in ["A", "B", "C", "D", "E", "F", "G", "H", "I", "J"] {
+    write(curator, id, at + 1, "front of {letter}", "back of {letter}")
+  }
+
+  id
+}
+
+test "a curator types in a volume leaf by leaf" with test_tabs {
+  play(() => {
+    curator = signed_in("admin")
+    tab = curator.open_tab("/volumes/{catalogued(curator, 2)}")
+    tab.click("Leaf 1")
+    tab.type("Front (1r)", "كتاب المناظر\nالمقالة الأولى")
+    tab.type("Back (1v)", "On sight")
+    tab.click("Save and go to the next leaf")
+    tab.type("Back (2v)", "On light")
+    tab.click("Save")
+    tab.click("All leaves")
+    expect tab.texts(css(".opening")) == ["كتاب المناظر", "On sight", "Front is blank", "On light"]
+
+    tab.click("Add a leaf at the end")
+    expect tab.value("Front (3r)") == ""
+    tab.click("Volumes")
+    expect tab.texts(css("tbody td")) == ["Optics", "MS 1", "3", "2 of 3", "1"]
+  })
+}
+
+test "typing that wasn't saved comes back after a reload" with test_tabs {
+  play(() => {
+    curator = signed_in("admin")
+    tab = curator.open_tab("/volumes/{catalogued(curator)}/leaves/1")
+    tab.type("Front (1r)", "Half a line")
+    tab.reload()
+    expect tab.value("Front (1r)") == "Half a line"
+  })
+}
+
+test "two curators on one page don't overwrite each other unasked" with test_tabs {
+  play(() => {
+    (mona, (karim, _)) = (signed_in("admin"), invited("karim", :curator))
+    id = catalogued(mona)
+    tab = karim.open_tab("/volumes/{id}/leaves/1")
+    tab.type("Front (1r)", "Karim's reading")
+    write(mona, id, 1, "Mona's reading", "")
+    tab.click("Save")
+    expect mona.send(Server.leaves.open(id, 1)).text.front == "Mona's reading"
+    tab.click("Keep mine")
+    tab.click("Save")
+    expect mona.send(Server.leaves.open(id, 1)).text.front == "Karim's reading"
+  })
+}
+
+test "a leaf that's cleared no longer counts as transcribed" {
+  play(() => {
+    curator = signed_in("admin")
+    id = transcribed(curator)
+    write(curator, id, 4, " ", "")
+    expect curator.send(Server.volumes.one(id)).transcribed_count == 9
+  })
+}
+
+test "there's no leaf beyond a volume's own, or beyond the limit" {
+  play(() => {
+    curator = signed_in("admin")
+    id = catalogued(curator, 2_000)
+    change = Edit.of(Sides {}, Sides { front: "On light" })
+    expect curator.send(Server.leaves.transcribe(id, 2_001, change)) fails e
+      and e.kind is :not_found
+    expect curator.send(Server.leaves.append(id)) fails e and e.message.contains("2,000 leaves")
+  })
+}
