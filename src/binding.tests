@@ -1,0 +1,100 @@
+import tasks
+import test_tabs
+import server/scenarios { TestClient }
+import ../share/arrangement { slots_of }
+import ./account { signed_in }
+import ./leaves { transcribed, write }
+import ./main { play }
+import ./volumes { catalogued }
+
+with scenarios
+
+// `order` has the leaves' ids, and 0 for a stray.
+pub fn proposal_for(curator: TestClient, id: Str, order: [LeafId]) -> Proposal {
+  outline = curator.send(Server.leaves.outline(id))
+  Proposal { serial: outline.serial, leaf_count: outline.leaves.size, slots: slots_of(order) }
+}
+
+pub fn rebind(curator: TestClient, id: Str, order: [LeafId], reason: Str = "Rebound") {
+  curator.send(Server.binding.rearrange(id, proposal_for(curator, id, order), reason))
+}
+
+// The letter on each leaf of a volume that `transcribed` made, or "_" for a blank one.
+fn letters(curator: TestClient, id: Str) -> Text {
+  outline = curator.send(Server.leaves.outline(id))
+  outline.leaves.map(leaf => Text(leaf.front.strip_prefix("front of ") else "_")).join("")
+}
+
+test "a transcription moves with its leaf, and a stray comes in blank" {
+  play(() => {
+    curator = signed_in("admin")
+    id = transcribed(curator)
+    rebind(curator, id, [9, 10, 0, 1, 2, 3, 4, 5, 0, 6, 7, 8])
+    expect letters(curator, id) == "IJ_ABCDE_FGH"
+    expect curator.send(Server.volumes.one(id)).serial == 2
+  })
+}
+
+test "an order that repeats, invents or loses a leaf, or changes nothing, is refused" {
+  play(() => {
+    curator = signed_in("admin")
+    id = catalogued(curator, 3)
+    write(curator, id, 2, "", "On light")
+    expect rebind(curator, id, [1, 2, 2, 3]) fails e and e.message.contains("repeats a leaf")
+    expect rebind(curator, id, [1, 2, 3, 4]) fails e and e.message.contains("isn't in this volume")
+    expect rebind(curator, id, [1, 3]) fails e and e.message.contains("Leaf 2 has been transcribed")
+    expect rebind(curator, id, [1, 2, 3]) fails e and e.message.contains("already in that order")
+    expect rebind(curator, id, []) fails e and e.message.contains("1 to 2,000 leaves")
+  })
+}
+
+test "a blank leaf can be taken out, and no later one gets its id" {
+  play(() => {
+    curator = signed_in("admin")
+    id = catalogued(curator, 3)
+    rebind(curator, id, [1, 2])
+    expect curator.send(Server.leaves.append(id)) == 4
+    expect curator.send(Server.leaves.open(id, 3)) fails e and e.kind is :not_found
+  })
+}
+
+test "a proposal can't take out a leaf that was added after it was begun" {
+  play(() => {
+    curator = signed_in("admin")
+    id = catalogued(curator, 2)
+    begun = proposal_for(curator, id, [2, 1])
+    _ = curator.send(Server.leaves.append(id))
+    expect curator.send(Server.binding.rearrange(id, begun, "Swapped")) fails e
+      and e.message.contains("leaves have changed")
+  })
+}
+
+test "of two rearrangements at once, exactly one is saved" {
+  play(() => {
+    simulate(only: [], () => {
+      curator = signed_in("admin")
+      id = catalogued(curator, 3)
+      proposals = [proposal_for(curator, id, [3, 2, 1]), proposal_for(curator, id, [2, 1, 3])]
+      replies = tasks.map_index(
+        2,
+        i => curator.post_call(Server.binding.rearrange(id, proposals[i], "Rebound")),
+      )
+      expect replies.count(reply => reply.status() == 200) == 1
+      expect curator.send(Server.volumes.one(id)).serial == 2
+    })
+  })
+}
+
+test "a text is saved on its own leaf, though that was moved while it was typed" with test_tabs {
+  play(() => {
+    curator = signed_in("admin")
+    id = catalogued(curator, 3)
+    tab = curator.open_tab("/volumes/{id}/leaves/1")
+    tab.type("Front (1r)", "front of A")
+    tab.set_network(:late_request(2s))
+    tab.click("Save")
+    rebind(curator, id, [2, 3, 1])
+    scenarios.wait(5s)
+    expect letters(curator, id) == "__A"
+  })
+}
