@@ -1,4 +1,5 @@
 // The orders that a volume's leaves have been in.
+import json { Json }
 import ./foliation { LeafId }
 
 pub const max_leaves = 2_000
@@ -10,5 +11,7 @@ pub type Reason = Text
 
 // A volume's first numbering has the serial 1. Leaf number 1 is `leaves[0]`.
 pub data Numbering { serial: Int, leaves: List<LeafId>, reason: Reason, since: Moment }
+
+pub Numbering is Json
 
 pub fn Numbering.number_of(self, leaf: LeafId) -> Int? { @leaves.find(leaf).map(at => at + 1) }

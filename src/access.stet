@@ -1,9 +1,11 @@
 // Who may see what. Queries and mutations get their rows from these functions. One that takes
 // `Staff` is for curators, since the server gives that to nobody else.
 import calls
+import time
 import server/backend { Staff }
 import server/private_rows
-import ../share/foliation { LeafId }
+import ../share/foliation { LeafId, Page }
+import ./grant { Grant }
 import ./state { State, Transcription, Volume }
 
 // ## Curators
@@ -16,6 +18,67 @@ pub fn all_volumes(db: State, _: Staff) -> List<(Text, Volume)> { db.volumes.all
 
 pub fn transcription(db: State, _: Staff, volume_id: Str, leaf: LeafId) -> Transcription {
   unlock(db, volume_id, leaf)
+}
+
+pub fn saved_grant(db: State, _: Staff, id: Str) -> Grant {
+  db.grants.get(id) else fail calls.not_found("There's no such grant.")
+}
+
+// The ids of those who have ever had a grant in this volume.
+pub fn scholars_of(db: State, _: Staff, volume_id: Str) -> List<Text> {
+  in_volume = db.grants.all_with_key(it => it.volume, volume_id).values()
+  in_volume.group_by(saved => copy saved.terms.scholar_id).keys()
+}
+
+// ## Scholars
+
+// What it means to be allowed a page. The order of the leaves has no part in it.
+pub spec fn may_read(
+  db: State,
+  scholar_id: Str,
+  volume_id: Str,
+  page: Page,
+  today: time.Date,
+) -> Bool {
+  any id: Text {
+    db.grants.row(id) is some(saved)
+      and saved.terms.scholar_id == scholar_id
+      and saved.opens(volume_id, page, today)
+  }
+}
+
+pub fn grants_to(db: State, scholar_id: Str) -> List<(Text, Grant)> {
+  claim every (id, saved) in result {
+    db.grants.row(id) == saved and saved.terms.scholar_id == scholar_id
+  }
+
+  claim every id: Text {
+    if db.grants.row(id) is some(saved) and saved.terms.scholar_id == scholar_id {
+      result.has((id, saved))
+    }
+  }
+
+  db.grants.all_with_key(it => it.scholar, scholar_id).to_list()
+}
+
+pub fn permitted_pages(db: State, scholar_id: Str, volume_id: Str, today: time.Date) -> Set<Page> {
+  claim every page: Page {
+    result.has(page) == may_read(db, scholar_id, volume_id, page, today)
+  }
+
+  grants = grants_to(db, scholar_id)
+  var pages = Set<Page>()
+  for done, (_, saved) in grants {
+    invariant every page: Page {
+      pages.has(page) == (any i in 0..done { grants[i].1.opens(volume_id, page, today) })
+    }
+
+    if saved.terms.volume_id == volume_id and saved.status(today) is :in_force {
+      pages.extend(saved.terms.pages)
+    }
+  }
+
+  pages
 }
 
 // main.stet lists the only functions that may reach this.

@@ -26,6 +26,14 @@ pub fn Grant.status(self, today: time.Date) -> Status {
   if @terms.last_day is some(last_day) and last_day < today { :expired } else { :in_force }
 }
 
+// What a grant is meant to allow. Claims compare the code with this, so it doesn't call `status`.
+pub spec fn Grant.opens(self, volume_id: Str, page: Page, today: time.Date) -> Bool {
+  @terms.volume_id == volume_id
+    and @terms.pages.has(page)
+    and @revoked is none
+    and if @terms.last_day is some(last_day) { today <= last_day }
+}
+
 pub data GrantIndexes { scholar: store.Index<Text>, volume: store.Index<Text> }
 
 pub GrantIndexes is store.Indexes<Text, Grant> {

@@ -7,9 +7,11 @@
 import server/backend { After, Staff, Tx }
 import server/members
 import server/password_reset
+import ./access
 import ./account
 import ./account { UserName }
 import ./account_mail
+import ./granting
 import ./roles
 import ./roles { Role }
 import ./state { database, State }
@@ -71,7 +73,11 @@ Invitation is backend.Change {
 // Removes someone who hasn't accepted, which ends their link and frees their address.
 export mutation withdraw(staff: Staff, edit db: State, edit tx: Tx, id: Text) {
   members.withdraw_invitation(edit tx, id, members.as_staff(staff), database)
-  db.names.remove(id)
+  grants = access.grants_to(db, id)
+  for (grant_id, _) in grants { granting.mark_revoked(edit db, staff, tx, grant_id) }
+
+  // The record of a grant still needs their name.
+  if grants.is_empty() { db.names.remove(id) }
 }
 
 export mutation set_role(staff: Staff, edit _db: State, edit tx: Tx, id: Text, role: Role) {

@@ -4,6 +4,7 @@ import server/http
 import ./account
 import ./account_mail
 import ./binding
+import ./granting
 import ./leaves
 import ./people
 import ./reset
@@ -21,6 +22,7 @@ pub fn config() -> http.Config {
 pub fn add(edit router: backend.Router) {
   account.add_routes(edit router)
   binding.add_routes(edit router)
+  granting.add_routes(edit router)
   leaves.add_routes(edit router)
   people.add_routes(edit router)
   reset.add_routes(edit router)

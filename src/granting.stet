@@ -1,0 +1,147 @@
+// Giving scholars pages, and taking them back.
+import calls
+import time
+import server/backend { Now, Staff, Tx }
+import ../share/foliation { Range, pages_in, ranges_of }
+import ../share/numbering { Numbering }
+import ./access
+import ./account
+import ./cairo
+import ./grant { Grant, Signature, Terms }
+import ./roles { Role }
+import ./state { State }
+
+pub type Status = grant.Status
+
+// `ranges` is in the current numbering, and `granted_as` in the one that has this `serial`.
+pub data ShownGrant {
+  key id: Text,
+  ranges: List<Range>,
+  granted_as: Range,
+  serial: Int,
+  last_day: time.Date?,
+  status: Status,
+  granted: Act,
+  revoked: Act?,
+}
+
+pub data Act { curator: Text, day: time.Date }
+
+// Someone who has had a grant in a volume. `ranges` is all that they may read of it today.
+pub data Reader { key id: Text, name: Text, ranges: List<Range>, grants: List<ShownGrant> }
+
+pub data Register { numbering: Numbering, readers: List<Reader> }
+
+export query register(staff: Staff, db: State, now: Now, id: Text) -> Register {
+  current = access.volume(db, staff, id).numbering
+  today = cairo.date_at(now)
+  readers =
+    access.scholars_of(db, staff, id).map(scholar_id => reader(db, scholar_id, id, current, today))
+  Register { numbering: current, readers }
+}
+
+// The curators' screens and the scholar's own both show this, so they can't disagree.
+pub fn reader(
+  db: State,
+  scholar_id: Str,
+  volume_id: Str,
+  current: Numbering,
+  today: time.Date,
+) -> Reader {
+  Reader {
+    id: scholar_id,
+    name: account.name_of(db, scholar_id),
+    ranges: ranges_of(current.leaves, access.permitted_pages(db, scholar_id, volume_id, today)),
+    grants: access.grants_to(db, scholar_id)
+      .filter(((_, saved)) => saved.terms.volume_id == volume_id)
+      .map(((id, saved)) => shown(db, id, saved, current, today)),
+  }
+}
+
+fn shown(db: State, id: Str, saved: Grant, current: Numbering, today: time.Date) -> ShownGrant {
+  ShownGrant {
+    id,
+    ranges: ranges_of(current.leaves, Set.of(saved.terms.pages)),
+    granted_as: saved.terms.range,
+    serial: saved.terms.serial,
+    last_day: saved.terms.last_day,
+    status: saved.status(today),
+    granted: act(db, saved.terms.granted),
+    revoked: saved.revoked.map(signature => act(db, signature)),
+  }
+}
+
+fn act(db: State, signature: Signature) -> Act {
+  Act { curator: account.name_of(db, signature.curator_id), day: cairo.date_at(signature.at) }
+}
+
+// `serial` is that of the numbering in which the curator chose the range.
+export mutation give(
+  staff: Staff,
+  edit db: State,
+  edit tx: Tx,
+  id: Text,
+  serial: Int,
+  scholar_id: Text,
+  range: Range,
+  last_day: time.Date?,
+) -> Text {
+  current = access.volume(db, staff, id).numbering
+  check_range(range, serial, current)
+  check_scholar(tx, scholar_id)
+  if last_day is some(day) and day < cairo.date_at(tx.now) {
+    fail calls.invalid("That day has already passed in Cairo.", field: "last_day")
+  }
+
+  terms = Terms {
+    scholar_id,
+    volume_id: id,
+    pages: pages_in(current.leaves, range),
+    range,
+    serial,
+    last_day,
+    granted: Signature { curator_id: tx.user_id, at: tx.now },
+  }
+
+  grant_id = tx.new_id()
+  db.grants.insert(grant_id, Grant { terms })
+  grant_id
+}
+
+fn check_range(range: Range, serial: Int, current: Numbering) {
+  claim succeeds == (serial == current.serial and range.fits(current.leaves.size))
+
+  if serial != current.serial {
+    fail calls.invalid(
+      "Nothing was granted, since this volume has been renumbered. Look again first."
+    )
+  }
+
+  if range.last.is_before(range.first) { fail calls.invalid("That range ends before it begins.") }
+  if not range.fits(current.leaves.size) {
+    fail calls.invalid("This volume's leaves are numbered 1 to {current.leaves.size}.")
+  }
+}
+
+fn check_scholar(tx: Tx, scholar_id: Str) {
+  if tx.members.get(scholar_id) is some(member)
+      and member.role == Role.scholar.rank()
+      and not member.disabled {
+    return
+  }
+
+  fail calls.invalid("Choose a scholar whose account is open.", field: "scholar_id")
+}
+
+// A grant never changes, so its id says all that the curator saw. If two revoke it, the first
+// stands.
+export mutation revoke(staff: Staff, edit db: State, edit tx: Tx, id: Text) {
+  mark_revoked(edit db, staff, tx, id)
+}
+
+pub fn mark_revoked(edit db: State, staff: Staff, tx: Tx, id: Str) {
+  var saved = access.saved_grant(db, staff, id)
+  if saved.revoked is not none { return }
+  saved.revoked = Signature { curator_id: tx.user_id, at: tx.now }
+  db.grants.put(id, saved)
+}

@@ -1,0 +1,154 @@
+import tasks
+import server/scenarios { TestClient, kill, start }
+import ../share/foliation { LeafId, back, front, label_all, span }
+import ./account { signed_in }
+import ./binding { proposal_for, rebind }
+import ./leaves { transcribed }
+import ./main { play }
+import ./people { id_of, invited }
+import ./volumes { catalogued }
+
+with scenarios
+
+// A curator, a transcribed volume of ten leaves, and Sara, who is a scholar.
+pub data Room { curator: TestClient, id: Text, sara: TestClient, sara_id: Text }
+
+pub fn Room.new() -> Room {
+  (curator, (sara, sara_id)) = (signed_in("admin"), invited("sara"))
+  Room { id: transcribed(curator), curator, sara, sara_id }
+}
+
+pub fn Room.give(self, range: Range, serial: Int = 1, last_day: Str = "") -> ignorable Text {
+  @curator.send(Server.granting.give(@id, serial, @sara_id, range, time.Date.parse(last_day)))
+}
+
+pub fn Room.rebind(self, order: [LeafId]) { rebind(@curator, @id, order) }
+
+pub fn Room.readers(self) -> List<Reader> { @curator.send(Server.granting.register(@id)).readers }
+
+pub fn Room.saras_ranges(self) -> Text { label_all(@readers().flat_map(it => it.ranges)) }
+
+pub const stray_after_five: List<LeafId> = [1, 2, 3, 4, 5, 0, 6, 7, 8, 9, 10]
+
+test "a grant follows its leaves, and leaves out a stray that's put among them" {
+  play(() => {
+    room = Room()
+    room.give(span(back(3), front(9)))
+    room.rebind(stray_after_five)
+    expect room.saras_ranges() == "3v–5v, 7r–10r"
+    room.rebind([9, 10, 1, 2, 3, 4, 5, 11, 6, 7, 8])
+    expect room.saras_ranges() == "1r, 5v–7v, 9r–11v"
+  })
+}
+
+test "an outdated numbering is refused every time, even once its order has come back" {
+  play(() => {
+    room = Room()
+    room.rebind([2, 1, 3, 4, 5, 6, 7, 8, 9, 10])
+    room.rebind([1, 2, 3, 4, 5, 6, 7, 8, 9, 10])
+    for serial in [1, 1, 2, 4] {
+      expect room.give(span(back(3), front(9)), serial: serial) fails e
+        and e.message.contains("Look again")
+    }
+
+    expect room.readers().is_empty()
+    room.give(span(back(3), front(9)), serial: 3)
+  })
+}
+
+test "a leaf that's added at the end outdates no screen, and joins no grant" {
+  play(() => {
+    room = Room()
+    room.give(span(front(9), back(10)))
+    _ = room.curator.send(Server.leaves.append(room.id))
+    room.give(span(front(1), front(1)))
+    expect room.saras_ranges() == "1r, 9r–10v"
+  })
+}
+
+test "a grant that races a rearrangement gets the leaves that were meant, or none" {
+  play(() => {
+    room = Room()
+    proposal = proposal_for(room.curator, room.id, [10, 1, 2, 3, 4, 5, 6, 7, 8, 9])
+    rearranging = Server.binding.rearrange(room.id, proposal, "Rebound")
+    giving = Server.granting.give(room.id, 1, room.sara_id, span(front(1), back(2)), none)
+    replies = simulate(only: [], () => {
+      tasks.map_index(2, i => if i == 0 {
+        room.curator.post_call(giving)
+      } else {
+        room.curator.post_call(rearranging)
+      })
+    })
+
+    expect replies[1].status() == 200
+    expect room.saras_ranges() == (if replies[0].status() == 200 { "2r–3v" } else { "" })
+  })
+}
+
+test "a grant whose reply was lost is made once, across a restart and a renumbering" {
+  play(() => {
+    room = Room()
+    same_call = room.curator.with_header("idempotency-key", "first")
+    giving = Server.granting.give(room.id, 1, room.sara_id, span(back(3), front(9)), none)
+    grant_id = same_call.send(giving)
+    room.rebind(stray_after_five)
+    kill()
+    start([])
+    expect same_call.send(giving) == grant_id
+    expect room.readers()[0].grants.size == 1 and room.saras_ranges() == "3v–5v, 7r–10r"
+  })
+}
+
+test "revoking one of two grants that overlap leaves the other whole" {
+  play(() => {
+    room = Room()
+    first = room.give(span(front(1), back(4)))
+    room.give(span(back(3), front(9)))
+    expect room.saras_ranges() == "1r–9r"
+    for _ in 0..2 { room.curator.send(Server.granting.revoke(first)) }
+    expect room.saras_ranges() == "3v–9r"
+  })
+}
+
+test "a range that's backward or outside the volume, or a day that has passed, is refused" {
+  play(() => {
+    room = Room()
+    expect room.give(span(back(3), front(3))) fails e
+      and e.message.contains("ends before it begins")
+    for range in [
+      span(front(0), back(2)), span(front(1), front(11)), span(back(1), back(Int.max_value())),
+    ] {
+      expect room.give(range) fails e and e.message.contains("numbered 1 to 10")
+    }
+
+    expect room.give(span(front(1), back(1)), last_day: "2027-02-28") fails e
+      and e.message.contains("already passed")
+    room.give(span(front(1), back(1)), last_day: "2027-03-01")
+    room.give(span(front(2), back(2)), last_day: "9999-12-31")
+    expect room.saras_ranges() == "1r–2v"
+  })
+}
+
+test "pages are granted only to a scholar whose account is open" {
+  play(() => {
+    room = Room()
+    room.curator.send(Server.people.set_disabled(room.sara_id, true))
+    for scholar_id in [copy room.sara_id, id_of(room.curator, "admin"), "nobody"] {
+      giving = Server.granting.give(room.id, 1, scholar_id, span(front(1), back(1)), none)
+      expect room.curator.send(giving) fails e and e.field == "scholar_id"
+    }
+  })
+}
+
+test "withdrawing an invitation revokes its grants, whose leaves still can't be taken out" {
+  play(() => {
+    curator = signed_in("admin")
+    curator.send(Server.people.invite("Omar", "omar@example.com", :scholar))
+    (id, omar_id) = (catalogued(curator, 2), id_of(curator, "omar"))
+    _ = curator.send(Server.granting.give(id, 1, omar_id, span(back(2), back(2)), none))
+    curator.send(Server.people.withdraw(omar_id))
+    omar = copy curator.send(Server.granting.register(id)).readers[0]
+    expect omar.name == "Omar" and omar.ranges.is_empty() and omar.grants[0].status is :revoked
+    expect rebind(curator, id, [1]) fails e and e.message.contains("can't be taken out")
+  })
+}
