@@ -2,9 +2,9 @@
 // `Staff` is for curators, since the server gives that to nobody else.
 import calls
 import time
-import server/backend { Staff }
+import server/backend { Staff, User }
 import server/private_rows
-import ../share/foliation { LeafId, Page }
+import ../share/foliation { Folio, LeafId, Page, Range, covers, page_at, ranges_of }
 import ./grant { Grant }
 import ./state { State, Transcription, Volume }
 
@@ -79,6 +79,55 @@ pub fn permitted_pages(db: State, scholar_id: Str, volume_id: Str, today: time.D
   }
 
   pages
+}
+
+// Every screen gets a scholar's ranges from this.
+pub fn permitted_ranges(
+  db: State,
+  scholar_id: Str,
+  volume_id: Str,
+  today: time.Date,
+) -> List<Range> {
+  claim every folio: Folio {
+    covers(result, folio)
+      == (db.volumes.row(volume_id) is some(saved)
+        and page_at(saved.numbering.leaves, folio) is some(page)
+        and may_read(db, scholar_id, volume_id, page, today))
+  }
+
+  saved = db.volumes.get(volume_id) else return []
+  ranges_of(saved.numbering.leaves, permitted_pages(db, scholar_id, volume_id, today))
+}
+
+// The volumes in which the user has ever had a grant.
+pub fn volumes_granted_to(db: State, user: User) -> List<(Text, Volume)> {
+  ids = Set.of(grants_to(db, user.id).map(((_, saved)) => copy saved.terms.volume_id))
+  db.volumes.get_all(ids.keys())
+}
+
+// A scholar's admission to one volume. Only this module can make one.
+pub check Pass { volume_id: Text, pub readonly volume: Volume, pub readonly pages: Set<Page> }
+
+// The refusal is the same whether or not the volume exists.
+pub fn pass_for(db: State, user: User, volume_id: Str, today: time.Date) -> Pass {
+  pages = permitted_pages(db, user.id, volume_id, today)
+  if not pages.is_empty() and db.volumes.get(volume_id) is some(saved) {
+    return Pass { volume_id, volume: saved, pages }
+  }
+
+  fail calls.not_found("No pages of this volume are open to you.")
+}
+
+// Returns none if the pass isn't for that page.
+pub fn Pass.read(self, db: State, page: Page) -> Text? {
+  claim (result is not none) == @pages.has(page)
+
+  if not @pages.has(page) { return none }
+  leaf = unlock(db, @volume_id, page.leaf)
+  match page.side {
+    :front => leaf.front
+    :back => leaf.back
+  }
 }
 
 // main.stet lists the only functions that may reach this.

@@ -51,7 +51,7 @@ pub fn reader(
   Reader {
     id: scholar_id,
     name: account.name_of(db, scholar_id),
-    ranges: ranges_of(current.leaves, access.permitted_pages(db, scholar_id, volume_id, today)),
+    ranges: access.permitted_ranges(db, scholar_id, volume_id, today),
     grants: access.grants_to(db, scholar_id)
       .filter(((_, saved)) => saved.terms.volume_id == volume_id)
       .map(((id, saved)) => shown(db, id, saved, current, today)),

@@ -17,8 +17,8 @@ import ./people
 import ./routes
 import ./state { database }
 
-// Only a curator's request can look inside a saved transcription.
-claim never uses private_rows.read_as except [access.transcription]
+// A saved transcription is only opened for a curator, or for a scholar whose pass has that page.
+claim never uses private_rows.read_as except [access.transcription, access.Pass.read]
 
 fn main() {
   system.private_file_modes()  // so that this machine's other users can't read what it saves

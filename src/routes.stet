@@ -7,6 +7,7 @@ import ./binding
 import ./granting
 import ./leaves
 import ./people
+import ./reading
 import ./reset
 import ./state { database }
 import ./volumes
@@ -25,6 +26,7 @@ pub fn add(edit router: backend.Router) {
   granting.add_routes(edit router)
   leaves.add_routes(edit router)
   people.add_routes(edit router)
+  reading.add_routes(edit router)
   reset.add_routes(edit router)
   volumes.add_routes(edit router)
   backend.add_sign_out(edit router, database)

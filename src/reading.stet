@@ -1,0 +1,88 @@
+// What a scholar sees: their volumes, their ranges, and the pages that they may read.
+import calls
+import server/backend { Now, User }
+import ../share/foliation { Folio, Page, Range, covers, page_at, ranges_of }
+import ../share/numbering { Numbering }
+import ./access { may_read }
+import ./cairo
+import ./granting { ShownGrant }
+import ./state { State }
+import ./volumes { Details }
+
+pub data ShelvedVolume {
+  key id: Text,
+  details: Details,
+  leaf_count: Int,
+  serial: Int,
+  ranges: List<Range>,
+}
+
+// `ended` has the titles of the volumes in which all of their grants have expired or been revoked.
+pub data Shelf { open: List<ShelvedVolume> = [], ended: List<Text> = [] }
+
+export query shelf(user: User, db: State, now: Now) -> Shelf {
+  var mine = Shelf {}
+  for (id, volume) in access.volumes_granted_to(db, user) {
+    Numbering { serial, leaves, .. } = volume.numbering
+    ranges = access.permitted_ranges(db, user.id, id, cairo.date_at(now))
+    if ranges.is_empty() {
+      mine.ended.push(volume.details.title)
+    } else {
+      mine.open.push(ShelvedVolume {
+        id,
+        details: volume.details,
+        leaf_count: leaves.size,
+        serial,
+        ranges,
+      })
+    }
+  }
+
+  mine
+}
+
+// These come in one reply, so that the ranges are never shown beside another numbering's table.
+pub data OpenVolume {
+  details: Details,
+  numbering: Numbering,
+  past_numberings: List<Numbering>,
+  ranges: List<Range>,
+  grants: List<ShownGrant>,
+}
+
+export query open_volume(user: User, db: State, now: Now, id: Text) -> OpenVolume {
+  today = cairo.date_at(now)
+  pass = access.pass_for(db, user, id, today)
+  mine = granting.reader(db, user.id, id, pass.volume.numbering, today)
+  OpenVolume {
+    details: pass.volume.details,
+    numbering: pass.volume.numbering,
+    past_numberings: db.past_numberings.all().under(id).values(),
+    ranges: mine.ranges,
+    grants: mine.grants,
+  }
+}
+
+pub data OpenPage { page: Page, text: Text }
+
+// Opens the page that's wanted, or else the first that the scholar may read.
+export query open_page(user: User, db: State, now: Now, id: Text, wanted: Page?) -> OpenPage {
+  claim if succeeds { may_read(db, user.id, id, result.page, cairo.date_at(now)) }
+  claim if wanted is some(page)
+      and db.volumes.row(id) is not none
+      and may_read(db, user.id, id, page, cairo.date_at(now)) {
+    succeeds and result.page == page
+  }
+
+  pass = access.pass_for(db, user, id, cairo.date_at(now))
+  page = wanted else first_page(pass)
+  text =
+    pass.read(db, page) else fail calls.forbidden("That page isn't among those that you may read.")
+  OpenPage { page, text }
+}
+
+fn first_page(pass: access.Pass) -> Page {
+  leaves = pass.volume.numbering.leaves
+  range = ranges_of(leaves, pass.pages).first() else panic("a granted leaf stays in its volume")
+  page_at(leaves, range.first) else panic("a range lies inside its volume")
+}
