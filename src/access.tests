@@ -1,9 +1,17 @@
+import calls { Edit }
 import server/access_test { Customer }
-import server/scenarios { anonymous }
+import server/request_search
+import server/scenarios { TestClient, anonymous }
 import server/two_worlds
+import ../share/foliation { Page, back, front, span }
 import ./account { joined, signed_in }
+import ./binding { proposal_for, rebind }
+import ./granting { Room, stray_after_five }
+import ./leaves { Sides, write }
 import ./main { play }
-import ./people { invited }
+import ./people { id_of, invited }
+import ./reading
+import ./volumes { Details }
 
 // This fails if a user can see or change what's another's, or use what's only for staff. It finds
 // each export by itself.
@@ -30,6 +38,57 @@ test "only staff can tell what a member's email address is" with scenarios {
   })
 }
 
+test "a scholar learns nothing of the pages beside theirs, or of a stray among them"
+    with scenarios {
+  set_time_limit(5m)
+  two_worlds.run(play, worlds => {
+    room = Room()
+    room.give(span(back(3), front(9)))
+    room.curator.send(Server.granting.revoke(room.give(span(front(1), back(1)))))
+    room.rebind(stray_after_five)
+    _ = worlds.secretly_either(
+      owner: room.curator,
+      outsiders: [copy room.sara, anonymous()],
+      () => write_on_closed_pages(room, "saffron"),
+      () => write_on_closed_pages(room, "myrrh and aloes"),
+    )
+
+    for page in [Page { leaf: 3, side: :back }, Page { leaf: 3, side: :front }] {
+      _ = room.sara.post_call(Server.reading.open_page(room.id, page))
+    }
+  })
+}
+
+fn write_on_closed_pages(room: Room, secret: Str) -> scenarios.Reply {
+  write(room.curator, room.id, 1, secret, secret)
+  write(room.curator, room.id, 3, secret, "back of C")
+  write(room.curator, room.id, 9, "front of I", secret)
+  change = Edit.of(Sides {}, Sides { front: secret, back: secret })
+  room.curator.post_call(Server.leaves.transcribe(room.id, 11, change))
+}
+
+test "a scholar can't tell what another has been granted" with scenarios {
+  set_time_limit(5m)
+  two_worlds.run(play, worlds => {
+    (room, (_, omar_id)) = (Room(), invited("omar"))
+    room.give(span(back(3), front(9)))
+    giving = Server.granting.give(room.id, 1, omar_id, span(front(1), back(4)), none)
+    _ = worlds.secretly(
+      owner: room.curator,
+      outsiders: [copy room.sara],
+      () => room.curator.post_call(giving),
+    )
+
+    taking_out = Server.binding.rearrange(room.id, proposal_for(room.curator, room.id, [9]), "Mine")
+    expect room.sara.send(taking_out) fails e and e.kind is :forbidden
+  })
+}
+
+test "no request breaks a rule" (seed: request_search.Seed) with scenarios {
+  set_time_limit(5m)
+  request_search.run(play, seed, set_up_users)
+}
+
 // List what a lower role may use after `except`, so that a route that's added later is refused too.
 const only_for_admins = """
   /_calls/people/* except /_calls/people/list /_calls/people/invite /_calls/people/withdraw
@@ -43,6 +102,7 @@ fn set_up_users(name: Str) -> Customer {
   expect signed_out.post("/_calls/sign_out", "").status() == 204
   ((clerk, _), (leaver, leaver_id)) =
     (invited("clerk-{name}", :curator), invited("left-{name}", :curator))
+  set_up_volume(admin, name, id_of(admin, name))
   Customer {
     people: [user],
     staff: [copy admin, copy clerk],  // They may see every user's data.
@@ -53,4 +113,12 @@ fn set_up_users(name: Str) -> Customer {
     refused: [(signed_out, "/_calls/account/my_name"), (clerk, only_for_admins)],
     leavers: [(leaver, admin.new_call(Server.people.set_disabled(leaver_id, true)))],
   }
+}
+
+// Gives a scholar a volume of their own, with their name in its title and on its pages.
+fn set_up_volume(curator: TestClient, name: Str, scholar_id: Str) {
+  id = curator.send(Server.volumes.add(Details { shelfmark: name, title: "The book of {name}" }, 3))
+  write(curator, id, 1, "front for {name}", "back for {name}")
+  rebind(curator, id, [1, 3, 0, 2], reason: "Rebound for {name}")
+  _ = curator.send(Server.granting.give(id, 2, scholar_id, span(front(1), front(2)), none))
 }

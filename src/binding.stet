@@ -1,10 +1,11 @@
 // Putting a volume's leaves in a new order.
 import calls
+import time
 import server/backend { Staff, Tx }
 import ../share/arrangement { Slot }
-import ../share/foliation { LeafId }
+import ../share/foliation { LeafId, Page }
 import ../share/numbering { Numbering, Reason, max_leaves }
-import ./access
+import ./access { may_read }
 import ./state { State }
 
 // `serial` and `leaf_count` are the volume's when the curator began. Within one numbering leaves
@@ -20,6 +21,12 @@ export mutation rearrange(
   proposal: Proposal,
   reason: Reason,
 ) {
+  // Whatever the order, nobody gains or loses a page.
+  claim every scholar_id: Text, volume_id: Text, page: Page, day: time.Date {
+    may_read(db, scholar_id, volume_id, page, day)
+      == may_read(old db, scholar_id, volume_id, page, day)
+  }
+
   var volume = access.volume(db, staff, id)
   earlier = copy volume.numbering
   check_is_current(proposal, earlier)
