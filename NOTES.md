@@ -5,7 +5,7 @@ The brief leaves these open. Each has the answer that the app gives today.
 
 - **Does a stray leaf that's put inside a granted range join the grant?** No. The scholar keeps just the pages that they had, and their range is shown in two parts.
 - **Is a screen outdated when a leaf has only been added at the end?** Not for a grant, since no number has changed. Otherwise typing in a volume leaf by leaf would make a numbering for each leaf.
-- **What counts as looking again?** Pressing "Look again", or opening the screen afresh. Either clears the range. Pressing Grant a second time isn't enough.
+- **What counts as looking again?** Pressing "Look again", or opening the screen afresh. Either clears the form. Pressing Grant a second time isn't enough.
 - **How much of the table of numbers may a scholar see?** All of it, with the reason for each renumbering, for a volume in which they may read something. So a reason shouldn't quote a restricted page.
 - **Can a leaf be turned over, if it was bound back to front?** No. Its front is always its front.
 

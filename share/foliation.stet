@@ -120,9 +120,23 @@ spec fn are_tidy(ranges: [Range]) -> Bool {
     and every i in 1..ranges.size { place(ranges[i - 1].last) + 1 < place(ranges[i].first) }
 }
 
+// ## Counting pages
+
+pub fn Folio.pages_before(self) -> Int { 2 * (@number - 1) + Int(@side) }
+
+pub fn Range.page_count(self) -> Int { @last.pages_before() - @first.pages_before() + 1 }
+
+pub fn page_count(ranges: [Range]) -> Int { ranges.sum(range => range.page_count()) }
+
 // ## As people write them
 
-pub fn Folio.label(self) -> Text { "{@number}{if @side is :front { "r" } else { "v" }}" }
+// For recto and verso.
+pub table Side.letter(self) -> Str {
+  :front => "r"
+  :back  => "v"
+}
+
+pub fn Folio.label(self) -> Text { "{@number}{@side.letter()}" }
 
 pub fn Range.label(self) -> Text {
   if @first == @last { @first.label() } else { "{@first.label()}–{@last.label()}" }

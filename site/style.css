@@ -15,6 +15,10 @@
 
 .account { color: inherit; text-decoration: none; --gap: 0.5rem }
 .pair { display: grid; grid-template-columns: 1fr 1fr; gap: 0.75rem; align-items: start }
+.stack.close { --gap: 0.5rem }
+.halves { display: grid; grid-template-columns: repeat(auto-fit, minmax(min(24rem, 100%), 1fr)); gap: 2rem; align-items: start }
+.outdated { display: flex; align-items: center; gap: 1rem }
+.outdated button { flex: none }
 
 /* Volumes */
 .volume-heading { flex: 1 1 20rem; min-width: 0; overflow-wrap: anywhere }
@@ -36,6 +40,26 @@
 .opening.muted { font-style: italic }
 .sides { display: grid; grid-template-columns: repeat(auto-fit, minmax(min(20rem, 100%), 1fr)); gap: 1rem }
 .sides textarea { min-height: 20rem; max-height: none; padding: 1.25rem; font: 1.2rem/1.9 var(--font-text) }
+
+/* Ranges. Blue always means pages that someone may read. */
+.range-summary { display: flex; flex-wrap: wrap; align-items: baseline; column-gap: 0.75rem }
+.ranges { font: 600 1.35rem var(--font-text); color: var(--lapis) }
+.range-bar { position: relative; height: 0.6rem; border-radius: 2px; background: var(--paper); box-shadow: inset 0 0 0 1px var(--paper-edge) }
+.range-bar span { position: absolute; inset-block: 0; min-width: 2px; border-radius: 2px; background: var(--lapis) }
+.page-map { display: flex; flex-wrap: wrap; gap: 0.4rem; max-height: 14.5rem; overflow-y: auto; margin: 0; padding: 3px; list-style: none }
+.page-map li { display: grid; grid-template-columns: 1.5rem 1.5rem; text-align: center; font-size: 0.8rem }
+.page-map li > span { grid-column: span 2; font-variant-numeric: tabular-nums }
+.page-map button { height: 2rem; border: 1px solid var(--paper-edge); border-radius: 3px 0 0 3px; background: var(--paper); color: var(--muted-foreground); font: italic 0.85rem var(--font-text); text-align: center; justify-content: center }
+.page-map button + button { border-left-style: none; border-radius: 0 3px 3px 0 }
+.page-map button.lit { background: var(--lapis); color: var(--background) }
+.page-map button:enabled:hover { filter: brightness(0.9) }
+.page-map button[aria-current] { background: var(--primary); color: var(--primary-foreground); outline: 2px solid var(--primary); z-index: 1 }
+
+/* Grants */
+.range-end { display: grid; grid-template-columns: 6.5rem 7rem minmax(0, 1fr); gap: 0.75rem; align-items: start }
+.range-end .opening { margin-top: 2rem }
+.grant-ranges { font-weight: 600 }
+.grant-ranges.ended { color: var(--muted-foreground); text-decoration: line-through }
 
 /* Signing in */
 .sign-in { width: 100%; max-width: 24rem; margin-inline: auto }

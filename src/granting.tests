@@ -1,5 +1,6 @@
 import tasks
-import server/scenarios { TestClient, kill, start }
+import test_tabs { BrowserTab, css }
+import server/scenarios { TestClient, kill, start, wait }
 import ../share/foliation { LeafId, back, front, label_all, span }
 import ./account { signed_in }
 import ./binding { proposal_for, rebind }
@@ -150,5 +151,83 @@ test "withdrawing an invitation revokes its grants, whose leaves still can't be 
     omar = copy curator.send(Server.granting.register(id)).readers[0]
     expect omar.name == "Omar" and omar.ranges.is_empty() and omar.grants[0].status is :revoked
     expect rebind(curator, id, [1]) fails e and e.message.contains("can't be taken out")
+  })
+}
+
+// ## Through the page
+
+fn fill_in_grant(tab: BrowserTab, first: Str, last: Str) {
+  tab.type("Scholar", "sara (sara@example.com)")
+  tab.click("Page {first}")
+  tab.click("Page {last}")
+}
+
+test "a curator grants a range, sees it follow a stray, and revokes it" with test_tabs {
+  play(() => {
+    room = Room()
+    tab = room.curator.open_tab("/volumes/{room.id}")
+    tab.click("Access")
+    fill_in_grant(tab, "9r", "3v")
+    expect tab.texts(css(".range-end .opening")) == ["back of C", "front of I"]
+    expect tab.count(css(".page-map .lit")) == 12
+    tab.type("Last day (optional)", "2027-04-30")
+    tab.click("Grant")
+    expect tab.texts(css(".reader .range-summary *")) == ["3v–9r", "12 pages"]
+    expect tab.attribute(css(".range-bar span"), "style") == "left: 25%; width: 60%;"
+    expect tab.is_visible("Through Apr 30, 2027") and tab.value("From leaf") == ""
+
+    room.rebind(stray_after_five)
+    wait(3s)
+    expect tab.texts(css(".reader .range-summary *")) == ["3v–5v, 7r–10r", "12 pages"]
+    expect tab.is_visible("Granted as 3v–9r in numbering 1, on Mar 1, 2027, by Admin")
+    tab.click("Revoke 3v–5v, 7r–10r from sara")
+    tab.click("Revoke the grant")
+    expect tab.is_visible("No pages are open to them now.")
+    expect tab.is_visible("Revoked Mar 1, 2027 by Admin")
+  })
+}
+
+test "an outdated form is refused at each press, until the curator looks again" with test_tabs {
+  play(() => {
+    room = Room()
+    tab = room.curator.open_tab("/volumes/{room.id}/access")
+    fill_in_grant(tab, "3v", "9r")
+    room.rebind(stray_after_five)
+    wait(3s)
+    for _ in 0..2 {
+      tab.click("Grant")
+      expect tab.has_text(css("form"), "Nothing was granted") and room.readers().is_empty()
+    }
+
+    tab.click("Look again")
+    expect tab.is_visible("What you had chosen as 3v–9r is now 3v–5v, 7r–10r.")
+    expect tab.value("From leaf") == "" and not tab.has_text(css("form"), "Nothing was granted")
+    fill_in_grant(tab, "7r", "10r")
+    tab.click("Grant")
+    expect room.saras_ranges() == "7r–10r"
+  })
+}
+
+test "a grant that a rearrangement overtakes on its way is refused" with test_tabs {
+  play(() => {
+    room = Room()
+    tab = room.curator.open_tab("/volumes/{room.id}/access")
+    fill_in_grant(tab, "3v", "9r")
+    tab.set_network(:late_request(2s))
+    tab.click("Grant")
+    room.rebind(stray_after_five)
+    wait(10s)
+    expect tab.has_text(css("form"), "Nothing was granted") and room.readers().is_empty()
+  })
+}
+
+test "numbers that were typed in one numbering don't come back in the next" with test_tabs {
+  play(() => {
+    room = Room()
+    tab = room.curator.open_tab("/volumes/{room.id}/access")
+    tab.type("From leaf", "6")
+    room.rebind(stray_after_five)
+    tab.reload()
+    expect tab.value("From leaf") == ""
   })
 }

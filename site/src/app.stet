@@ -3,6 +3,7 @@
 import calls { CallError }
 import site
 import ./layout { Layout }
+import ./access_screen
 import ./account_screen
 import ./home_screen
 import ./leaves_screen

@@ -1,13 +1,29 @@
-// The heading that a curator's screens for one volume share.
+// The heading and the tabs that a curator's screens for one volume share.
 import editing { Draft }
 import icons { Icon }
+import router
 import widgets/dialog
+import widgets/tabs
 import ../../src/volumes { Details }
 import ./layout { Field, Shell }
 
+table Tab | label: Str {
+  leaves  | "Leaves"
+  access  | "Access"
+}
+
 pub view VolumeLayout(id: Text, children: view()) at "/volumes/{id}" in Shell {
   live volume = await Server.volumes.one(id)
+  live current_tab = Tab.from_name(router.segments().get(2) else "") else Tab.leaves
   var is_editing = false
+
+  fn go_to(chosen: Tab) {
+    if chosen is :leaves {
+      router.push("/volumes/{id}")
+    } else {
+      router.push("/volumes/{id}/{chosen.name}")
+    }
+  }
 
   <header>
     <VolumeHeading
@@ -19,7 +35,16 @@ pub view VolumeLayout(id: Text, children: view()) at "/volumes/{id}" in Shell {
       <Icon name={icons.pencil}/>"Edit details"
     </button>
   </header>
-  children()
+  <tabs.Tabs
+    id="volume"
+    aria-label="Parts of the volume"
+    items={Tab.all}
+    selected={@current_tab}
+    on.select={go_to(value)}
+  >
+    view label(item) { {item.label} }
+  </tabs.Tabs>
+  <tabs.Panel id="volume" class="stack">children()</tabs.Panel>
   if @is_editing {
     <DetailsDialog id={id} details={@volume.details} on.close={@is_editing = false}/>
   }

@@ -1,0 +1,91 @@
+// Who may read what of a volume, beside the form that grants more.
+import avatar { Avatar }
+import locale
+import widgets/dialog
+import ../../share/foliation { label_all }
+import ../../src/granting { Reader, ShownGrant }
+import ../../src/leaves
+import ./grant_form { GrantCard }
+import ./range_views { RangeBar, RangeSummary }
+import ./volume_layout { VolumeLayout }
+
+view AccessScreen(id: Text) at "/volumes/{id}/access" in VolumeLayout {
+  live register = await Server.granting.register(id)
+  live outline = await Server.leaves.outline(id)
+
+  <div class="halves">
+    <GrantCard id={id} outline={@outline}/>
+    <div class="stack">
+      <h2>"Who may read what, in numbering {@register.numbering.serial}"</h2>
+      if @register.readers.is_empty() {
+        <p class="empty">"No pages of this volume have been granted."</p>
+      }
+      for reader in @register.readers.sorted_by(it => (it.ranges.is_empty(), it.name[..])) {
+        <ReaderCard reader={reader} leaf_count={@register.numbering.leaves.size}/>
+      }
+    </div>
+  </div>
+}
+
+view ReaderCard(reader: Reader, leaf_count: Int) {
+  fn revoke(grant_id: Text) {
+    is_sure = await dialog.confirm(
+      "Revoke this grant to {reader.name}?",
+      detail: "They'll keep any of its pages that another grant gives them.",
+      accept: "Revoke the grant",
+      is_destructive: true,
+    )
+    if is_sure { await Server.granting.revoke(grant_id) }
+  }
+
+  <article class="card stack close reader" tabindex="-1">
+    <div class="row"><Avatar name={reader.name}/><h3><bdi>{reader.name}</bdi></h3></div>
+    if reader.ranges.is_empty() {
+      <p class="muted">"No pages are open to them now."</p>
+    } else {
+      <RangeSummary ranges={reader.ranges}/>
+      <RangeBar ranges={reader.ranges} leaf_count={leaf_count}/>
+    }
+    <ul class="list">
+      for grant in reader.grants.reversed() {
+        <li>
+          <GrantRecord grant={grant}/>
+          if grant.status is :in_force {
+            <button
+              class="small"
+              aria-label="Revoke {label_all(grant.ranges)} from {reader.name}"
+              on.click={await revoke(grant.id)}
+            >
+              "Revoke"
+            </button>
+          }
+        </li>
+      }
+    </ul>
+  </article>
+}
+
+// Where a grant's pages are now, and how it was first written.
+pub view GrantRecord(grant: ShownGrant) {
+  <div class="grant">
+    <p class="row">
+      <span class="grant-ranges" class.ended={grant.status is not :in_force}>
+        {label_all(grant.ranges)}
+      </span>
+      if grant.revoked is some(act) {
+        <span class="badge">"Revoked {locale.date(act.day)} by {act.curator}"</span>
+      } else if grant.last_day is some(day) {
+        <span class="badge" class.warning={grant.status is :in_force}>
+          if grant.status is :expired {
+            "Ended {locale.date(day)}"
+          } else {
+            "Through {locale.date(day)}"
+          }
+        </span>
+      }
+    </p>
+    <small class="muted">
+      "Granted as {grant.granted_as.label()} in numbering {grant.serial}, on {locale.date(grant.granted.day)}, by {grant.granted.curator}"
+    </small>
+  </div>
+}
