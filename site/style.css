@@ -61,6 +61,11 @@
 .grant-ranges { font-weight: 600 }
 .grant-ranges.ended { color: var(--muted-foreground); text-decoration: line-through }
 
+/* Old and new numbers */
+.concordance { max-height: 28rem }
+.renumbered { color: var(--primary-text); font-weight: 600 }
+.yours { color: var(--lapis); font-weight: 600 }
+
 /* Signing in */
 .sign-in { width: 100%; max-width: 24rem; margin-inline: auto }
 .signed-out { visibility: hidden }

@@ -8,6 +8,13 @@ import ../share/numbering { Numbering, Reason, max_leaves }
 import ./access { may_read }
 import ./state { State }
 
+pub data History { past: List<Numbering>, current: Numbering }
+
+export query history(staff: Staff, db: State, id: Text) -> History {
+  current = access.volume(db, staff, id).numbering
+  History { past: db.past_numberings.all().under(id).values(), current }
+}
+
 // `serial` and `leaf_count` are the volume's when the curator began. Within one numbering leaves
 // are only added at the end, so if those two haven't changed then nothing has.
 pub data Proposal { serial: Int, leaf_count: Int, slots: List<Slot> }

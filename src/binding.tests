@@ -1,5 +1,5 @@
 import tasks
-import test_tabs
+import test_tabs { css }
 import server/scenarios { TestClient }
 import ../share/arrangement { slots_of }
 import ./account { signed_in }
@@ -96,5 +96,24 @@ test "a text is saved on its own leaf, though that was moved while it was typed"
     rebind(curator, id, [2, 3, 1])
     scenarios.wait(5s)
     expect letters(curator, id) == "__A"
+  })
+}
+
+test "the table links the numbers of any earlier numbering to today's" with test_tabs {
+  play(() => {
+    curator = signed_in("admin")
+    id = catalogued(curator, 4)
+    rebind(curator, id, [1, 0, 2, 3, 4], reason: "A stray was found")
+    rebind(curator, id, [1, 3, 5, 2], reason: "Resewn")
+    tab = curator.open_tab("/volumes/{id}/numberings")
+    (old_numbers, new_numbers) = (css("td:nth-child(1)"), css("td:nth-child(2)"))
+    expect tab.texts(old_numbers) == ["1", "4", "2", "3", "5"]
+    expect tab.texts(new_numbers) == ["1", "2", "3", "4", "—"]
+
+    tab.type("Old numbers from", "Numbering 1, of Mar 1, 2027")
+    expect tab.texts(old_numbers) == ["1", "3", "—", "2", "4"]
+    expect tab.texts(css("td:nth-child(3)"))
+      == ["", "Renumbered", "Inserted", "Renumbered", "Taken out"]
+    expect tab.texts(css(".history bdi")) == ["Resewn", "A stray was found", "As first catalogued"]
   })
 }

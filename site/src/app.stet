@@ -7,6 +7,7 @@ import ./access_screen
 import ./account_screen
 import ./home_screen
 import ./leaves_screen
+import ./numberings_screen
 import ./people_screen
 import ./reset_screens
 import ./transcribe_screen

@@ -7,9 +7,10 @@ import widgets/tabs
 import ../../src/volumes { Details }
 import ./layout { Field, Shell }
 
-table Tab | label: Str {
-  leaves  | "Leaves"
-  access  | "Access"
+table Tab    | label: Str {
+  leaves     | "Leaves"
+  access     | "Access"
+  numberings | "Numberings"
 }
 
 pub view VolumeLayout(id: Text, children: view()) at "/volumes/{id}" in Shell {

@@ -1,0 +1,107 @@
+// The table of old and new numbers, for curators and scholars alike.
+import fields
+import locale
+import extra/data_table { column }
+import ../../share/concordance
+import ../../share/foliation { Folio, Range, Side }
+import ../../share/numbering { Numbering }
+
+// `yours` has the sides of the leaf that the scholar may read.
+data Row { leaf: Int, was: Int?, now: Int?, change: Text, yours: Text }
+
+Row is fields.Fields
+
+// A scholar passes their `ranges`, and `since`, the serial of the numbering that they knew first.
+pub view Concordance(
+  past: List<Numbering>,
+  current: Numbering,
+  ranges: List<Range> = [],
+  since: Int? = none,
+) {
+  var chosen: Int? = none
+  var shows_all = false
+  live wanted = @chosen else since else current.serial
+  live earlier = past.last_where(it => it.serial <= @wanted)
+
+  <h2>"Old and new numbers"</h2>
+  if @earlier is some(earlier) {
+    <label>
+      "Old numbers from"
+      <select value={earlier.serial} on.change={@chosen = value}>
+        for it in past.reversed() key it.serial {
+          <option value="{it.serial}">"Numbering {it.serial}, of {first_day(it)}"</option>
+        }
+      </select>
+    </label>
+    if not ranges.is_empty() {
+      <label>
+        <input type="checkbox" checked={edit @shows_all}/>"Include leaves that aren't mine"
+      </label>
+    }
+    <LinkTable
+      rows={rows_for(earlier, current, ranges)
+        .filter(row => @shows_all or ranges.is_empty() or not row.yours.is_empty())}
+      is_for_scholar={not ranges.is_empty()}
+    />
+  } else {
+    <p class="muted">"This volume has never been renumbered."</p>
+  }
+}
+
+fn rows_for(earlier: Numbering, current: Numbering, ranges: [Range]) -> List<Row> {
+  concordance.links(earlier, current).map(link => Row {
+    leaf: link.leaf,
+    was: link.was,
+    now: link.now,
+    change: link.change(),
+    yours: link.now.map(number => sides_within(ranges, number)) else "",
+  })
+}
+
+fn sides_within(ranges: [Range], number: Int) -> Text {
+  folios = Side.all.map(side => Folio { number, side })
+  folios
+    .filter(folio => ranges.any(range => range.has(folio)))
+    .map(folio => folio.label())
+    .join(", ")
+}
+
+view LinkTable(rows: List<Row>, is_for_scholar: Bool) {
+  live columns = [
+    column("was", "Old"),
+    column("now", "Now"),
+    column("change", "Change", sortable: false),
+    column("yours", "Yours", sortable: false, hidden: not is_for_scholar),
+  ]
+  live table =
+    data_table.table(rows, row => "{row.leaf}", @columns, default_sort: "now", is_paged: false)
+
+  <data_table.Table table={@table} label="Old and new numbers" class="concordance" cards={false}>
+    view cell(row, field) {
+      match field {
+        "was" => "{number_or_dash(row.was)}"
+        "now" => <span class.renumbered={row.was != row.now}>{number_or_dash(row.now)}</span>
+        "change" => <span class="muted">{row.change}</span>
+        else => <span class="yours">{row.yours}</span>
+      }
+    }
+  </data_table.Table>
+}
+
+fn number_or_dash(number: Int?) -> Text { number.map(n => "{n}") else "—" }
+
+pub view NumberingHistory(past: List<Numbering>, current: Numbering) {
+  <h2>"History of the order"</h2>
+  <ul class="list history">
+    for it in [copy current] + past.reversed() key it.serial {
+      <li>
+        <div>
+          <bdi>{it.reason}</bdi><small>"Numbering {it.serial}, from {first_day(it)}"</small>
+        </div>
+        if it.serial == current.serial { <span class="badge primary">"Current"</span> }
+      </li>
+    }
+  </ul>
+}
+
+fn first_day(order: Numbering) -> Text { locale.moment_date(order.since, zone: "Africa/Cairo") }
