@@ -128,6 +128,22 @@ pub fn Range.page_count(self) -> Int { @last.pages_before() - @first.pages_befor
 
 pub fn page_count(ranges: [Range]) -> Int { ranges.sum(range => range.page_count()) }
 
+// ## Turning pages
+
+pub fn next_in(ranges: [Range], folio: Folio) -> Folio? {
+  range = try ranges.first_where(it => folio.is_before(it.last))
+  if range.has(folio) { folio_after(folio.pages_before() + 1) } else { range.first }
+}
+
+pub fn previous_in(ranges: [Range], folio: Folio) -> Folio? {
+  range = try ranges.last_where(it => it.first.is_before(folio))
+  if range.has(folio) { folio_after(folio.pages_before() - 1) } else { range.last }
+}
+
+fn folio_after(pages: Int) -> Folio {
+  Folio { number: pages / 2 + 1, side: if pages % 2 == 0 { :front } else { :back } }
+}
+
 // ## As people write them
 
 // For recto and verso.

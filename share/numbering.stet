@@ -1,6 +1,6 @@
 // The orders that a volume's leaves have been in.
 import json { Json }
-import ./foliation { LeafId }
+import ./foliation { Folio, LeafId, Page }
 
 pub const max_leaves = 2_000
 
@@ -15,3 +15,7 @@ pub data Numbering { serial: Int, leaves: List<LeafId>, reason: Reason, since: M
 pub Numbering is Json
 
 pub fn Numbering.number_of(self, leaf: LeafId) -> Int? { @leaves.find(leaf).map(at => at + 1) }
+
+pub fn Numbering.folio_of(self, page: Page) -> Folio? {
+  Folio { number: try @number_of(page.leaf), side: page.side }
+}

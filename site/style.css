@@ -16,6 +16,10 @@
 .account { color: inherit; text-decoration: none; --gap: 0.5rem }
 .pair { display: grid; grid-template-columns: 1fr 1fr; gap: 0.75rem; align-items: start }
 .stack.close { --gap: 0.5rem }
+.stack.wide-apart { gap: 2rem }
+.desk { display: grid; grid-template-columns: minmax(0, 1fr) 23rem; gap: 2rem; align-items: start }
+.desk > aside { display: grid; grid-template-columns: minmax(0, 1fr); gap: 1.75rem }
+@media (width < 56rem) { .desk { grid-template-columns: minmax(0, 1fr) } }
 .halves { display: grid; grid-template-columns: repeat(auto-fit, minmax(min(24rem, 100%), 1fr)); gap: 2rem; align-items: start }
 .outdated { display: flex; align-items: center; gap: 1rem }
 .outdated button { flex: none }
@@ -65,6 +69,19 @@
 .concordance { max-height: 28rem }
 .renumbered { color: var(--primary-text); font-weight: 600 }
 .yours { color: var(--lapis); font-weight: 600 }
+
+/* Reading */
+.shelf { display: grid; grid-template-columns: repeat(auto-fill, minmax(min(22rem, 100%), 1fr)); gap: 1.25rem; padding: 0; list-style: none }
+.shelf a { display: grid; grid-template-rows: 1fr; gap: 0.75rem; height: 100%; padding: 1.5rem; border-inline-start: 0.6rem solid var(--primary); color: inherit; text-decoration: none; overflow-wrap: anywhere }
+.shelf a:hover { border-color: var(--primary) }
+.shelf h2 { font-size: 1.4rem }
+.open-page { min-height: 26rem; padding: 1rem clamp(1rem, 4vw, 2.5rem) 2.5rem; box-shadow: 0 2px 10px #0001 }
+.open-page > header { display: flex; align-items: center; justify-content: space-between; margin-bottom: 1.5rem; padding-bottom: 0.5rem; border-bottom: 3px double var(--primary) }
+.open-page h2 { font-size: 1.5rem; color: var(--primary-text) }
+.open-page h2 small { font-size: 1rem; font-style: italic; font-weight: 400; color: var(--muted-foreground) }
+.lines { margin: 0; padding-inline: 2rem 0; font: 1.3rem/2 var(--font-text) }
+.lines li { min-height: 1lh; margin: 0; padding-inline-start: 0.75rem; white-space: pre-wrap; overflow-wrap: anywhere; unicode-bidi: plaintext }
+.lines li::marker { content: counter(list-item); font: 0.75rem var(--font-sans); color: var(--muted-foreground) }
 
 /* Signing in */
 .sign-in { width: 100%; max-width: 24rem; margin-inline: auto }

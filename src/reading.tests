@@ -1,4 +1,5 @@
 import random
+import test_tabs { BrowserTab, css }
 import server/scenarios { TestClient, wait }
 import ../share/foliation { Side, back, front, span }
 import ./account { joined, signed_in }
@@ -105,5 +106,67 @@ test "through grants, strays and shuffles, what's read and what's shown are what
       expect texts_in(room, shown).sorted() == granted.keys().sorted()
       expect room.sara.send(Server.reading.shelf()).open[0].ranges == shown
     }
+  })
+}
+
+// ## Through the page
+
+// The open page's heading, and then its lines.
+fn shown_page(tab: BrowserTab) -> List<Text> { tab.texts(css(".open-page h2, .lines li")) }
+
+test "a scholar turns through their pages, and passes over a stray" with test_tabs {
+  play(() => {
+    room = Room()
+    room.give(span(back(5), front(7)))
+    room.rebind(stray_after_five)
+    tab = room.sara.open_tab("/")
+    expect tab.texts(css(".range-summary *")) == ["5v, 7r–8r", "4 pages"]
+    tab.click(css(".shelf a"))
+    expect shown_page(tab) == ["5v the back of leaf 5", "back of E"]
+    expect tab.is_disabled("Previous page") and tab.is_disabled("Page 6r")
+    tab.click("Next page")
+    expect shown_page(tab) == ["7r the front of leaf 7", "front of F"]
+    tab.press("right")
+    expect shown_page(tab) == ["7v the back of leaf 7", "back of F"]
+    tab.click("Page 8r")
+    expect shown_page(tab) == ["8r the front of leaf 8", "front of G"]
+      and tab.is_disabled("Next page")
+    for _ in 0..3 { tab.press("left") }
+    expect shown_page(tab) == ["5v the back of leaf 5", "back of E"]
+  })
+}
+
+test "an open page stays open through a renumbering, beside the new ranges and their table"
+    with test_tabs {
+  play(() => {
+    room = Room()
+    room.give(span(back(5), front(7)))
+    tab = room.sara.open_tab("/read/{room.id}")
+    expect tab.is_visible("This volume has never been renumbered.")
+    room.rebind(stray_after_five)
+    room.rebind([7, 1, 2, 3, 4, 5, 11, 6, 8, 9, 10])
+    wait(3s)
+    expect shown_page(tab) == ["6v the back of leaf 6", "back of E"]
+    expect tab.texts(css(".range-summary *")) == ["1r, 6v, 8r–8v", "4 pages"]
+    expect tab.texts(css("td:nth-child(1)")) == ["7", "5", "6"]
+    expect tab.texts(css("td:nth-child(2)")) == ["1", "6", "8"]
+    expect tab.texts(css("td:nth-child(4)")) == ["1r", "6v", "8r, 8v"]
+    tab.click("Include leaves that aren't mine")
+    expect tab.texts(css("td:nth-child(1)")).join(" ") == "7 1 2 3 4 5 — 6 8 9 10"
+  })
+}
+
+test "a page leaves the screen when its grant is revoked" with test_tabs {
+  play(() => {
+    room = Room()
+    grant_id = room.give(span(front(1), back(1)))
+    tab = room.sara.open_tab("/read/{room.id}")
+    expect tab.is_visible("front of A")
+    room.curator.send(Server.granting.revoke(grant_id))
+    wait(3s)
+    expect not tab.is_visible("front of A")
+    expect tab.is_visible("No pages of this volume are open to you.")
+    tab.click("Go to the reading room")
+    expect tab.texts(css(".ended-volumes li")) == ["Optics"]
   })
 }

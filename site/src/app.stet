@@ -9,6 +9,7 @@ import ./home_screen
 import ./leaves_screen
 import ./numberings_screen
 import ./people_screen
+import ./reading_screen
 import ./reset_screens
 import ./transcribe_screen
 import ./sign_in { SignInForm }

@@ -55,12 +55,16 @@ pub view VolumeHeading(details: Details, leaf_count: Int, serial: Int) {
   <title>{details.title}</title>
   <hgroup class="volume-heading">
     <h1><bdi>{details.title}</bdi></h1>
-    <p class="facts">
-      <bdi class="shelfmark">{details.shelfmark}</bdi>
-      " · {leaf_count.with_noun("leaf", "leaves")} · Numbering {serial}"
-    </p>
+    <VolumeFacts details={details} leaf_count={leaf_count} serial={serial}/>
     if not details.description.is_blank() { <p><bdi>{details.description}</bdi></p> }
   </hgroup>
+}
+
+pub view VolumeFacts(details: Details, leaf_count: Int, serial: Int) {
+  <p class="facts">
+    <bdi class="shelfmark">{details.shelfmark}</bdi>
+    " · {leaf_count.with_noun("leaf", "leaves")} · Numbering {serial}"
+  </p>
 }
 
 view DetailsDialog(id: Text, details: Details, on.close) {
