@@ -65,6 +65,17 @@
 .grant-ranges { font-weight: 600 }
 .grant-ranges.ended { color: var(--muted-foreground); text-decoration: line-through }
 
+/* Rearranging */
+.tools { display: flex; flex-wrap: wrap; justify-content: space-between; align-items: start; gap: 1rem }
+.tools form { display: flex; flex-flow: row wrap; align-items: end; gap: 0.5rem; width: auto }
+.tools input { width: 5.75rem }
+.tools .form-error { flex-basis: 100% }
+.pinned { position: sticky; top: 5rem }
+.effects { max-height: 40dvh; overflow-y: auto }
+.planned-leaf { display: flex; flex: 1; align-items: center; gap: 0.75rem; min-width: 0; min-height: 1.9rem }
+.planned-leaf .leaf-number { min-width: 2rem }
+.planned-leaf .opening { flex: 0 1 auto; margin-right: auto }
+
 /* Old and new numbers */
 .concordance { max-height: 28rem }
 .renumbered { color: var(--primary-text); font-weight: 600 }

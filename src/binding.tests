@@ -1,8 +1,10 @@
 import tasks
 import test_tabs { css }
-import server/scenarios { TestClient }
+import server/scenarios { TestClient, wait }
 import ../share/arrangement { slots_of }
+import ../share/foliation { back, front, span }
 import ./account { signed_in }
+import ./granting { Room, stray_after_five }
 import ./leaves { transcribed, write }
 import ./main { play }
 import ./volumes { catalogued }
@@ -85,6 +87,8 @@ test "of two rearrangements at once, exactly one is saved" {
   })
 }
 
+// ## Through the page
+
 test "a text is saved on its own leaf, though that was moved while it was typed" with test_tabs {
   play(() => {
     curator = signed_in("admin")
@@ -94,7 +98,7 @@ test "a text is saved on its own leaf, though that was moved while it was typed"
     tab.set_network(:late_request(2s))
     tab.click("Save")
     rebind(curator, id, [2, 3, 1])
-    scenarios.wait(5s)
+    wait(5s)
     expect letters(curator, id) == "__A"
   })
 }
@@ -115,5 +119,68 @@ test "the table links the numbers of any earlier numbering to today's" with test
     expect tab.texts(css("td:nth-child(3)"))
       == ["", "Renumbered", "Inserted", "Renumbered", "Taken out"]
     expect tab.texts(css(".history bdi")) == ["Resewn", "A stray was found", "As first catalogued"]
+  })
+}
+
+test "a curator moves a gathering, inserts a stray, and sees the effect before saving"
+    with test_tabs {
+  play(() => {
+    room = Room()
+    room.give(span(back(3), front(9)))
+    tab = room.curator.open_tab("/volumes/{room.id}/order")
+    tab.type("Move leaves", "9")
+    tab.type("through", "10")
+    tab.type("to follow", "9")
+    tab.click("Move")
+    expect tab.has_text(css(".tools"), "another for them to follow")
+    tab.type("to follow", "1")
+    tab.click("Move")
+    tab.type("A stray after", "7")
+    tab.click("Insert")
+    expect tab.is_visible("1 leaf inserted, 9 leaves renumbered")
+    expect tab.texts(css(".effects :is(p, small)")) == ["2r, 5v–7v, 9r–11v", "was 3v–9r"]
+    expect letters(room.curator, room.id) == "ABCDEFGHIJ"
+
+    tab.type("Reason, which scholars will see", "Resewn")
+    tab.click("Save the new order")
+    expect letters(room.curator, room.id) == "AIJBCDE_FGH"
+    expect room.saras_ranges() == "2r, 5v–7v, 9r–11v"
+    expect tab.is_visible("Numbering 3") and not tab.is_visible("Start again")
+  })
+}
+
+test "a curator moves a leaf by its handle, and takes out a blank one" with test_tabs {
+  play(() => {
+    curator = signed_in("admin")
+    id = catalogued(curator, 3)
+    write(curator, id, 1, "front of A", "")
+    tab = curator.open_tab("/volumes/{id}/order")
+    expect not tab.is_visible("Take out leaf 1")
+    tab.click("Take out leaf 3")
+    tab.press_in(css(".planned-leaves li:first-child button"), "space")
+    tab.press("down")
+    tab.press("space")
+    expect tab.is_visible("1 leaf taken out, 2 leaves renumbered")
+    expect tab.texts(css(".planned-leaf .badge")) == ["was 2", "was 1"]
+    tab.type("Reason, which scholars will see", "Miscounted")
+    tab.click("Save the new order")
+    expect letters(curator, id) == "_A"
+  })
+}
+
+test "a plan isn't saved over a colleague's rearrangement" with test_tabs {
+  play(() => {
+    room = Room()
+    tab = room.curator.open_tab("/volumes/{room.id}/order")
+    tab.type("A stray after", "0")
+    tab.click("Insert")
+    tab.type("Reason, which scholars will see", "A flyleaf")
+    room.rebind(stray_after_five)
+    wait(3s)
+    tab.click("Save the new order")
+    expect tab.has_text(css("main"), "Nothing was saved")
+    expect letters(room.curator, room.id) == "ABCDE_FGHIJ"
+    tab.click("Start again")
+    expect tab.texts(css(".opening"))[4..7] == ["front of E", "Blank", "front of F"]
   })
 }

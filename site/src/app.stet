@@ -8,6 +8,7 @@ import ./account_screen
 import ./home_screen
 import ./leaves_screen
 import ./numberings_screen
+import ./order_screen
 import ./people_screen
 import ./reading_screen
 import ./reset_screens

@@ -10,6 +10,7 @@ import ./layout { Field, Shell }
 table Tab    | label: Str {
   leaves     | "Leaves"
   access     | "Access"
+  order      | "Rearrange"
   numberings | "Numberings"
 }
 

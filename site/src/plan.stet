@@ -1,0 +1,67 @@
+// A new order that a curator is working on, and hasn't saved.
+import ../../share/arrangement { Slot }
+import ../../share/foliation { LeafId }
+import ../../src/binding { Proposal }
+import ../../src/leaves { Outline }
+
+// `base` is the volume as it was when the work began.
+pub data Plan { base: Outline, slots: List<Slot>, strays_made: Int = 0 }
+
+// A leaf in its planned place. `was` is its number in the base, which a stray doesn't have.
+pub data PlannedLeaf {
+  slot: Slot,
+  number: Int,
+  was: Int? = none,
+  opening: Text = "",
+  is_in_use: Bool = false,
+}
+
+pub fn Plan.new(base: Outline) -> Plan {
+  Plan { base, slots: base.leaves.map(leaf => Slot.bound(leaf.id)) }
+}
+
+pub fn Plan.is_changed(self) -> Bool { @slots != @base.leaves.map(leaf => Slot.bound(leaf.id)) }
+
+pub fn Plan.proposal(self) -> Proposal {
+  Proposal { serial: @base.serial, leaf_count: @base.leaves.size, slots: @slots }
+}
+
+pub fn Plan.insert_stray(edit self, after: Int) {
+  @strays_made += 1
+  @slots.insert(after, :stray(@strays_made))
+}
+
+pub fn Plan.planned_leaves(self) -> List<PlannedLeaf> {
+  var places = Map<Slot, Int>()
+  for at, leaf in @base.leaves { places[:bound(leaf.id)] = at }
+  List.filled_by(@slots.size, at => {
+    (slot, number) = (@slots[at], at + 1)
+    place = places.get(slot) else return PlannedLeaf { slot, number }
+    leaf = @base.leaves[place]
+    opening = if leaf.front.is_empty() { leaf.back } else { leaf.front }
+    PlannedLeaf { slot, number, was: place + 1, opening, is_in_use: leaf.is_in_use }
+  })
+}
+
+// Strays get negative ids here, which no grant has.
+pub fn Plan.leaf_ids(self) -> List<LeafId> {
+  @slots.map(slot => match slot {
+    :bound(leaf) => leaf
+    :stray(number) => -number
+  })
+}
+
+pub fn Plan.summary(self) -> Text {
+  planned = @planned_leaves()
+  inserted = planned.count(leaf => leaf.was is none)
+  counts = [
+    (inserted, "inserted"),
+    (@base.leaves.size + inserted - planned.size, "taken out"),
+    (planned.count(leaf => leaf.was is some(was) and was != leaf.number), "renumbered"),
+  ]
+
+  counts
+    .filter(((count, _)) => count > 0)
+    .map(((count, fate)) => "{count.with_noun("leaf", "leaves")} {fate}")
+    .join(", ")
+}
