@@ -16,6 +16,7 @@
 .account { color: inherit; text-decoration: none; --gap: 0.5rem }
 .pair { display: grid; grid-template-columns: 1fr 1fr; gap: 0.75rem; align-items: start }
 .stack.close { --gap: 0.5rem }
+.stack.close > * { margin-block: 0 }
 .stack.wide-apart { gap: 2rem }
 .desk { display: grid; grid-template-columns: minmax(0, 1fr) 23rem; gap: 2rem; align-items: start }
 .desk > aside { display: grid; grid-template-columns: minmax(0, 1fr); gap: 1.75rem }
@@ -25,7 +26,8 @@
 .outdated button { flex: none }
 
 /* Volumes */
-.volume-heading { flex: 1 1 20rem; min-width: 0; overflow-wrap: anywhere }
+header > .volume-heading { flex: 1 1 20rem }
+.volume-heading { min-width: 0; overflow-wrap: anywhere }
 .volume-title { font: 600 1.1rem var(--font-text) }
 .shelfmark { color: var(--primary-text); font-weight: 600 }
 .progress { display: inline-flex; align-items: center; gap: 0.75rem }
@@ -60,17 +62,24 @@
 .page-map button[aria-current] { background: var(--primary); color: var(--primary-foreground); outline: 2px solid var(--primary); z-index: 1 }
 
 /* Grants */
+input[role=combobox] { width: 100% }
 .range-end { display: grid; grid-template-columns: 6.5rem 7rem minmax(0, 1fr); gap: 0.75rem; align-items: start }
 .range-end .opening { margin-top: 2rem }
+@media (width < 32rem) {
+  .range-end { grid-template-columns: 1fr 1fr }
+  .range-end .opening { grid-column: span 2; margin-top: 0 }
+}
 .grant-ranges { font-weight: 600 }
 .grant-ranges.ended { color: var(--muted-foreground); text-decoration: line-through }
 
 /* Rearranging */
 .tools { display: flex; flex-wrap: wrap; justify-content: space-between; align-items: start; gap: 1rem }
 .tools form { display: flex; flex-flow: row wrap; align-items: end; gap: 0.5rem; width: auto }
+.tools button { align-self: end }
 .tools input { width: 5.75rem }
 .tools .form-error { flex-basis: 100% }
 .pinned { position: sticky; top: 5rem }
+.pinned > * { margin-block: 0 }
 .effects { max-height: 40dvh; overflow-y: auto }
 .planned-leaf { display: flex; flex: 1; align-items: center; gap: 0.75rem; min-width: 0; min-height: 1.9rem }
 .planned-leaf .leaf-number { min-width: 2rem }
@@ -88,7 +97,8 @@
 .shelf h2 { font-size: 1.4rem }
 .open-page { min-height: 26rem; padding: 1rem clamp(1rem, 4vw, 2.5rem) 2.5rem; box-shadow: 0 2px 10px #0001 }
 .open-page > header { display: flex; align-items: center; justify-content: space-between; margin-bottom: 1.5rem; padding-bottom: 0.5rem; border-bottom: 3px double var(--primary) }
-.open-page h2 { font-size: 1.5rem; color: var(--primary-text) }
+.open-page > header > button { align-self: center }
+.open-page h2 { flex: 1; margin: 0; text-align: center; font: 600 1.6rem var(--font-text); color: var(--primary-text) }
 .open-page h2 small { font-size: 1rem; font-style: italic; font-weight: 400; color: var(--muted-foreground) }
 .lines { margin: 0; padding-inline: 2rem 0; font: 1.3rem/2 var(--font-text) }
 .lines li { min-height: 1lh; margin: 0; padding-inline-start: 0.75rem; white-space: pre-wrap; overflow-wrap: anywhere; unicode-bidi: plaintext }

@@ -123,7 +123,8 @@ test "a scholar turns through their pages, and passes over a stray" with test_ta
     expect tab.texts(css(".range-summary *")) == ["5v, 7r–8r", "4 pages"]
     tab.click(css(".shelf a"))
     expect shown_page(tab) == ["5v the back of leaf 5", "back of E"]
-    expect tab.is_disabled("Previous page") and tab.is_disabled("Page 6r")
+    expect tab.is_disabled("Previous page") and tab.is_disabled("Page 5r")
+    expect tab.texts(css(".page-map span")) == ["5", "7", "8"]
     tab.click("Next page")
     expect shown_page(tab) == ["7r the front of leaf 7", "front of F"]
     tab.press("right")
@@ -150,7 +151,7 @@ test "an open page stays open through a renumbering, beside the new ranges and t
     expect tab.texts(css(".range-summary *")) == ["1r, 6v, 8r–8v", "4 pages"]
     expect tab.texts(css("td:nth-child(1)")) == ["7", "5", "6"]
     expect tab.texts(css("td:nth-child(2)")) == ["1", "6", "8"]
-    expect tab.texts(css("td:nth-child(4)")) == ["1r", "6v", "8r, 8v"]
+    expect tab.texts(css("td:nth-child(3)")) == ["1r", "6v", "8r, 8v"]
     tab.click("Include leaves that aren't mine")
     expect tab.texts(css("td:nth-child(1)")).join(" ") == "7 1 2 3 4 5 — 6 8 9 10"
   })

@@ -5,6 +5,7 @@ import widgets/dialog
 import ../../share/foliation { label_all }
 import ../../src/granting { Reader, ShownGrant }
 import ../../src/leaves
+import ../../src/people
 import ./grant_form { GrantCard }
 import ./range_views { RangeBar, RangeSummary }
 import ./volume_layout { VolumeLayout }
@@ -12,6 +13,7 @@ import ./volume_layout { VolumeLayout }
 view AccessScreen(id: Text) at "/volumes/{id}/access" in VolumeLayout {
   live register = await Server.granting.register(id)
   live outline = await Server.leaves.outline(id)
+  live everyone = await Server.people.list()
 
   <div class="halves">
     <GrantCard id={id} outline={@outline}/>
@@ -21,13 +23,17 @@ view AccessScreen(id: Text) at "/volumes/{id}/access" in VolumeLayout {
         <p class="empty">"No pages of this volume have been granted."</p>
       }
       for reader in @register.readers.sorted_by(it => (it.ranges.is_empty(), it.name[..])) {
-        <ReaderCard reader={reader} leaf_count={@register.numbering.leaves.size}/>
+        <ReaderCard
+          reader={reader}
+          leaf_count={@register.numbering.leaves.size}
+          email={@everyone.first_where(person => person.id == reader.id)?.email else ""}
+        />
       }
     </div>
   </div>
 }
 
-view ReaderCard(reader: Reader, leaf_count: Int) {
+view ReaderCard(reader: Reader, leaf_count: Int, email: Str) {
   fn revoke(grant_id: Text) {
     is_sure = await dialog.confirm(
       "Revoke this grant to {reader.name}?",
@@ -39,7 +45,11 @@ view ReaderCard(reader: Reader, leaf_count: Int) {
   }
 
   <article class="card stack close reader" tabindex="-1">
-    <div class="row"><Avatar name={reader.name}/><h3><bdi>{reader.name}</bdi></h3></div>
+    <div class="row">
+      <Avatar name={reader.name}/>
+      <h3><bdi>{reader.name}</bdi></h3>
+      <small class="muted">{email}</small>
+    </div>
     if reader.ranges.is_empty() {
       <p class="muted">"No pages are open to them now."</p>
     } else {

@@ -68,9 +68,9 @@ fn sides_within(ranges: [Range], number: Int) -> Text {
 
 view LinkTable(rows: List<Row>, is_for_scholar: Bool) {
   live columns = [
-    column("was", "Old"),
-    column("now", "Now"),
-    column("change", "Change", sortable: false),
+    column("was", "Old", width: 88),
+    column("now", "Now", width: 88),
+    column("change", "Change", sortable: false, hidden: is_for_scholar),
     column("yours", "Yours", sortable: false, hidden: not is_for_scholar),
   ]
   live table =

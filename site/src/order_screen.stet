@@ -151,7 +151,13 @@ view StrayForm(edit work: Plan) {
       form.reset()
     }
   >
-    <Field label="A stray after" name="follows" inputmode="numeric" placeholder="0 = start" required/>
+    <Field
+      label="A stray after"
+      name="follows"
+      inputmode="numeric"
+      placeholder="0 = start"
+      required
+    />
     <button>"Insert"</button>
   </form>
 }

@@ -22,7 +22,8 @@ pub view RangeBar(ranges: List<Range>, leaf_count: Int) {
   </div>
 }
 
-// A button for each side of each leaf, which is lit if it's in one of the ranges.
+// A button for each side of each leaf, which is lit if it's in one of the ranges. With `only_lit`,
+// the others can't be picked, and a leaf with no lit side is left out.
 pub view PageMap(
   leaf_count: Int,
   ranges: List<Range>,
@@ -31,7 +32,7 @@ pub view PageMap(
   on.pick: Folio,
 ) {
   <ol class="page-map" aria-label="Pages">
-    for number in 1..=leaf_count {
+    for number in 1..=leaf_count if not only_lit or reach_leaf(ranges, number) {
       <li>
         for side in Side.all {
           folio = Folio { number, side }
@@ -52,4 +53,8 @@ pub view PageMap(
       </li>
     }
   </ol>
+}
+
+fn reach_leaf(ranges: [Range], number: Int) -> Bool {
+  ranges.any(range => range.first.number <= number <= range.last.number)
 }
