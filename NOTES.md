@@ -38,3 +38,4 @@ A *page* is one side of one physical leaf. A *numbering* is one order of a volum
 - A rearrangement needs a reason, and is refused if the volume's leaves have changed since it was begun.
 - A leaf that was added by mistake can be taken out while it's blank and has never been granted.
 - A link to a page, and a transcription that's being typed, stay with the physical leaf.
+- A search ignores case, accents, Arabic vowel marks and line breaks, and lists each page once.

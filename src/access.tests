@@ -53,6 +53,7 @@ test "a scholar learns nothing of the pages beside theirs, or of a stray among t
       () => write_on_closed_pages(room, "myrrh and aloes"),
     )
 
+    expect room.sara.send(Server.reading.search(room.id, "saffron")).is_empty()
     for page in [Page { leaf: 3, side: :back }, Page { leaf: 3, side: :front }] {
       _ = room.sara.post_call(Server.reading.open_page(room.id, page))
     }

@@ -1,10 +1,11 @@
 // What a scholar sees: their volumes, their ranges, and the pages that they may read.
 import calls
 import server/backend { Now, User }
-import ../share/foliation { Folio, Page, Range, covers, page_at, ranges_of }
+import ../share/foliation { Folio, Page, Range, Side, covers, page_at, ranges_of }
 import ../share/numbering { Numbering }
 import ./access { may_read }
 import ./cairo
+import ./excerpts { Excerpt }
 import ./granting { ShownGrant }
 import ./state { State }
 import ./volumes { Details }
@@ -85,4 +86,28 @@ fn first_page(pass: access.Pass) -> Page {
   leaves = pass.volume.numbering.leaves
   range = ranges_of(leaves, pass.pages).first() else panic("a granted leaf stays in its volume")
   page_at(leaves, range.first) else panic("a range lies inside its volume")
+}
+
+pub type SearchWords = Text
+  where not it.is_blank() and it.char_count() <= 100, "Enter up to 100 characters."
+
+pub data Hit { page: Page, excerpt: Excerpt }
+
+// Gives each of the scholar's pages that has the words, in reading order.
+export query search(user: User, db: State, now: Now, id: Text, words: SearchWords) -> List<Hit> {
+  claim if succeeds {
+    every hit in result { may_read(db, user.id, id, hit.page, cairo.date_at(now)) }
+  }
+
+  pass = access.pass_for(db, user, id, cairo.date_at(now))
+  var hits = List<Hit>()
+  for leaf in pass.volume.numbering.leaves {
+    for side in Side.all {
+      page = Page { leaf, side }
+      text = pass.read(db, page) else continue
+      if excerpts.around(text, words) is some(excerpt) { hits.push(Hit { page, excerpt }) }
+    }
+  }
+
+  hits
 }

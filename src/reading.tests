@@ -171,3 +171,24 @@ test "a page leaves the screen when its grant is revoked" with test_tabs {
     expect tab.texts(css(".ended-volumes li")) == ["Optics"]
   })
 }
+
+test "a search finds only the scholar's pages, by their current numbers" with test_tabs {
+  play(() => {
+    room = Room()
+    room.give(span(back(5), front(7)))
+    tab = room.sara.open_tab("/read/{room.id}")
+    tab.type("Search your pages", "front of E")
+    tab.click("Search")
+    expect tab.is_visible("“front of E” is on none of your pages.")
+    tab.type("Search your pages", "FRONT")
+    tab.click("Search")
+    expect tab.is_visible("“FRONT” is on 2 of your pages.")
+    expect tab.texts(css(".hits a")) == ["6r", "7r"]
+
+    room.rebind([7, 1, 2, 3, 4, 5, 6, 8, 9, 10])
+    wait(3s)
+    expect tab.texts(css(".hits a")) == ["1r", "7r"]
+    tab.click(css(".hits a", text: "7r"))
+    expect shown_page(tab) == ["7r the front of leaf 7", "front of F"]
+  })
+}

@@ -7,6 +7,7 @@ import ../../src/reading { OpenVolume }
 import ./access_screen { GrantRecord }
 import ./concordance_table { Concordance, NumberingHistory }
 import ./layout { Shell }
+import ./page_search { PageSearch }
 import ./page_viewer { PageViewer }
 import ./range_views { PageMap, RangeSummary }
 import ./volume_layout { VolumeHeading }
@@ -58,6 +59,7 @@ view ReadingScreen(id: Text, leaf_id: Int? = none, side: Side = :front) at "/rea
           current={@folio}
           on.pick={turn_to(value)}
         />
+        <PageSearch id={id} volume={@volume}/>
       </div>
       <aside>
         <div class="stack close">
