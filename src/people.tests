@@ -24,6 +24,7 @@ test "an admin invites someone as a curator, demotes them, and disables them"
   play(() => {
     (office, since) = (signed_in("admin").open_tab("/account"), checkpoint())
     office.click("People")
+    office.click("Invite someone")
     office.type("Their name", "ann")
     office.type("Their email", "ann@example.com")
     office.type("Their role", "curator")
@@ -32,9 +33,11 @@ test "an admin invites someone as a curator, demotes them, and disables them"
 
     ann = signed_in("ann")
     expect ann.send(Server.people.list()).size == 2
-    office.click("Make ann@example.com scholar")
+    office.click("Change ann@example.com")
+    office.click("Make scholar")
     expect ann.send(Server.people.list()) fails e and e.kind is :forbidden
-    office.click("Disable ann@example.com")
+    office.click("Change ann@example.com")
+    office.click("Disable")
     expect ann.send(Server.people.list()) fails e and e.kind is :signed_out
   })
 }
@@ -56,5 +59,17 @@ test "an admin can disable another, even the first, but not themselves" with sce
     ann.send(Server.people.set_disabled(id_of(ann, "admin"), true))
     expect first.send(Server.people.list()) fails e and e.kind is :signed_out
     expect ann.send(Server.people.set_disabled(ann_id, true)) fails e and e.kind is :forbidden
+  })
+}
+
+test "a curator withdraws an invitation" with scenarios, test_tabs {
+  play(() => {
+    (mona, _) = invited("mona", :curator)
+    mona.send(Server.people.invite("Omar", "omar@example.com", :scholar))
+    tab = mona.open_tab("/people")
+    tab.click("Change omar@example.com")
+    tab.click("Withdraw the invitation")
+    tab.click("Withdraw")
+    expect not tab.is_visible("omar@example.com") and mona.send(Server.people.list()).size == 2
   })
 }
