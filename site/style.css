@@ -14,6 +14,7 @@
 }
 
 .account { color: inherit; text-decoration: none; --gap: 0.5rem }
+.list li > div > :is(p, small) { white-space: normal }
 .pair { display: grid; grid-template-columns: 1fr 1fr; gap: 0.75rem; align-items: start }
 .stack.close { --gap: 0.5rem }
 .stack.close > * { margin-block: 0 }
@@ -94,8 +95,8 @@ input[role=combobox] { width: 100% }
 .shelf { display: grid; grid-template-columns: repeat(auto-fill, minmax(min(22rem, 100%), 1fr)); gap: 1.25rem; padding: 0; list-style: none }
 .shelf a { display: grid; grid-template-rows: 1fr; gap: 0.75rem; height: 100%; padding: 1.5rem; border-inline-start: 0.6rem solid var(--primary); color: inherit; text-decoration: none; overflow-wrap: anywhere }
 .shelf a:hover { border-color: var(--primary) }
-.shelf h2 { font-size: 1.4rem }
-.open-page { min-height: 26rem; padding: 1rem clamp(1rem, 4vw, 2.5rem) 2.5rem; box-shadow: 0 2px 10px #0001 }
+.shelf h2 { font: 600 1.4rem/1.3 var(--font-text) }
+.open-page { scroll-margin-top: 5rem; min-height: 26rem; padding: 1rem clamp(1rem, 4vw, 2.5rem) 2.5rem; box-shadow: 0 2px 10px #0001 }
 .open-page > header { display: flex; align-items: center; justify-content: space-between; margin-bottom: 1.5rem; padding-bottom: 0.5rem; border-bottom: 3px double var(--primary) }
 .open-page > header > button { align-self: center }
 .open-page h2 { flex: 1; margin: 0; text-align: center; font: 600 1.6rem var(--font-text); color: var(--primary-text) }
@@ -107,6 +108,11 @@ input[role=combobox] { width: 100% }
 .hits p { flex: 1; font: 1.05rem/1.6 var(--font-text) }
 
 /* Signing in */
+.welcome { align-items: center; min-height: 80dvh }
+.welcome h1 { margin-bottom: 0.75rem; font-size: clamp(2.2rem, 5vw, 3.2rem); color: var(--primary-text) }
+.welcome hgroup p { font: 1.25rem/1.5 var(--font-text) }
+.welcome .paper { gap: 1.5rem; padding: 1.5rem }
+.account-form { max-width: 26rem }
 .sign-in { width: 100%; max-width: 24rem; margin-inline: auto }
 .signed-out { visibility: hidden }
 .sign-in-again { width: 26rem; border: 0; background: none; box-shadow: none }

@@ -34,7 +34,13 @@ pub view PageSearch(id: Text, volume: OpenVolume) {
     <ul class="list hits">
       for (folio, hit) in @listed key hit.page {
         <li>
-          <a class="leaf-number" href={address_of(id, hit.page)}>{folio.label()}</a>
+          <a
+            class="leaf-number"
+            href={address_of(id, hit.page)}
+            on.click={Window.scroll_into_view("open-page")}
+          >
+            {folio.label()}
+          </a>
           <p dir="auto">
             {hit.excerpt.before} <mark>{hit.excerpt.found}</mark> {hit.excerpt.after}
           </p>

@@ -6,7 +6,7 @@ pub view PageViewer(folio: Folio, text: Text, ranges: List<Range>, on.turn: Foli
   live previous = previous_in(ranges, folio)
   live next = next_in(ranges, folio)
 
-  <article class="paper open-page">
+  <article id="open-page" class="paper open-page">
     <header>
       <button
         class="ghost icon"

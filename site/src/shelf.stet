@@ -7,10 +7,12 @@ pub view Shelf() {
   live shelf = Server.reading.shelf()
 
   <title>"Your reading"</title>
-  <hgroup>
-    <h1>"Your reading"</h1>
-    <p>"Your pages, by today's numbers. 3r is the front of leaf 3, and 3v is its back."</p>
-  </hgroup>
+  <header>
+    <hgroup>
+      <h1>"Your reading"</h1>
+      <p>"Your pages, by today's numbers. 3r is the front of leaf 3, and 3v is its back."</p>
+    </hgroup>
+  </header>
   if @shelf is some(shelf) {
     if shelf.open.is_empty() {
       <p class="empty">
