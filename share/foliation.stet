@@ -38,6 +38,12 @@ pub fn Range.fits(self, leaf_count: Int) -> Bool {
 
 // Returns the page that has this folio when the leaves are in this order.
 pub fn page_at(leaves: [LeafId], folio: Folio) -> Page? {
+  // Most claims rest on this, so it has its own.
+  claim (result is not none) == (1 <= folio.number <= leaves.size)
+  claim every at in 0..leaves.size {
+    if folio.number == at + 1 { result == Page { leaf: leaves[at], side: folio.side } }
+  }
+
   if folio.number < 1 or folio.number > leaves.size { return none }
   Page { leaf: leaves[folio.number - 1], side: folio.side }
 }

@@ -86,6 +86,15 @@ export mutation give(
   range: Range,
   last_day: time.Date?,
 ) -> Text {
+  // What's saved is what was asked for, and `State.rules` holds that to the current numbering.
+  claim if succeeds {
+    db.grants.row(result)?.terms is some(saved)
+      and (saved.volume_id == id and saved.serial == serial and saved.range == range)
+      and (saved.scholar_id == scholar_id and saved.last_day == last_day)
+  }
+
+  claim if (old db).volumes.row(id)?.numbering.serial != serial { fails }
+
   current = access.volume(db, staff, id).numbering
   check_range(range, serial, current)
   check_scholar(tx, scholar_id)

@@ -52,6 +52,14 @@ pub data OpenVolume {
 }
 
 export query open_volume(user: User, db: State, now: Now, id: Text) -> OpenVolume {
+  claim if succeeds {
+    every folio: Folio {
+      covers(result.ranges, folio)
+        == (page_at(result.numbering.leaves, folio) is some(page)
+          and may_read(db, user.id, id, page, cairo.date_at(now)))
+    }
+  }
+
   today = cairo.date_at(now)
   pass = access.pass_for(db, user, id, today)
   mine = granting.reader(db, user.id, id, pass.volume.numbering, today)
