@@ -37,3 +37,9 @@ pub fn Link.change(self) -> Str {
     else => if @was == @now { "" } else { "Renumbered" }
   }
 }
+
+test "a leaf may be unmoved, inserted, renumbered or taken out" {
+  earlier = Numbering { serial: 1, leaves: [1, 2, 3], reason: "First", since: Moment.epoch() }
+  found = links(earlier, Numbering { ..earlier, serial: 2, leaves: [1, 4, 2] })
+  expect found.map(link => Text(link.change())) == ["", "Inserted", "Renumbered", "Taken out"]
+}

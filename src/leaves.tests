@@ -32,6 +32,8 @@ test "a curator types in a volume leaf by leaf" with test_tabs {
     tab.click("Save and go to the next leaf")
     tab.type("Back (2v)", "On light")
     tab.click("Save")
+    tab.click("Previous leaf")
+    expect tab.value("Back (1v)") == "On sight" and not tab.is_visible("Previous leaf")
     tab.click("All leaves")
     expect tab.texts(css(".opening")) == ["كتاب المناظر", "On sight", "Front is blank", "On light"]
 

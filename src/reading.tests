@@ -192,3 +192,22 @@ test "a search finds only the scholar's pages, by their current numbers" with te
     expect shown_page(tab) == ["7r the front of leaf 7", "front of F"]
   })
 }
+
+test "each volume shows its own ranges and grants, with any that has ended" with test_tabs {
+  play(() => {
+    room = Room()
+    other = Room { ..room, id: transcribed(room.curator, shelfmark: "MS 2") }
+    room.give(span(front(1), back(2)), last_day: "2027-03-01")
+    room.give(span(front(6), back(10)))
+    other.give(span(back(3), back(3)))
+    wait(14h)
+    tab = room.sara.open_tab("/")
+    expect tab.texts(css(".range-summary *")) == ["6r–10v", "10 pages", "3v", "1 page"]
+    expect tab.attribute(css(".shelf li:first-child .range-bar span"), "style")
+      == "left: 50%; width: 50%;"
+    tab.visit("/read/{room.id}")
+    expect tab.texts(css(".grant p > *")) == ["6r–10v", "1r–2v", "Ended Mar 1, 2027"]
+    tab.visit("/read/{room.id}?leaf_id=1&side=front")
+    expect tab.is_visible("That page isn't among those that you may read.")
+  })
+}
