@@ -82,6 +82,7 @@ input[role=combobox] { width: 100% }
 .pinned { position: sticky; top: 5rem }
 .pinned > * { margin-block: 0 }
 .effects { max-height: 40dvh; overflow-y: auto }
+@media (width < 56rem) { .planned-leaves { max-height: 55dvh; overflow-y: auto } }
 .planned-leaf { display: flex; flex: 1; align-items: center; gap: 0.75rem; min-width: 0; min-height: 1.9rem }
 .planned-leaf .leaf-number { min-width: 2rem }
 .planned-leaf .opening { flex: 0 1 auto; margin-right: auto }
