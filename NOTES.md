@@ -24,7 +24,7 @@ A *page* is one side of one physical leaf. A *numbering* is one order of a volum
 | Who | May see | May do |
 |-|-|-|
 | A visitor | The sign-in form | Join, as a scholar |
-| A scholar | Their own grants. While one is in force: its pages, and the volume's details and numberings | Read and search those pages |
+| A scholar | The pages of their grants that are in force, and for those volumes the details, the numberings and their own grants. Once all of those have ended, only the title | Read and search those pages |
 | A curator | Every volume, page, grant and account | Catalogue, transcribe, rearrange, grant and revoke. Invite and disable scholars |
 | An admin | The same | All that a curator may, and give out roles |
 
