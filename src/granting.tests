@@ -4,7 +4,7 @@ import server/scenarios { TestClient, kill, start, wait }
 import ../share/foliation { LeafId, back, front, label_all, span }
 import ./account { signed_in }
 import ./binding { proposal_for, rebind }
-import ./leaves { transcribed }
+import ./leaves { transcribed, write }
 import ./main { play }
 import ./people { id_of, invited }
 import ./volumes { catalogued }
@@ -229,5 +229,40 @@ test "numbers that were typed in one numbering don't come back in the next" with
     room.rebind(stray_after_five)
     tab.reload()
     expect tab.value("From leaf") == ""
+  })
+}
+
+test "a form keeps a leaf that was added while it was open, once it's outdated" with test_tabs {
+  play(() => {
+    room = Room()
+    tab = room.curator.open_tab("/volumes/{room.id}/access")
+    added = room.curator.send(Server.leaves.append(room.id))
+    wait(3s)
+    fill_in_grant(tab, "10r", "11v")
+    write(room.curator, room.id, added, "front of K", "back of K")
+    wait(3s)
+    room.rebind([11, 1, 2, 3, 4, 5, 6, 7, 8, 9, 10])
+    wait(3s)
+    expect tab.count(css(".page-map li")) == 11 and tab.count(css(".page-map .lit")) == 4
+    expect tab.texts(css(".range-end .opening")) == ["front of J", "back of K"]
+    tab.click("Grant")
+    expect tab.has_text(css("form"), "Nothing was granted") and room.readers().is_empty()
+
+    tab.click("Look again")
+    expect tab.is_visible("What you had chosen as 10r–11v is now 1r–1v, 11r–11v.")
+  })
+}
+
+test "a leaf that's added while a form is being filled in can be granted from it" with test_tabs {
+  play(() => {
+    room = Room()
+    tab = room.curator.open_tab("/volumes/{room.id}/access")
+    fill_in_grant(tab, "10r", "10v")
+    _ = room.curator.send(Server.leaves.append(room.id))
+    wait(3s)
+    expect not tab.is_visible("Look again") and tab.value("From leaf") == "10"
+    tab.type("Through leaf", "11")
+    tab.click("Grant")
+    expect room.saras_ranges() == "10r–11v"
   })
 }

@@ -37,6 +37,13 @@ pub view GrantCard(id: Text, outline: Outline) {
   var whereabouts = ""
   live is_outdated = @seen.serial != outline.serial
 
+  // Until the numbering changes, the form takes in leaves that are added, and new opening words.
+  task keep_up {
+    restart on outline
+
+    if not @is_outdated { @seen = outline }
+  }
+
   fn look_again() {
     @whereabouts = where_it_went(@choice, @seen, outline) else ""
     (@seen, @choice) = (outline, Choice {})
@@ -57,7 +64,7 @@ pub view GrantCard(id: Text, outline: Outline) {
     <GrantForm
       key={@seen.serial}
       id={id}
-      outline={if @is_outdated { @seen } else { outline }}
+      outline={@seen}
       choice={edit @choice}
       on.grant={(@choice, @whereabouts) = (Choice {}, "")}
     />
