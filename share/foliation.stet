@@ -90,6 +90,23 @@ pub fn ranges_of(leaves: [LeafId], pages: Set<Page>) -> List<Range> {
   ranges
 }
 
+// Writes the pages that some ranges name in one order as ranges in another.
+pub fn rewrite(ranges: [Range], earlier: [LeafId], later: [LeafId]) -> List<Range> {
+  claim every folio: Folio {
+    covers(result, folio)
+      == (page_at(later, folio) is some(page) and reaches(ranges, earlier, page))
+  }
+
+  var pages = Set<Page>()
+  for done, range in ranges {
+    invariant every page: Page { pages.has(page) == reaches(ranges[..done], earlier, page) }
+
+    pages.extend(pages_in(earlier, range))
+  }
+
+  ranges_of(later, pages)
+}
+
 // Adds a folio that comes after all of the ranges, to the last of them if it can.
 fn extend(edit ranges: List<Range>, folio: Folio) {
   proved require are_tidy(ranges) and every range in ranges { place(range.last) < place(folio) }
@@ -114,6 +131,13 @@ fn Folio.follows(self, other: Folio) -> Bool {
 
 pub spec fn covers(ranges: [Range], folio: Folio) -> Bool {
   any i in 0..ranges.size { ranges[i].has(folio) }
+}
+
+// Whether someone who turns through the ranges comes to this page.
+pub spec fn reaches(ranges: [Range], leaves: [LeafId], page: Page) -> Bool {
+  any at in 0..leaves.size {
+    leaves[at] == page.leaf and covers(ranges, Folio { number: at + 1, side: page.side })
+  }
 }
 
 pub spec fn is_among(leaves: [LeafId], pages: Set<Page>, folio: Folio) -> Bool {

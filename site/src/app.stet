@@ -2,6 +2,7 @@
 // import that file here.
 import calls { CallError }
 import site
+import ../../src/granting
 import ./layout { Layout }
 import ./access_screen
 import ./account_screen
@@ -12,8 +13,12 @@ import ./order_screen
 import ./people_screen
 import ./reading_screen
 import ./reset_screens
+import ./selection
 import ./transcribe_screen
 import ./welcome { Welcome }
+
+// Every grant is sent with the numbering in which its range was chosen.
+claim never uses granting.give except [selection.Selection.grant]
 
 // The page's settings, which an ordinary app leaves as they are.
 const config = site.Config {}

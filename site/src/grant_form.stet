@@ -4,49 +4,28 @@ import text_search
 import time
 import widgets/combobox
 import widgets/toasts
-import ../../share/foliation { Folio, Range, Side, label_all, pages_in, ranges_of }
-import ../../src/granting
+import ../../share/foliation { Range, label_all }
 import ../../src/leaves { Outline }
 import ../../src/people
 import ./layout { Field }
 import ./leaves_screen { Opening }
 import ./range_views { PageMap, RangeSummary }
-
-// One end of a range, as far as it has been filled in.
-data End { number: Int? = none, side: Side }
-
-fn End.folio(self) -> Folio? { Folio { number: try @number, side: @side } }
-
-data Choice { first: End = End { side: :front }, last: End = End { side: :back } }
-
-fn Choice.range(self) -> Range? { Range { first: try @first.folio(), last: try @last.folio() } }
-
-// The first click starts a range, and the second ends it.
-fn Choice.after_click(self, folio: Folio) -> Choice {
-  clicked = End { number: folio.number, side: folio.side }
-  match (@first.folio(), @last.folio()) {
-    (some(start), none) if folio.is_before(start) => Choice { first: clicked, last: @first }
-    (some(_), none) => Choice { first: @first, last: clicked }
-    else => Choice { first: clicked }
-  }
-}
+import ./selection { Choice, End, Selection }
 
 pub view GrantCard(id: Text, outline: Outline) {
-  var seen = outline
-  var choice = Choice {}
+  var work = Selection(outline)
   var whereabouts = ""
-  live is_outdated = @seen.serial != outline.serial
+  live is_outdated = @work.seen.serial != outline.serial
 
-  // Until the numbering changes, the form takes in leaves that are added, and new opening words.
   task keep_up {
     restart on outline
 
-    if not @is_outdated { @seen = outline }
+    @work.keep_up(outline)
   }
 
   fn look_again() {
-    @whereabouts = where_it_went(@choice, @seen, outline) else ""
-    (@seen, @choice) = (outline, Choice {})
+    @whereabouts = where_it_went(@work, outline) else ""
+    @work.look_again(outline)
   }
 
   <div class="card stack">
@@ -54,7 +33,7 @@ pub view GrantCard(id: Text, outline: Outline) {
     if @is_outdated {
       <div class="alert warning outdated" role="alert">
         <p>
-          "This form shows numbering {@seen.serial}, but the volume is now in numbering {outline.serial}. The same numbers may mean other leaves."
+          "This form shows numbering {@work.seen.serial}, but the volume is now in numbering {outline.serial}. The same numbers may mean other leaves."
         </p>
         <button type="button" on.click={look_again()}>"Look again"</button>
       </div>
@@ -62,27 +41,22 @@ pub view GrantCard(id: Text, outline: Outline) {
       <p class="alert" role="status">{@whereabouts}</p>
     }
     <GrantForm
-      key={@seen.serial}
+      key={@work.seen.serial}
       id={id}
-      outline={@seen}
-      choice={edit @choice}
-      on.grant={(@choice, @whereabouts) = (Choice {}, "")}
+      work={edit @work}
+      on.grant={(@work.choice, @whereabouts) = (Choice {}, "")}
     />
   </div>
 }
 
-view GrantForm(id: Text, outline: Outline, edit choice: Choice, on.grant) {
-  live chosen: List<Range> = if @choice.range() is some(range) and range.fits(outline.leaves.size) {
-    [range]
-  } else {
-    []
-  }
+// This isn't given the latest outline, so it can only draw the one whose serial it sends.
+view GrantForm(id: Text, edit work: Selection, on.grant) {
+  live chosen: List<Range> = if @work.chosen() is some(range) { [range] } else { [] }
 
   action give(scholar_id: Text, last_day: time.Date?) {
     skip if running
 
-    asked = @choice.range() else return
-    _ = await Server.granting.give(id, outline.serial, scholar_id, asked, last_day)
+    asked = await @work.grant(id, scholar_id, last_day) else return
     toasts.show("Granted {asked.label()}.", kind: :success)
     await on.grant()
   }
@@ -93,14 +67,14 @@ view GrantForm(id: Text, outline: Outline, edit choice: Choice, on.grant) {
     <div class="stack close">
       <p class="muted">"Click the first page and then the last, or type them in below."</p>
       <PageMap
-        leaf_count={outline.leaves.size}
+        leaf_count={@work.seen.leaves.size}
         ranges={@chosen}
-        current={if @choice.range() is none { @choice.first.folio() } else { none }}
-        on.pick={@choice = @choice.after_click(value)}
+        current={if @work.choice.range() is none { @work.choice.first.folio() } else { none }}
+        on.pick={@work.choice = @work.choice.after_click(value)}
       />
     </div>
-    <EndFields label="From" end={edit @choice.first} outline={outline}/>
-    <EndFields label="Through" end={edit @choice.last} outline={outline}/>
+    <EndFields label="From" end={edit @work.choice.first} outline={@work.seen}/>
+    <EndFields label="Through" end={edit @work.choice.last} outline={@work.seen}/>
     <Field label="Last day (optional)" name="last_day" type="date"/>
     <div class="row">
       if not @chosen.is_empty() { <RangeSummary ranges={@chosen}/> }
@@ -109,11 +83,8 @@ view GrantForm(id: Text, outline: Outline, edit choice: Choice, on.grant) {
   </form>
 }
 
-fn where_it_went(choice: Choice, earlier: Outline, current: Outline) -> Text? {
-  range = try choice.range()
-  if not range.fits(earlier.leaves.size) { return none }
-  pages = Set.of(pages_in(earlier.leaves.map(leaf => leaf.id), range))
-  ranges = ranges_of(current.leaves.map(leaf => leaf.id), pages)
+fn where_it_went(work: Selection, latest: Outline) -> Text? {
+  (range, ranges) = (try work.chosen(), work.found_in(latest))
   if ranges.is_empty() { return "The leaves of {range.label()} have been taken out." }
   "What you had chosen as {range.label()} is now {label_all(ranges)}."
 }

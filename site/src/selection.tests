@@ -1,0 +1,29 @@
+import ../../share/foliation { LeafId, back, front, label_all, span }
+import ../../src/leaves { Leaf }
+
+pub fn outline_of(serial: Int, ids: [LeafId]) -> Outline {
+  Outline { serial, leaves: ids.map(id => Leaf { id, front: "", back: "", is_in_use: false }) }
+}
+
+// 2v–3r of three leaves, in numbering 1.
+fn sample() -> Selection {
+  var work = Selection(outline_of(1, [1, 2, 3]))
+  work.choice = work.choice.after_click(back(2)).after_click(front(3))
+  work
+}
+
+test "a form keeps its numbering and its choice until the curator looks again" {
+  var work = sample()
+  (longer, renumbered) = (outline_of(1, [1, 2, 3, 4]), outline_of(2, [4, 1, 2, 3]))
+  work.keep_up(longer)
+  work.keep_up(renumbered)
+  expect work.seen == longer and work.chosen() == span(back(2), front(3))
+  work.look_again(renumbered)
+  expect work.seen == renumbered and work.chosen() is none
+}
+
+test "a choice is found wherever its leaves have gone, unless they were taken out" {
+  expect label_all(sample().found_in(outline_of(2, [3, 2, 1]))) == "1r, 2v"
+  expect label_all(sample().found_in(outline_of(2, [1, 3]))) == "2r"
+  expect sample().found_in(outline_of(2, [1])).is_empty()
+}
