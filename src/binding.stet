@@ -40,20 +40,59 @@ export mutation rearrange(
   check_slots(proposal.slots, earlier)
   check_keeps_used_leaves(proposal.slots, earlier, db.leaves_in_use(id))
 
+  leaves = name_strays(proposal.slots, edit volume.last_leaf_id)
+  volume.numbering = Numbering { serial: earlier.serial + 1, leaves, reason, since: tx.now }
+  db.past_numberings.insert((id, earlier.serial), earlier)
+  db.volumes.put(id, volume)
+}
+
+// Returns the leaves' ids, giving each stray the one after `last_id`.
+fn name_strays(slots: [Slot], edit last_id: LeafId) -> List<LeafId> {
+  claim old last_id <= last_id and result.size == slots.size
+  claim fills(result, slots, old last_id, last_id)
+
   var leaves = List<LeafId>()
-  for slot in proposal.slots {
+  for at, slot in slots {
+    invariant old last_id <= last_id and leaves.size == at
+    invariant fills(leaves, slots, old last_id, last_id)
+
     match slot {
       :bound(leaf) => leaves.push(leaf)
       :stray(_) => {
-        volume.last_leaf_id += 1
-        leaves.push(volume.last_leaf_id)
+        last_id += 1
+        leaves.push(last_id)
       }
     }
   }
 
-  volume.numbering = Numbering { serial: earlier.serial + 1, leaves, reason, since: tx.now }
-  db.past_numberings.insert((id, earlier.serial), earlier)
-  db.volumes.put(id, volume)
+  leaves
+}
+
+// Each leaf is in its slot, and each stray has an id of its own, which is above `used`.
+spec fn fills(leaves: [LeafId], slots: [Slot], used: LeafId, latest: LeafId) -> Bool {
+  leaves.size <= slots.size and every at in 0..leaves.size {
+    match slots[at] {
+      :bound(leaf) => leaves[at] == leaf
+      :stray(_) => used < leaves[at] <= latest and every earlier in 0..at {
+        if slots[earlier] is :stray(_) { leaves[earlier] < leaves[at] }
+      }
+    }
+  }
+}
+
+// It's within the limits, differs from the current order, and neither invents nor repeats a leaf.
+spec fn is_new_order(slots: [Slot], leaves: [LeafId]) -> Bool {
+  1 <= slots.size <= 2_000
+    and slots != leaves.map(leaf => Slot.bound(leaf))
+    and has_only_once(slots, leaves)
+}
+
+spec fn has_only_once(slots: [Slot], leaves: [LeafId]) -> Bool {
+  every at in 0..slots.size {
+    if slots[at] is :bound(leaf) {
+      leaves.has(leaf) and every earlier in 0..at { slots[earlier] != slots[at] }
+    }
+  }
 }
 
 fn check_is_current(proposal: Proposal, current: Numbering) {
@@ -65,13 +104,20 @@ fn check_is_current(proposal: Proposal, current: Numbering) {
 }
 
 fn check_slots(slots: [Slot], current: Numbering) {
+  claim succeeds == is_new_order(slots, current.leaves)
+
   if not (1 <= slots.size <= max_leaves) { fail calls.invalid("A volume has 1 to 2,000 leaves.") }
   if slots == current.leaves.map(leaf => Slot.bound(leaf)) {
     fail calls.invalid("The leaves are already in that order.")
   }
 
   var unplaced = Set.of(current.leaves)
-  for slot in slots {
+  for at, slot in slots {
+    invariant has_only_once(slots[..at], current.leaves)
+    invariant every leaf: LeafId {
+      unplaced.has(leaf) == (current.leaves.has(leaf) and not slots[..at].has(:bound(leaf)))
+    }
+
     :bound(leaf) = slot else continue
     if not unplaced.has(leaf) {
       fail calls.invalid("That order repeats a leaf, or has one that isn't in this volume.")
@@ -82,6 +128,10 @@ fn check_slots(slots: [Slot], current: Numbering) {
 }
 
 fn check_keeps_used_leaves(slots: [Slot], current: Numbering, in_use: Set<LeafId>) {
+  claim succeeds == every leaf in current.leaves {
+    if in_use.has(leaf) { slots.has(:bound(leaf)) }
+  }
+
   kept = Set.of(slots)
   for at, leaf in current.leaves {
     if in_use.has(leaf) and not kept.has(:bound(leaf)) {

@@ -1,7 +1,7 @@
 // One scholar's permission to read some pages of one volume.
 import time
 import server/store
-import ../share/foliation { Page, Range }
+import ../share/foliation { LeafId, Page, Range }
 
 // What was granted, which never changes. Only `pages` says what may be read. `range` and `serial`
 // are a record of how the curator wrote it, and in which numbering.
@@ -13,6 +13,15 @@ pub data Terms {
   serial: Int,
   last_day: time.Date?,
   granted: Signature,
+}
+
+// A leaf comes twice if both of its sides were granted.
+pub fn Terms.leaves(self) -> List<LeafId> {
+  claim every leaf: LeafId {
+    result.has(leaf) == (any page in @pages { page.leaf == leaf })
+  }
+
+  @pages.map(page => page.leaf)
 }
 
 pub data Signature { curator_id: Text, at: Moment }
@@ -32,6 +41,10 @@ pub spec fn Grant.opens(self, volume_id: Str, page: Page, today: time.Date) -> B
     and @terms.pages.has(page)
     and @revoked is none
     and if @terms.last_day is some(last_day) { today <= last_day }
+}
+
+pub spec fn Grant.names(self, leaf: LeafId) -> Bool {
+  any page in @terms.pages { page.leaf == leaf }
 }
 
 pub data GrantIndexes { scholar: store.Index<Text>, volume: store.Index<Text> }

@@ -50,23 +50,31 @@ fn numberings_are_kept(before: State, after: State) -> Bool {
     })
 }
 
-fn used_leaves_stay(before: State, after: State) -> Bool {
-  after.volumes.all_changes(before.volumes, (id, _, volume) => {
-    bound = Set.of(volume?.numbering.leaves else [])
-    after.leaves_in_use(id).all(leaf => bound.has(leaf))
+fn volumes_stay_sound(before: State, after: State) -> Bool {
+  after.volumes.all_changes(before.volumes, (_, _, new_volume) => {
+    volume = new_volume else return true
+    has_sound_leaves(volume)
   })
 }
 
+// A new grant's leaves are covered by `new_grants_match_their_ranges`.
+fn used_leaves_stay(before: State, after: State) -> Bool {
+  after.volumes.all_changes(
+    before.volumes,
+    (id, _, _) => after.binds_all(id, after.leaves_in_use(id)),
+  )
+    and after.transcriptions.all_changes(before.transcriptions, ((id, leaf), _, text) => {
+      text is none or after.binds(id, leaf)
+    })
+}
+
 // A leaf that got an earlier one's id would take its place in the table of old and new numbers.
-fn leaves_are_distinct(before: State, after: State) -> Bool {
+fn new_leaves_get_new_ids(before: State, after: State) -> Bool {
   after.volumes.all_changes(before.volumes, (_, old_volume, new_volume) => {
     volume = new_volume else return true
-    leaves = volume.numbering.leaves
     known = Set.of(old_volume?.numbering.leaves else [])
     last_id = old_volume?.last_leaf_id else 0
-    1 <= leaves.size <= max_leaves
-      and Set.of(leaves).size == leaves.size
-      and last_id <= volume.last_leaf_id
-      and leaves.all(leaf => known.has(leaf) or last_id < leaf <= volume.last_leaf_id)
+    last_id <= volume.last_leaf_id
+      and volume.numbering.leaves.all(leaf => known.has(leaf) or last_id < leaf)
   })
 }

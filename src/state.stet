@@ -1,5 +1,6 @@
 // What the server saves, and the rules that it follows. Rows are held in memory, and each change is
 // synced to a log on disk before the reply is sent.
+part invariants
 part rules
 
 import fields
@@ -113,20 +114,55 @@ pub State is saved_state.Stored {
     )
     proved require history_stays
 
-    tx.guard_rule("a leaf that's in use stays in its volume", used_leaves_stay(before, after))
-    tx.guard_rule(
-      "each leaf has one place, and an id of its own",
-      leaves_are_distinct(before, after),
+    leaves_stay = used_leaves_stay(before, after)
+    tx.guard_rule("a leaf that's in use stays in its volume", leaves_stay)
+
+    are_distinct = volumes_stay_sound(before, after) and new_leaves_get_new_ids(before, after)
+    tx.guard_rule("each leaf has one place, and an id of its own", are_distinct)
+
+    // The State is always valid, so neither of those two guards ever stops a route or a job.
+    if not tx.skips_proof {
+      proved require if before.is_valid() { after.is_valid() }
+      proved require if before.is_valid() { leaves_stay }
+      proved require if before.is_valid() { are_distinct }
+    }
+  }
+
+  // A release starts from an empty `before`, and is refused unless the rows that it finds are
+  // valid.
+  fn invariants(before: State, after: State, edit checks: saved_state.Checks) {
+    checks.guard_rule(
+      "no leaf is in a volume twice, and each that's in use is in its volume",
+      before.volumes.size() > 0 or after.has_valid_rows(),
     )
+    proved require if before.is_valid() and checks.have_passed() { after.is_valid() }
   }
 }
 
 // The leaves of a volume that are transcribed, or have ever been granted.
 pub fn State.leaves_in_use(self, volume_id: Str) -> Set<LeafId> {
-  var leaves = Set<LeafId>()
-  for (_, leaf) in @transcriptions.all().under(volume_id).keys() { leaves.add(leaf) }
-  for saved in @grants.all_with_key(it => it.volume, volume_id).values() {
-    for page in saved.terms.pages { leaves.add(page.leaf) }
+  claim every leaf: LeafId { result.has(leaf) == @is_in_use(volume_id, leaf) }
+
+  var leaves = Set.of(@transcriptions.all().under(volume_id).keys().map(((_, leaf)) => leaf))
+  grants = @grants.all_with_key(it => it.volume, volume_id).to_list()
+  prove every (id, saved) in grants {
+    @grants.row(id) == saved and saved.terms.volume_id == volume_id
+  }
+
+  prove every id: Text {
+    if @grants.row(id) is some(saved) and saved.terms.volume_id == volume_id {
+      grants.has((id, saved))
+    }
+  }
+
+  for done, (_, saved) in grants {
+    invariant every leaf: LeafId {
+      leaves.has(leaf)
+        == (@transcriptions.row((volume_id, leaf)) is not none
+          or any i in 0..done { grants[i].1.names(leaf) })
+    }
+
+    leaves.extend(saved.terms.leaves())
   }
 
   leaves

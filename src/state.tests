@@ -130,3 +130,23 @@ test "no leaf is bound twice, or given an earlier leaf's id" {
   expect not is_allowed(:curator, db => renumber(edit db, [1, 1, 2, 3, 4]))
   expect not is_allowed(:curator, db => renumber(edit db, [1, 5, 2, 3, 4]))
 }
+
+test "a text can't be saved for a leaf that isn't in the volume" {
+  (id, leaf) = each(("optics", 5), ("optics", 6), ("algebra", 1))
+  expect not is_allowed(:curator, db => db.transcriptions.put((id, leaf), written("On mirrors")))
+}
+
+test "a leaf can't have an id that's still to be given out" {
+  expect not is_allowed(:curator, db => {
+    db.volumes.put("optics", Volume { ..volume_of(2, [1, 2, 3, 4, 6]), last_leaf_id: 5 })
+  })
+}
+
+test "a start's test of the rows finds a leaf that's repeated, or in use and missing" {
+  expect sample_state().has_valid_rows()
+  for leaves in [[1, 2, 3, 3], [1, 2, 4, 5], [1, 3, 4, 5]] {
+    var damaged = sample_state()
+    damaged.volumes.put("optics", volume_of(2, leaves))
+    expect not damaged.has_valid_rows()
+  }
+}
