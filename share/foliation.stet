@@ -33,6 +33,8 @@ spec fn place(folio: Folio) -> Int {
 
 // Whether the range runs forward, and lies inside a volume of this many leaves.
 pub fn Range.fits(self, leaf_count: Int) -> Bool {
+  claim result == (0 <= place(@first) <= place(@last) < 2 * leaf_count)
+
   1 <= @first.number and @last.number <= leaf_count and not @last.is_before(@first)
 }
 

@@ -8,6 +8,13 @@ import ../share/foliation { Folio, LeafId, Page, Range, covers, page_at, ranges_
 import ./grant { Grant }
 import ./state { State, Transcription, Volume }
 
+// What's written on a page. Claims compare the code with this, so it doesn't call `unlock`.
+pub spec fn text_on(db: State, volume_id: Str, page: Page) -> Text {
+  stored = db.transcriptions.row((volume_id, page.leaf)) else return ""
+  leaf = stored.read(private_rows.read_as(volume_id)) else return ""
+  if page.side is :front { leaf.front } else { leaf.back }
+}
+
 // ## Curators
 
 pub fn volume(db: State, _: Staff, id: Str) -> Volume {

@@ -34,6 +34,19 @@ export mutation rearrange(
       == may_read(old db, scholar_id, volume_id, page, day)
   }
 
+  claim succeeds == is_acceptable(old db, id, proposal)
+
+  // What's saved is the order that was proposed, and no other volume changes.
+  claim if succeeds {
+    (old db).volumes.row(id) is some(was)
+      and db.volumes.row(id) is some(now)
+      and now.numbering.leaves.size == proposal.slots.size
+      and fills(now.numbering.leaves, proposal.slots, was.last_leaf_id, now.last_leaf_id)
+      and (now.numbering.serial == proposal.serial + 1 and now.numbering.reason == reason)
+      and now.details == was.details
+      and db.volumes.differs_only_at((old db).volumes, id)
+  }
+
   var volume = access.volume(db, staff, id)
   earlier = copy volume.numbering
   check_is_current(proposal, earlier)
@@ -44,6 +57,16 @@ export mutation rearrange(
   volume.numbering = Numbering { serial: earlier.serial + 1, leaves, reason, since: tx.now }
   db.past_numberings.insert((id, earlier.serial), earlier)
   db.volumes.put(id, volume)
+}
+
+// It was begun from the volume as it is now, and keeps each leaf that's in use.
+spec fn is_acceptable(db: State, id: Str, proposal: Proposal) -> Bool {
+  db.volumes.row(id)?.numbering is some(current)
+    and (proposal.serial == current.serial and proposal.leaf_count == current.leaves.size)
+    and is_new_order(proposal.slots, current.leaves)
+    and every leaf in current.leaves {
+      if db.is_in_use(id, leaf) { proposal.slots.has(:bound(leaf)) }
+    }
 }
 
 // Returns the leaves' ids, giving each stray the one after `last_id`.

@@ -2,9 +2,9 @@
 import calls
 import time
 import server/backend { Now, Staff, Tx }
-import ../share/foliation { Range, pages_in, ranges_of }
+import ../share/foliation { Page, Range, pages_in, ranges_of, reaches }
 import ../share/numbering { Numbering }
-import ./access
+import ./access { may_read }
 import ./account
 import ./cairo
 import ./grant { Grant, Signature, Terms }
@@ -95,6 +95,28 @@ export mutation give(
 
   claim if (old db).volumes.row(id)?.numbering.serial != serial { fails }
 
+  // It's refused for no other reasons than these.
+  claim succeeds
+    == ((old db).volumes.row(id)?.numbering is some(order)
+      and order.serial == serial
+      and range.fits(order.leaves.size)
+      and (old tx.members).get(scholar_id) is some(member)
+      and (member.role == Role.scholar.rank() and not member.disabled)
+      and if last_day is some(day) { cairo.date_at(old tx.now) <= day })
+
+  // The scholar gains the range's pages until its last day, and nobody gains or loses any other.
+  claim if succeeds {
+    every anyone: Text, volume_id: Text, page: Page, day: time.Date {
+      may_read(db, anyone, volume_id, page, day)
+        == (may_read(old db, anyone, volume_id, page, day)
+          or (anyone == scholar_id
+            and volume_id == id
+            and db.volumes.row(id) is some(volume)
+            and reaches([range], volume.numbering.leaves, page)
+            and day <= (last_day else day)))
+    }
+  }
+
   current = access.volume(db, staff, id).numbering
   check_range(range, serial, current)
   check_scholar(tx, scholar_id)
@@ -145,6 +167,18 @@ fn check_scholar(tx: Tx, scholar_id: Str) {
 // A grant never changes, so its id says all that the curator saw. If two revoke it, the first
 // stands.
 export mutation revoke(staff: Staff, edit db: State, edit tx: Tx, id: Text) {
+  claim succeeds == ((old db).grants.row(id) is not none)
+  claim if (old db).grants.row(id) is some(was) {
+    db.grants.row(id) == Grant {
+      terms: was.terms,
+      revoked: was.revoked else Signature { curator_id: tx.user_id, at: tx.now },
+    }
+  }
+
+  claim every other: Text {
+    other == id or db.grants.row(other) == (old db).grants.row(other)
+  }
+
   mark_revoked(edit db, staff, tx, id)
 }
 

@@ -3,15 +3,20 @@
 import calls { Edit }
 import server/backend { Staff }
 import server/private_rows { Private }
-import ../share/foliation { LeafId }
+import ../share/foliation { LeafId, Page }
 import ../share/numbering { max_leaves }
-import ./access
+import ./access { text_on }
 import ./excerpts
 import ./state { PageText, State, Transcription, Volume }
 
 pub data Sides { front: PageText = "", back: PageText = "" }
 
 fn Sides.new(saved: Transcription) -> Sides { Sides { front: saved.front, back: saved.back } }
+
+spec fn Sides.are_on(self, db: State, id: Str, leaf: LeafId) -> Bool {
+  @front == text_on(db, id, Page { leaf, side: :front })
+    and @back == text_on(db, id, Page { leaf, side: :back })
+}
 
 // `front` and `back` are each side's opening words.
 pub data Leaf { key id: LeafId, front: Text, back: Text, is_in_use: Bool }
@@ -38,6 +43,8 @@ export query outline(staff: Staff, db: State, id: Text) -> Outline {
 }
 
 export query open(staff: Staff, db: State, id: Text, leaf: LeafId) -> OpenLeaf {
+  claim if succeeds { result.text.are_on(db, id, leaf) }
+
   volume = access.volume(db, staff, id)
   number = number_in(volume, leaf)
   OpenLeaf {
@@ -55,6 +62,23 @@ export mutation transcribe(
   leaf: LeafId,
   change: Edit<Sides>,
 ) -> Sides {
+  // Each side gets what was typed for it, and a leaf with only spaces on it becomes blank.
+  claim if succeeds { result.are_on(db, id, leaf) }
+  claim every was: Sides {
+    if was.are_on(old db, id, leaf) and (old db).is_bound(id, leaf) {
+      if change.over(was) returns typed {
+        succeeds
+          and result
+            == (if typed.front.is_blank() and typed.back.is_blank() { Sides {} } else { typed })
+      }
+    }
+  }
+
+  claim every volume_id: Text, page: Page {
+    (volume_id == id and page.leaf == leaf)
+      or text_on(db, volume_id, page) == text_on(old db, volume_id, page)
+  }
+
   _ = number_in(access.volume(db, staff, id), leaf)
   text = change.over(Sides(access.transcription(db, staff, id, leaf)))
   if text.front.is_blank() and text.back.is_blank() {
@@ -72,6 +96,12 @@ export mutation transcribe(
 
 // Adds a blank leaf at the end. No leaf's number changes, so this isn't a new numbering.
 export mutation append(staff: Staff, edit db: State, id: Text) -> LeafId {
+  claim if succeeds {
+    (old db).volumes.row(id)?.numbering is some(was)
+      and db.volumes.row(id)?.numbering is some(now)
+      and (now.serial == was.serial and now.leaves == was.leaves + [result])
+  }
+
   var volume = access.volume(db, staff, id)
   if volume.numbering.leaves.size >= max_leaves {
     fail calls.invalid("A volume can't have more than 2,000 leaves.")

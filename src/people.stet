@@ -75,6 +75,12 @@ Invitation is backend.Change {
 
 // Removes someone who hasn't accepted, which ends their link and frees their address.
 export mutation withdraw(staff: Staff, edit db: State, edit tx: Tx, id: Text) {
+  claim every grant_id: Text {
+    if (old db).grants.row(grant_id) is some(saved) and saved.terms.scholar_id != id {
+      db.grants.row(grant_id) == saved
+    }
+  }
+
   members.withdraw_invitation(edit tx, id, members.as_staff(staff), database)
   grants = access.grants_to(db, id)
   for (grant_id, _) in grants { granting.mark_revoked(edit db, staff, tx, grant_id) }
