@@ -54,6 +54,11 @@ pub spec fn may_read(
   }
 }
 
+pub spec fn may_enter(db: State, scholar_id: Str, volume_id: Str, today: time.Date) -> Bool {
+  db.volumes.row(volume_id) is not none
+    and any page: Page { may_read(db, scholar_id, volume_id, page, today) }
+}
+
 pub fn grants_to(db: State, scholar_id: Str) -> List<(Text, Grant)> {
   claim every (id, saved) in result {
     db.grants.row(id) == saved and saved.terms.scholar_id == scholar_id
@@ -128,6 +133,7 @@ pub fn pass_for(db: State, user: User, volume_id: Str, today: time.Date) -> Pass
 // Returns none if the pass isn't for that page.
 pub fn Pass.read(self, db: State, page: Page) -> Text? {
   claim (result is not none) == @pages.has(page)
+  claim if result is some(text) { text == text_on(db, @volume_id, page) }
 
   if not @pages.has(page) { return none }
   leaf = unlock(db, @volume_id, page.leaf)

@@ -3,7 +3,7 @@ import calls
 import server/backend { Now, User }
 import ../share/foliation { Folio, Page, Range, Side, covers, page_at, ranges_of }
 import ../share/numbering { Numbering }
-import ./access { may_read }
+import ./access { may_enter, may_read, text_on }
 import ./cairo
 import ./excerpts { Excerpt }
 import ./granting { ShownGrant }
@@ -52,6 +52,7 @@ pub data OpenVolume {
 }
 
 export query open_volume(user: User, db: State, now: Now, id: Text) -> OpenVolume {
+  claim succeeds == may_enter(db, user.id, id, cairo.date_at(now))
   claim if succeeds {
     every folio: Folio {
       covers(result.ranges, folio)
@@ -77,6 +78,7 @@ pub data OpenPage { page: Page, text: Text }
 // Opens the page that's wanted, or else the first that the scholar may read.
 export query open_page(user: User, db: State, now: Now, id: Text, wanted: Page?) -> OpenPage {
   claim if succeeds { may_read(db, user.id, id, result.page, cairo.date_at(now)) }
+  claim if succeeds { result.text == text_on(db, id, result.page) }
   claim if wanted is some(page)
       and db.volumes.row(id) is not none
       and may_read(db, user.id, id, page, cairo.date_at(now)) {
@@ -103,8 +105,17 @@ pub data Hit { page: Page, excerpt: Excerpt }
 
 // Gives each of the scholar's pages that has the words, in reading order.
 export query search(user: User, db: State, now: Now, id: Text, words: SearchWords) -> List<Hit> {
+  claim succeeds == may_enter(db, user.id, id, cairo.date_at(now))
   claim if succeeds {
     every hit in result { may_read(db, user.id, id, hit.page, cairo.date_at(now)) }
+  }
+
+  claim if succeeds {
+    db.volumes.row(id) is some(volume)
+      and result == volume.numbering.leaves.flat_map(leaf => {
+        hit_on(db, user, now, id, Page { leaf, side: :front }, words)
+          + hit_on(db, user, now, id, Page { leaf, side: :back }, words)
+      })
   }
 
   pass = access.pass_for(db, user, id, cairo.date_at(now))
@@ -118,4 +129,11 @@ export query search(user: User, db: State, now: Now, id: Text, words: SearchWord
   }
 
   hits
+}
+
+// What one page adds to a search: an excerpt of its own text if it's open, and otherwise nothing.
+pub spec fn hit_on(db: State, user: User, now: Now, id: Str, page: Page, words: Str) -> [Hit] {
+  if not may_read(db, user.id, id, page, cairo.date_at(now)) { return [] }
+  excerpt = excerpts.around(text_on(db, id, page), words) else return []
+  [Hit { page, excerpt }]
 }
