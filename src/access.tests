@@ -3,7 +3,7 @@ import server/access_test { Customer }
 import server/request_search
 import server/scenarios { TestClient, anonymous }
 import server/two_worlds
-import ../share/foliation { Page, back, front, span }
+import ../share/foliation { Page, Side, back, front, span }
 import ./account { joined, signed_in }
 import ./binding { proposal_for, rebind }
 import ./granting { Room, stray_after_five }
@@ -54,8 +54,11 @@ test "a scholar learns nothing of the pages beside theirs, or of a stray among t
     )
 
     expect room.sara.send(Server.reading.search(room.id, "saffron")).is_empty()
-    for page in [Page { leaf: 3, side: :back }, Page { leaf: 3, side: :front }] {
-      _ = room.sara.post_call(Server.reading.open_page(room.id, page))
+    _ = room.sara.post_call(Server.reading.open_page(room.id, none))
+    for leaf in 0..=12 {
+      for side in Side.all {
+        _ = room.sara.post_call(Server.reading.open_page(room.id, Page { leaf, side }))
+      }
     }
   })
 }
