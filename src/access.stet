@@ -4,7 +4,7 @@ import calls
 import time
 import server/backend { Staff, User }
 import server/private_rows
-import ../share/foliation { Folio, LeafId, Page, Range, covers, page_at, ranges_of }
+import ../share/foliation { Folio, LeafId, Page, Range, covers, page_at, ranges_of, reaches }
 import ./grant { Grant }
 import ./state { State, Transcription, Volume }
 
@@ -93,6 +93,54 @@ pub fn permitted_pages(db: State, scholar_id: Str, volume_id: Str, today: time.D
   pages
 }
 
+// Whether the ranges cover just what the scholar may read, in the volume's current numbering.
+pub spec fn are_their_ranges(
+  ranges: [Range],
+  db: State,
+  scholar_id: Str,
+  volume_id: Str,
+  today: time.Date,
+) -> Bool {
+  db.volumes.row(volume_id) is some(saved) and every folio: Folio {
+    covers(ranges, folio)
+      == (page_at(saved.numbering.leaves, folio) is some(page)
+        and may_read(db, scholar_id, volume_id, page, today))
+  }
+}
+
+// That goes folio by folio, so it would pass over a page whose leaf had left the volume. This goes
+// page by page: a scholar who turns through their ranges comes to each of theirs, and to none
+// twice.
+pub proof fn ranges_reach_each_page_once(
+  ranges: [Range],
+  db: State,
+  scholar_id: Str,
+  volume_id: Str,
+  leaves: [LeafId],
+  today: time.Date,
+) {
+  require db.is_valid() and db.volumes.row(volume_id)?.numbering.leaves == leaves
+  require are_their_ranges(ranges, db, scholar_id, volume_id, today)
+
+  claim every page: Page {
+    reaches(ranges, leaves, page) == may_read(db, scholar_id, volume_id, page, today)
+  }
+
+  claim every a: Folio, b: Folio {
+    if covers(ranges, a) and page_at(leaves, a) == page_at(leaves, b) { a == b }
+  }
+
+  prove every page: Page {
+    if may_read(db, scholar_id, volume_id, page, today) { reaches(ranges, leaves, page) }
+  } by {
+    prove db.is_in_use(volume_id, page.leaf)
+    prove leaves.has(page.leaf)
+    prove every at in 0..leaves.size {
+      if leaves[at] == page.leaf { covers(ranges, Folio { number: at + 1, side: page.side }) }
+    }
+  }
+}
+
 // Every screen gets a scholar's ranges from this.
 pub fn permitted_ranges(
   db: State,
@@ -107,14 +155,38 @@ pub fn permitted_ranges(
         and may_read(db, scholar_id, volume_id, page, today))
   }
 
+  claim if not result.is_empty() { may_enter(db, scholar_id, volume_id, today) }
+  claim if db.is_valid() and may_enter(db, scholar_id, volume_id, today) { not result.is_empty() }
+
   saved = db.volumes.get(volume_id) else return []
-  ranges_of(saved.numbering.leaves, permitted_pages(db, scholar_id, volume_id, today))
+  ranges = ranges_of(saved.numbering.leaves, permitted_pages(db, scholar_id, volume_id, today))
+  prove if ranges.size > 0 { covers(ranges, ranges[0].first) }
+  prove if db.is_valid() and may_enter(db, scholar_id, volume_id, today) { ranges.size > 0 } by {
+    ranges_reach_each_page_once(ranges, db, scholar_id, volume_id, saved.numbering.leaves, today)
+  }
+
+  ranges
 }
 
 // The volumes in which the user has ever had a grant.
 pub fn volumes_granted_to(db: State, user: User) -> List<(Text, Volume)> {
-  ids = Set.of(grants_to(db, user.id).map(((_, saved)) => copy saved.terms.volume_id))
-  db.volumes.get_all(ids.keys())
+  claim every (id, found) in result { db.volumes.row(id) == found }
+  claim every id: Text {
+    if db.grants.row(id)?.terms is some(terms)
+        and terms.scholar_id == user.id
+        and db.volumes.row(terms.volume_id) is some(found) {
+      result.has((terms.volume_id, found))
+    }
+  }
+
+  ids = Set.of(grants_to(db, user.id).map(((_, saved)) => copy saved.terms.volume_id)).keys()
+  prove every id: Text {
+    if db.grants.row(id)?.terms is some(terms) and terms.scholar_id == user.id {
+      ids.has(terms.volume_id)
+    }
+  }
+
+  db.volumes.get_all(ids)
 }
 
 // A scholar's admission to one volume. Only this module can make one.

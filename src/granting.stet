@@ -2,9 +2,9 @@
 import calls
 import time
 import server/backend { Now, Staff, Tx }
-import ../share/foliation { Page, Range, pages_in, ranges_of, reaches }
+import ../share/foliation { Folio, Page, Range, covers, page_at, pages_in, ranges_of, reaches }
 import ../share/numbering { Numbering }
-import ./access { may_read }
+import ./access { are_their_ranges, may_read }
 import ./account
 import ./cairo
 import ./grant { Grant, Signature, Terms }
@@ -33,6 +33,22 @@ pub data Reader { key id: Text, name: Text, ranges: List<Range>, grants: List<Sh
 pub data Register { numbering: Numbering, readers: List<Reader> }
 
 export query register(staff: Staff, db: State, now: Now, id: Text) -> Register {
+  claim succeeds == (db.volumes.row(id) is not none)
+  claim if succeeds { db.volumes.row(id)?.numbering == result.numbering }
+  claim if succeeds {
+    every listed in result.readers {
+      are_their_ranges(listed.ranges, db, listed.id, id, cairo.date_at(now))
+        and are_their_grants(listed.grants, db, listed.id, id, cairo.date_at(now))
+    }
+  }
+
+  // Nobody has a grant that the curators can't see.
+  claim every grant_id: Text {
+    if succeeds and db.grants.row(grant_id) is some(saved) and saved.terms.volume_id == id {
+      any listed in result.readers { listed.id == saved.terms.scholar_id }
+    }
+  }
+
   current = access.volume(db, staff, id).numbering
   today = cairo.date_at(now)
   readers =
@@ -48,6 +64,11 @@ pub fn reader(
   current: Numbering,
   today: time.Date,
 ) -> Reader {
+  proved require db.volumes.row(volume_id)?.numbering == current
+  claim result.id == scholar_id
+  claim are_their_ranges(result.ranges, db, scholar_id, volume_id, today)
+  claim are_their_grants(result.grants, db, scholar_id, volume_id, today)
+
   Reader {
     id: scholar_id,
     name: account.name_of(db, scholar_id),
@@ -58,7 +79,43 @@ pub fn reader(
   }
 }
 
+// Whether these are all of the scholar's grants in the volume, and nobody else's.
+pub spec fn are_their_grants(
+  grants: [ShownGrant],
+  db: State,
+  scholar_id: Str,
+  volume_id: Str,
+  today: time.Date,
+) -> Bool {
+  (every listed in grants {
+    db.grants.row(listed.id) is some(saved)
+      and (saved.terms.scholar_id == scholar_id and saved.terms.volume_id == volume_id)
+      and db.volumes.row(volume_id) is some(volume)
+      and listed.is_true_to(saved, volume.numbering, today)
+  })
+    and every id: Text {
+      if db.grants.row(id)?.terms is some(terms)
+          and terms.scholar_id == scholar_id
+          and terms.volume_id == volume_id {
+        any listed in grants { listed.id == id }
+      }
+    }
+}
+
+// Its ranges cover just the grant's pages, and it's shown as in force only while it opens them.
+spec fn ShownGrant.is_true_to(self, saved: Grant, current: Numbering, today: time.Date) -> Bool {
+  (every folio: Folio {
+    covers(@ranges, folio)
+      == (page_at(current.leaves, folio) is some(page) and saved.terms.pages.has(page))
+  })
+    and every page in saved.terms.pages {
+      saved.opens(saved.terms.volume_id, page, today) == (@status is :in_force)
+    }
+}
+
 fn shown(db: State, id: Str, saved: Grant, current: Numbering, today: time.Date) -> ShownGrant {
+  claim result.id == id and result.is_true_to(saved, current, today)
+
   ShownGrant {
     id,
     ranges: ranges_of(current.leaves, Set.of(saved.terms.pages)),

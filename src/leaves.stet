@@ -27,6 +27,13 @@ pub data Outline { serial: Int, leaves: List<Leaf> }
 pub data OpenLeaf { number: Int, previous: LeafId?, next: LeafId?, text: Sides }
 
 export query outline(staff: Staff, db: State, id: Text) -> Outline {
+  // The grant form and a plan both take this serial to stand for this order.
+  claim if succeeds {
+    db.volumes.row(id)?.numbering is some(order)
+      and result.serial == order.serial
+      and result.leaves.map(leaf => leaf.id) == order.leaves
+  }
+
   current = access.volume(db, staff, id).numbering
   in_use = db.leaves_in_use(id)
   leaves = current.leaves.map(leaf => {

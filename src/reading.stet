@@ -3,10 +3,10 @@ import calls
 import server/backend { Now, User }
 import ../share/foliation { Folio, Page, Range, Side, covers, page_at, ranges_of }
 import ../share/numbering { Numbering }
-import ./access { may_enter, may_read, text_on }
+import ./access { are_their_ranges, may_enter, may_read, text_on }
 import ./cairo
 import ./excerpts { Excerpt }
-import ./granting { ShownGrant }
+import ./granting { ShownGrant, are_their_grants }
 import ./state { State }
 import ./volumes { Details }
 
@@ -18,12 +18,35 @@ pub data ShelvedVolume {
   ranges: List<Range>,
 }
 
+spec fn ShelvedVolume.is_true_to(self, db: State, user: User, now: Now) -> Bool {
+  may_enter(db, user.id, @id, cairo.date_at(now))
+    and are_their_ranges(@ranges, db, user.id, @id, cairo.date_at(now))
+    and db.volumes.row(@id)?.numbering.serial == @serial
+}
+
 // `ended` has the titles of the volumes in which all of their grants have expired or been revoked.
 pub data Shelf { open: List<ShelvedVolume> = [], ended: List<Text> = [] }
 
 export query shelf(user: User, db: State, now: Now) -> Shelf {
+  claim succeeds and every shelved in result.open { shelved.is_true_to(db, user, now) }
+
+  // It leaves out no volume in which they may read something.
+  claim every id: Text {
+    if db.is_valid() and may_enter(db, user.id, id, cairo.date_at(now)) {
+      succeeds and any shelved in result.open { shelved.id == id }
+    }
+  }
+
   var mine = Shelf {}
-  for (id, volume) in access.volumes_granted_to(db, user) {
+  granted = access.volumes_granted_to(db, user)
+  for done, (id, volume) in granted {
+    invariant every shelved in mine.open { shelved.is_true_to(db, user, now) }
+    invariant every i in 0..done {
+      if db.is_valid() and may_enter(db, user.id, granted[i].0, cairo.date_at(now)) {
+        any shelved in mine.open { shelved.id == granted[i].0 }
+      }
+    }
+
     Numbering { serial, leaves, .. } = volume.numbering
     ranges = access.permitted_ranges(db, user.id, id, cairo.date_at(now))
     if ranges.is_empty() {
@@ -59,6 +82,11 @@ export query open_volume(user: User, db: State, now: Now, id: Text) -> OpenVolum
         == (page_at(result.numbering.leaves, folio) is some(page)
           and may_read(db, user.id, id, page, cairo.date_at(now)))
     }
+  }
+
+  claim if succeeds { db.volumes.row(id)?.numbering == result.numbering }
+  claim if succeeds {
+    are_their_grants(result.grants, db, user.id, id, cairo.date_at(now))
   }
 
   today = cairo.date_at(now)
