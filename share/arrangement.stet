@@ -1,5 +1,5 @@
 // An order of leaves that a curator is proposing.
-import ./foliation { LeafId }
+import ./foliation { Folio, LeafId, Page, Range, covers, pages_in_all, ranges_of, reaches }
 
 // A stray has no id until it's saved. Its number only tells it from the proposal's other strays.
 pub type Slot = bound(LeafId) | stray(Int)
@@ -20,4 +20,26 @@ pub fn move_run(slots: [Slot], first: Int, last: Int, after: Int) -> List<Slot>?
 
 fn swap_runs(slots: [Slot], start: Int, middle: Int, end: Int) -> List<Slot> {
   slots[..start] + slots[middle..end] + slots[start..middle] + slots[end..]
+}
+
+// What some ranges of the current order would become in the proposed one. Returns none if that
+// leaves out any of their leaves.
+pub fn preview(slots: [Slot], ranges: [Range], current: [LeafId]) -> List<Range>? {
+  claim (result is not none) == every page: Page {
+    if reaches(ranges, current, page) { slots.has(:bound(page.leaf)) }
+  }
+
+  claim if result is some(rewritten) {
+    every folio: Folio {
+      covers(rewritten, folio)
+        == (1 <= folio.number <= slots.size
+          and slots[folio.number - 1] is :bound(leaf)
+          and reaches(ranges, current, Page { leaf, side: folio.side }))
+    }
+  }
+
+  (pages, kept) = (pages_in_all(current, ranges), Set.of(slots))
+  if not pages.all(page => kept.has(:bound(page.leaf))) { return none }
+  unused_id = (current.max() else 0) + 1
+  ranges_of(slots.map(slot => if slot is :bound(leaf) { leaf } else { unused_id }), pages)
 }

@@ -1,3 +1,5 @@
+import ./foliation { back, front, label_all, span }
+
 // Here 0 stands for a stray.
 pub fn slots_of(leaves: [LeafId]) -> List<Slot> {
   leaves.map(leaf => if leaf == 0 { Slot.stray(1) } else { Slot.bound(leaf) })
@@ -15,4 +17,10 @@ test "a run can't be backward, outside the volume, or moved into itself" {
   (first, last, after) =
     each((3, 2, 5), (0, 2, 5), (5, 7, 1), (1, 2, 7), (2, 4, 2), (2, 4, 4), (2, 4, -1))
   expect move_run(slots_of([1, 2, 3, 4, 5, 6]), first, last, after) is none
+}
+
+test "a preview splits a range at a stray, and is none if the range would lose a leaf" {
+  (granted, four) = ([span(back(1), front(3))], [1, 2, 3, 4])
+  expect preview(slots_of([3, 1, 0, 2]), granted, four).map(it => label_all(it)) == "1r, 2v, 4r–4v"
+  expect preview(slots_of([1, 2, 4]), granted, four) is none
 }

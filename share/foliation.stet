@@ -67,6 +67,14 @@ pub fn pages_in(leaves: [LeafId], range: Range) -> List<Page> {
   pages
 }
 
+pub fn pages_in_all(leaves: [LeafId], ranges: [Range]) -> Set<Page> {
+  claim every page: Page { result.has(page) == reaches(ranges, leaves, page) }
+
+  var pages = Set<Page>()
+  for range in ranges { pages.extend(pages_in(leaves, range)) }
+  pages
+}
+
 // Writes a set of pages as ranges, in the numbers that this order gives them.
 pub fn ranges_of(leaves: [LeafId], pages: Set<Page>) -> List<Range> {
   // The ranges cover these pages, and nothing else.
@@ -99,14 +107,7 @@ pub fn rewrite(ranges: [Range], earlier: [LeafId], later: [LeafId]) -> List<Rang
       == (page_at(later, folio) is some(page) and reaches(ranges, earlier, page))
   }
 
-  var pages = Set<Page>()
-  for done, range in ranges {
-    invariant every page: Page { pages.has(page) == reaches(ranges[..done], earlier, page) }
-
-    pages.extend(pages_in(earlier, range))
-  }
-
-  ranges_of(later, pages)
+  ranges_of(later, pages_in_all(earlier, ranges))
 }
 
 // Adds a folio that comes after all of the ranges, to the last of them if it can.

@@ -184,3 +184,23 @@ test "a plan isn't saved over a colleague's rearrangement" with test_tabs {
     expect tab.texts(css(".opening"))[4..7] == ["front of E", "Blank", "front of F"]
   })
 }
+
+test "a plan that leaves out a leaf that has since been granted promises nobody their pages"
+    with test_tabs {
+  play(() => {
+    room = Room()
+    _ = room.curator.send(Server.leaves.append(room.id))
+    tab = room.curator.open_tab("/volumes/{room.id}/order")
+    tab.click("Take out leaf 11")
+    room.give(span(front(10), back(11)))
+    wait(3s)
+    expect tab.texts(css(".effects p")) == []
+    expect tab.is_visible(
+      "This order leaves out a leaf that has been granted, so it can't be saved."
+    )
+    tab.type("Reason, which scholars will see", "Miscounted")
+    tab.click("Save the new order")
+    expect tab.has_text(css("main"), "Leaf 11 has been transcribed or granted")
+    expect room.saras_ranges() == "10r–11v"
+  })
+}

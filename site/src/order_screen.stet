@@ -4,8 +4,8 @@ import icons { Icon }
 import router
 import extra/sortable { Sortable }
 import widgets/toasts
-import ../../share/arrangement { move_run }
-import ../../share/foliation { label_all, pages_in, ranges_of }
+import ../../share/arrangement { move_run, preview }
+import ../../share/foliation { label_all }
 import ../../share/numbering { Reason }
 import ../../src/binding
 import ../../src/granting { Register }
@@ -163,14 +163,20 @@ view StrayForm(edit work: Plan) {
 }
 
 view EffectOnScholars(work: Plan, register: Register) {
-  live readers = register.readers.filter(reader => not reader.ranges.is_empty())
+  live effects = register.readers
+    .filter(reader => not reader.ranges.is_empty())
+    .map(reader => (copy reader, preview(work.slots, reader.ranges, register.numbering.leaves)))
 
-  if not @readers.is_empty() {
+  // A colleague may have granted a leaf since this plan was begun.
+  if @effects.any(((_, previewed)) => previewed is none) {
+    <p class="alert warning" role="alert">
+      "This order leaves out a leaf that has been granted, so it can't be saved."
+    </p>
+  } else if not @effects.is_empty() {
     <p>"Each scholar keeps the same pages, by these numbers:"</p>
     <ul class="list effects">
-      for reader in @readers {
-        pages = Set.of(reader.ranges.flat_map(range => pages_in(register.numbering.leaves, range)))
-        rewritten = ranges_of(work.leaf_ids(), pages)
+      for (reader, previewed) in @effects key reader.id {
+        rewritten = previewed else continue
         <li>
           <div>
             <bdi>{reader.name}</bdi>

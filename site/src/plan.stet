@@ -1,6 +1,5 @@
 // A new order that a curator is working on, and hasn't saved.
 import ../../share/arrangement { Slot }
-import ../../share/foliation { LeafId }
 import ../../src/binding { Proposal }
 import ../../src/leaves { Outline }
 
@@ -40,14 +39,6 @@ pub fn Plan.planned_leaves(self) -> List<PlannedLeaf> {
     leaf = @base.leaves[place]
     opening = if leaf.front.is_empty() { leaf.back } else { leaf.front }
     PlannedLeaf { slot, number, was: place + 1, opening, is_in_use: leaf.is_in_use }
-  })
-}
-
-// Strays get negative ids here, which no grant has.
-pub fn Plan.leaf_ids(self) -> List<LeafId> {
-  @slots.map(slot => match slot {
-    :bound(leaf) => leaf
-    :stray(number) => -number
   })
 }
 
