@@ -2,10 +2,10 @@
 import calls
 import time
 import server/backend { Staff, Tx }
-import ../share/arrangement { Slot }
+import ../share/arrangement { Slot, preview }
 import ../share/foliation { LeafId, Page }
 import ../share/numbering { Numbering, Reason, max_leaves }
-import ./access { may_read }
+import ./access { are_their_ranges, may_read }
 import ./state { State }
 
 pub data History { past: List<Numbering>, current: Numbering }
@@ -47,6 +47,13 @@ export mutation rearrange(
       and db.volumes.differs_only_at((old db).volumes, id)
   }
 
+  // A stray comes in blank, and is in nobody's grant.
+  claim if succeeds and (old db).is_valid() and db.volumes.row(id) is some(now) {
+    every at, leaf in now.numbering.leaves {
+      if proposal.slots.get(at) is some(:stray(_)) { not db.is_in_use(id, leaf) }
+    }
+  }
+
   var volume = access.volume(db, staff, id)
   earlier = copy volume.numbering
   check_is_current(proposal, earlier)
@@ -57,6 +64,31 @@ export mutation rearrange(
   volume.numbering = Numbering { serial: earlier.serial + 1, leaves, reason, since: tx.now }
   db.past_numberings.insert((id, earlier.serial), earlier)
   db.volumes.put(id, volume)
+}
+
+// The ranges that a curator is shown before saving are the ones that the scholar has afterward.
+// Nothing calls this.
+pub fn preview_comes_true(
+  staff: Staff,
+  edit db: State,
+  edit tx: Tx,
+  id: Text,
+  proposal: Proposal,
+  reason: Reason,
+  scholar_id: Text,
+  today: time.Date,
+) -> ProofOnly<Bool> {
+  claim if succeeds and (old db).is_valid() { result }
+
+  earlier = access.volume(db, staff, id).numbering
+  ranges = access.permitted_ranges(db, scholar_id, id, today)
+  proof if db.is_valid() {
+    access.ranges_reach_each_page_once(ranges, db, scholar_id, id, earlier.leaves, today)
+  }
+
+  previewed = preview(proposal.slots, ranges, earlier.leaves)
+  rearrange(staff, edit db, edit tx, id, proposal, reason)
+  proof_only(previewed is some(shown) and are_their_ranges(shown, db, scholar_id, id, today))
 }
 
 // It was begun from the volume as it is now, and keeps each leaf that's in use.
