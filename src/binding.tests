@@ -5,8 +5,9 @@ import ../share/arrangement { slots_of }
 import ../share/foliation { back, front, span }
 import ./account { signed_in }
 import ./granting { Room, stray_after_five }
-import ./leaves { transcribed, write }
+import ./leaves { Sides, transcribed, write }
 import ./main { play }
+import ./people { invited }
 import ./volumes { catalogued }
 
 with scenarios
@@ -84,6 +85,33 @@ test "of two rearrangements at once, exactly one is saved" {
       expect replies.count(reply => reply.status() == 200) == 1
       expect curator.send(Server.volumes.one(id)).serial == 2
     })
+  })
+}
+
+test "a leaf that's taken out just as it's granted or transcribed is either kept or unused" {
+  play(() => {
+    (curator, (_, sara_id)) = (signed_in("admin"), invited("sara"))
+    id = catalogued(curator, 2)
+    taking_out = Server.binding.rearrange(id, proposal_for(curator, id, [1]), "Miscounted")
+    giving = Server.granting.give(id, 1, sara_id, span(front(2), front(2)), none)
+    writing =
+      Server.leaves.transcribe(id, 2, calls.Edit.of(Sides {}, Sides { front: "front of B" }))
+    replies = simulate(only: [], () => {
+      tasks.map_index(3, i => match i {
+        0 => curator.post_call(taking_out)
+        1 => curator.post_call(giving)
+        else => curator.post_call(writing)
+      })
+    })
+
+    statuses = replies.map(reply => reply.status())
+    readers = curator.send(Server.granting.register(id)).readers
+    if statuses[0] == 200 {
+      expect statuses == [200, 400, 404] and letters(curator, id) == "_" and readers.is_empty()
+    } else {
+      expect statuses == [400, 200, 200] and letters(curator, id) == "_B"
+      expect readers[0].ranges == [span(front(2), front(2))]
+    }
   })
 }
 
