@@ -87,6 +87,7 @@ pub fn ranges_of(leaves: [LeafId], pages: Set<Page>) -> List<Range> {
       covers(ranges, folio) == (folio.number <= at and is_among(leaves, pages, folio))
     }
 
+    // So this leaf's folios come after all of the ranges, as `extend` needs.
     invariant are_tidy(ranges) and every range in ranges { range.last.number <= at }
 
     number = at + 1

@@ -134,10 +134,6 @@ pub proof fn ranges_reach_each_page_once(
     if may_read(db, scholar_id, volume_id, page, today) { reaches(ranges, leaves, page) }
   } by {
     prove db.is_in_use(volume_id, page.leaf)
-    prove leaves.has(page.leaf)
-    prove every at in 0..leaves.size {
-      if leaves[at] == page.leaf { covers(ranges, Folio { number: at + 1, side: page.side }) }
-    }
   }
 }
 
@@ -160,7 +156,6 @@ pub fn permitted_ranges(
 
   saved = db.volumes.get(volume_id) else return []
   ranges = ranges_of(saved.numbering.leaves, permitted_pages(db, scholar_id, volume_id, today))
-  prove if ranges.size > 0 { covers(ranges, ranges[0].first) }
   prove if db.is_valid() and may_enter(db, scholar_id, volume_id, today) { ranges.size > 0 } by {
     ranges_reach_each_page_once(ranges, db, scholar_id, volume_id, saved.numbering.leaves, today)
   }

@@ -107,10 +107,7 @@ fn name_strays(slots: [Slot], edit last_id: LeafId) -> List<LeafId> {
   claim fills(result, slots, old last_id, last_id)
 
   var leaves = List<LeafId>()
-  for at, slot in slots {
-    invariant old last_id <= last_id and leaves.size == at
-    invariant fills(leaves, slots, old last_id, last_id)
-
+  for slot in slots {
     match slot {
       :bound(leaf) => leaves.push(leaf)
       :stray(_) => {

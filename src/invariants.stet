@@ -72,10 +72,6 @@ fn State.all_granted_leaves_are_bound(self) -> Bool {
   }
 
   grants = @grants.all().to_list()
-  prove every id: Text {
-    if @grants.row(id) is some(saved) { grants.has((id, saved)) }
-  }
-
   for done, (id, saved) in grants {
     invariant every i in 0..done {
       every leaf: LeafId {

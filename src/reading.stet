@@ -40,7 +40,6 @@ export query shelf(user: User, db: State, now: Now) -> Shelf {
   var mine = Shelf {}
   granted = access.volumes_granted_to(db, user)
   for done, (id, volume) in granted {
-    invariant every shelved in mine.open { shelved.is_true_to(db, user, now) }
     invariant every i in 0..done {
       if db.is_valid() and may_enter(db, user.id, granted[i].0, cairo.date_at(now)) {
         any shelved in mine.open { shelved.id == granted[i].0 }
