@@ -30,7 +30,6 @@ pub spec fn State.is_in_use(self, volume_id: Str, leaf: LeafId) -> Bool {
   }
 }
 
-// Tests every row.
 fn State.has_valid_rows(self) -> Bool {
   claim result == @is_valid()
 

@@ -81,6 +81,11 @@ export mutation transcribe(
     }
   }
 
+  // It isn't saved over a text that the curator hadn't seen.
+  claim every was: Sides {
+    if succeeds and was.are_on(old db, id, leaf) { change.over(was) succeeds }
+  }
+
   claim every volume_id: Text, page: Page {
     (volume_id == id and page.leaf == leaf)
       or text_on(db, volume_id, page) == text_on(old db, volume_id, page)
