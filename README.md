@@ -12,21 +12,42 @@ Then open http://127.0.0.1:8081 and sign in. Add a volume, and invite curators a
 A grant is saved as a list of physical pages, and numbers are only worked out to be shown. Start with [share/foliation.stet](share/foliation.stet), which turns one into the other. [src/state.stet](src/state.stet) has the data and its rules, and [src/access.stet](src/access.stet) says who may read what. The screens are in site/src/, and [NOTES.md](NOTES.md) has the rules in words.
 
 ## What's proved
-`stet prove --thorough` proves these of the server, taking Stet's store and sign-in on trust.
+`stet prove --thorough` proves these, taking Stet's store, sign-in and page runtime on trust.
+
+**Of every change, including any route that's added later**
 - Reordering or inserting leaves gives nobody a page and takes none away, and changes no transcription.
-- The ranges that are sent for a scholar's open volume cover exactly the pages that they may read. The function that writes ranges puts them in order, and joins any that touch.
-- A scholar can open a page exactly when a grant in force gives it to them, and a search lists no other page. That the text which is sent is that page's own is only tested, and so is working out today's date in Cairo.
-- A grant that names any numbering but the current one is refused. That the form names the one that the curator was looking at is only tested.
-- A grant is saved for the scholar who was named, with exactly the pages of its range. After that it can only be revoked.
+- No leaf is in a volume twice, and one that's transcribed or has ever been granted never leaves it.
+- A grant has exactly the pages of its range, in the numbering that was current. After that it can only be revoked.
 - A leaf's number only changes in a new numbering, and the old numbering is kept unaltered.
 - Only curators and admins change volumes, transcriptions and grants.
 
-It also proves that the function behind the table of old and new numbers gives every leaf its right number in both. Filtering and drawing that table are only tested.
+**Of what curators do**
+- A grant is accepted exactly when it names the current numbering, a range inside the volume, a scholar whose account is open, and no day that has passed. That scholar gains those pages until that day, and nobody gains or loses any other.
+- Revoking ends the grant that was named, and no other. Withdrawing an invitation ends nobody else's.
+- A rearrangement is accepted exactly when it was begun from the volume as it is, is a new order of 1 to 2,000 leaves, repeats and invents none, and keeps each that's in use. What's saved is that order, and a stray comes in blank and in nobody's grant.
+- Transcribing saves each side as it was typed, unless both are blank, and changes no other leaf.
+
+**Of what scholars read**
+- A scholar can open a page exactly when a grant in force gives it to them, and the text that's sent is that page's own.
+- A search lists just those of their pages that match, in reading order, each with an excerpt of its own text. Matching the words and cutting the excerpt are only tested.
+- The shelf, an open volume, an open page and a search give the same reply or refusal whatever is written on the pages that are closed to the scholar ([src/privacy.stet](src/privacy.stet)). That says nothing of how long a reply takes.
+
+**Of the ranges that are shown**
+- The ranges that are sent for the shelf, an open volume and the curators' register cover exactly the pages that the scholar may read, in the current numbering, and no page goes by two numbers. Each grant's own ranges cover exactly its pages. The function that writes ranges puts them in order, and joins any that touch.
+- The shelf has every volume in which the scholar may read something. The register has every grant in its volume, and an open volume has just the scholar's own.
+- The function that previews a rearrangement gives the ranges that each scholar has once it's saved, and gives none if the order would lose one of their pages.
+- The function behind the table of old and new numbers gives every leaf its right number in both.
+
+**Of the grant form**
+- The page has one way to grant, which sends the range with the numbering that the form holds. News from the server never changes that numbering, and looking again clears the choice. The function that says where a choice has gone gives exactly those of its pages that are still in the volume.
 
 ## What's only checked or tested
-- Two rules are checked on every change, and aren't proved: no leaf is in a volume twice, and one that's transcribed or granted never leaves it.
-- That no reply gives away a closed page's text, or another scholar's grants, is tested by comparing replies with the secret and without it.
-- The screens are tested, with outdated forms, curators who act at once, a lost reply and a restart. A script runs the largest volume through the built server.
+- **Checked at run time.** When a new release starts, it checks the saved volumes for a leaf that's repeated, or in use and missing, and doesn't start if it finds one. Each change is checked for a repeated shelfmark, and for a scholar setting someone else's name.
+- **No proof says what a screen draws,** or which values it hands to a proved function. So it's only tested that the grant form shows the numbering that it holds and starts afresh only when asked, that the order which is sent is the one that was previewed, and that ranges, labels and the table of numbers are drawn rightly.
+- **The proofs leave out a call that panics,** so "accepted" means that nothing refuses it. A search through generated requests tests for panics.
+- Working out today's date in Cairo is only tested. So is that withdrawing an invitation ends that person's own grants.
+- That no other route gives away a closed page, and that nothing gives away another scholar's grants, is tested by comparing replies with the secret and without it.
+- Scenes test outdated forms, leaves that are added while a form is open, curators who act at once, a lost reply and a restart. A script runs the largest volume through the built server.
 
 `stet test --thorough --scripts` runs all of those.
 
