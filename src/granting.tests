@@ -2,7 +2,7 @@ import tasks
 import test_tabs { BrowserTab, css }
 import server/scenarios { TestClient, kill, start, wait }
 import ../share/foliation { LeafId, back, front, label_all, span }
-import ./account { signed_in }
+import ./account { join_posing_as, signed_in }
 import ./binding { proposal_for, rebind }
 import ./leaves { transcribed, write }
 import ./main { play }
@@ -264,5 +264,21 @@ test "a leaf that's added while a form is being filled in can be granted from it
     tab.type("Through leaf", "11")
     tab.click("Grant")
     expect room.saras_ranges() == "10r–11v"
+  })
+}
+
+test "a scholar's address picks them, and not a stranger who poses as them" with test_tabs {
+  play(() => {
+    // The wide spaces push whatever follows them out of the field.
+    join_posing_as("sara (sara@example.com){"\u{2003}".repeat(70)}", "eve")
+    join_posing_as("sara", "a.sara")
+    room = Room()
+    tab = room.curator.open_tab("/volumes/{room.id}/access")
+    tab.type("From leaf", "3")
+    tab.type("Through leaf", "9")
+    tab.type("Scholar", "sara@example.com")
+    tab.press("enter")
+    tab.click("Grant")
+    expect room.readers().map(reader => copy reader.id) == [room.sara_id]
   })
 }
