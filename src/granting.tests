@@ -282,3 +282,24 @@ test "a scholar's address picks them, and not a stranger who poses as them" with
     expect room.readers().map(reader => copy reader.id) == [room.sara_id]
   })
 }
+
+test "Enter picks nobody by a name or part of an address, but the curator can" with test_tabs {
+  play(() => {
+    join_posing_as("sara, or omar@example.com", "eve")
+    room = Room()
+    tab = room.curator.open_tab("/volumes/{room.id}/access")
+    tab.type("From leaf", "3")
+    tab.type("Through leaf", "9")
+    for typed in ["omar@example.com", "eve@example.co", "sara"] {
+      tab.type("Scholar", typed)
+      tab.press("enter")
+      expect tab.value("Scholar") == typed and room.readers().is_empty()
+    }
+
+    tab.type("Scholar", "Sara")
+    expect tab.count(css("[role=option]")) == 2
+    tab.click(css("[role=option]", showing: "sara@example.com"))
+    tab.click("Grant")
+    expect room.readers().map(reader => copy reader.id) == [room.sara_id]
+  })
+}

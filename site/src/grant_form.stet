@@ -1,15 +1,13 @@
 // The form that grants a range. It holds on to the numbering that the curator last looked at, and
 // sends that, however the rest of the screen has been brought up to date since.
-import text_search
 import time
-import widgets/combobox
 import widgets/toasts
 import ../../share/foliation { Range, label_all }
 import ../../src/leaves { Outline }
-import ../../src/people
 import ./layout { Field }
 import ./leaves_screen { Opening }
 import ./range_views { PageMap, RangeSummary }
+import ./scholar_picker { ScholarPicker }
 import ./selection { Choice, End, Selection }
 
 pub view GrantCard(id: Text, outline: Outline) {
@@ -111,32 +109,5 @@ view EndFields(label: Str, edit end: End, outline: Outline) {
         and outline.leaves.get(number - 1) is some(leaf) {
       <Opening words={if @end.side is :front { leaf.front } else { leaf.back }}/>
     }
-  </div>
-}
-
-// Anyone can join under any name, so each is listed with the address that they've shown is theirs.
-view ScholarPicker() {
-  live everyone = Server.people.list()
-  var typed = ""
-  live options = @everyone.map(
-    all => all
-      .filter(person => person.role is :scholar and not person.is_disabled)
-      .map(person => combobox.Option { value: person.id, label: "{person.name} ({person.email})" })
-      .filter(option => text_search.contains(option.label, @typed))
-  )
-
-  <div>
-    <label>
-      "Scholar"
-      <combobox.SearchableSelect
-        name="scholar_id"
-        options={@options}
-        mode={:auto_highlight}
-        no_options="No such scholar. Invite them under People."
-        placeholder="Name or email"
-        required
-        on.search={@typed = value}
-      />
-    </label>
   </div>
 }

@@ -1,0 +1,49 @@
+// Choosing whom a grant is for. Anyone can join under any name, even one that looks like an
+// address, so only the address that they've shown is theirs says who they are.
+import text_search { equals_no_case }
+import widgets/combobox { Option }
+import ../../src/people { Person }
+
+pub view ScholarPicker() {
+  live everyone = Server.people.list()
+  live scholars =
+    @everyone.map(all => all.filter(person => person.role is :scholar and not person.is_disabled))
+  var typed = ""
+
+  <div>
+    <label>
+      "Scholar"
+      <combobox.SearchableSelect
+        name="scholar_id"
+        options={@scholars.map(all => options_for(all, @typed))}
+        mode={:auto_highlight}
+        no_options="No such scholar. Invite them under People."
+        placeholder="Name or email"
+        required
+        on.search={@typed = value}
+      />
+    </label>
+  </div>
+}
+
+fn options_for(scholars: [Person], typed: Str) -> List<Option> {
+  // Nothing comes before a scholar's own address, so no name can hide it or pass for it.
+  claim every option in result {
+    any person in scholars {
+      option.value == person.id and option.label.starts_with(person.email)
+    }
+  }
+
+  // A scholar's whole address offers them, and nobody else.
+  claim if any person in scholars { equals_no_case(person.email, typed) } {
+    not result.is_empty() and every option in result {
+      any person in scholars {
+        option.value == person.id and equals_no_case(person.email, typed)
+      }
+    }
+  }
+
+  scholars
+    .map(person => Option { value: person.id, label: "{person.name} ({person.email})" })
+    .filter(option => text_search.contains(option.label, typed))
+}
