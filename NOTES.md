@@ -33,6 +33,7 @@ A *page* is one side of one physical leaf. A *numbering* is one order of a volum
 - Grants may overlap. A scholar reads every page that's in any grant in force, and ranges that touch are shown as one.
 - A grant may have a last day, which can't be in the past. It lasts until the end of that day in Cairo.
 - Pages are granted only to scholars whose accounts aren't disabled. Withdrawing an invitation revokes that person's grants.
+- The grant form lists a scholar by their address and then their name, since anyone can join under any name. Typing a whole address offers only its owner, and Enter picks them. After anything else, the curator has to choose from the list.
 - No two volumes have the same shelfmark, ignoring case. A volume is never deleted.
 - A volume has 1 to 2,000 leaves, and a page up to 20,000 characters.
 - A rearrangement needs a reason, and is refused if the volume's leaves have changed since it was begun.

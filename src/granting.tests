@@ -157,7 +157,7 @@ test "withdrawing an invitation revokes its grants, whose leaves still can't be 
 // ## Through the page
 
 fn fill_in_grant(tab: BrowserTab, first: Str, last: Str) {
-  tab.type("Scholar", "sara (sara@example.com)")
+  tab.type("Scholar", "sara@example.com (sara)")
   tab.click("Page {first}")
   tab.click("Page {last}")
 }

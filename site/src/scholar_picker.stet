@@ -4,6 +4,7 @@ import text_search { equals_no_case }
 import widgets/combobox { Option }
 import ../../src/people { Person }
 
+// Enter only picks someone whose whole address has been typed. Otherwise the curator has to choose.
 pub view ScholarPicker() {
   live everyone = Server.people.list()
   live scholars =
@@ -16,11 +17,11 @@ pub view ScholarPicker() {
       <combobox.SearchableSelect
         name="scholar_id"
         options={@scholars.map(all => options_for(all, @typed))}
-        mode={:auto_highlight}
+        mode={if is_an_address(@scholars else [], @typed) { :auto_highlight } else { :suggest }}
         no_options="No such scholar. Invite them under People."
         placeholder="Name or email"
         required
-        on.search={@typed = value}
+        on.search={@typed = value.trim()}
       />
     </label>
   </div>
@@ -43,7 +44,17 @@ fn options_for(scholars: [Person], typed: Str) -> List<Option> {
     }
   }
 
-  scholars
-    .map(person => Option { value: person.id, label: "{person.name} ({person.email})" })
-    .filter(option => text_search.contains(option.label, typed))
+  if is_an_address(scholars, typed) {
+    scholars.filter(person => equals_no_case(person.email, typed)).map(option_for)
+  } else {
+    scholars.map(option_for).filter(option => text_search.contains(option.label, typed))
+  }
+}
+
+fn is_an_address(scholars: [Person], typed: Str) -> Bool {
+  scholars.any(person => equals_no_case(person.email, typed))
+}
+
+fn option_for(person: Person) -> Option {
+  Option { value: person.id, label: "{person.email} ({person.name})" }
 }
