@@ -232,3 +232,13 @@ test "a plan that leaves out a leaf that has since been granted promises nobody 
     expect room.saras_ranges() == "10r–11v"
   })
 }
+
+test "an unsaved order isn't lost to a look at who has access" with test_tabs {
+  play(() => {
+    curator = signed_in("admin")
+    tab = curator.open_tab("/volumes/{catalogued(curator, 3)}/order")
+    tab.click("Take out leaf 3")
+    tab.click("Access")  // The browser asks whether to leave, and a test's tab says no.
+    expect tab.is_visible("1 leaf taken out")
+  })
+}
