@@ -242,3 +242,26 @@ test "an unsaved order isn't lost to a look at who has access" with test_tabs {
     expect tab.is_visible("1 leaf taken out")
   })
 }
+
+test "every way out of an unsaved order asks first" with test_tabs {
+  play(() => {
+    curator = signed_in("admin")
+    id = catalogued(curator, 3)
+    tab = curator.open_tab("/volumes/{id}")
+    tab.click("Rearrange")
+    tab.click("Take out leaf 3")
+    for way_out in [
+      "Leaves", "Access", "Rearrange", "Numberings", "Leaf by Leaf", "Volumes", "People",
+      "Your account", "Sign out",
+    ] {
+      tab.click(way_out)
+      expect tab.is_visible("1 leaf taken out")
+    }
+
+    tab.back()
+    expect tab.is_visible("1 leaf taken out")
+    tab.set_allowed(:dialogs, true)
+    tab.click("Access")
+    expect tab.address() == "/volumes/{id}/access"
+  })
+}

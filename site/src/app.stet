@@ -6,6 +6,7 @@ import ../../src/granting
 import ./layout { Layout }
 import ./access_screen
 import ./account_screen
+import ./catalogue
 import ./home_screen
 import ./leaves_screen
 import ./numberings_screen
@@ -14,11 +15,20 @@ import ./people_screen
 import ./reading_screen
 import ./reset_screens
 import ./selection
+import ./sign_in
 import ./transcribe_screen
 import ./welcome { Welcome }
 
 // Every grant is sent with the numbering in which its range was chosen.
 claim never uses granting.give except [selection.Selection.grant]
+
+// A screen can ask about unsaved work when it's left by a link, but not when code makes the move.
+// So only these views may make one. SignInAgain just reloads, which the browser asks about, and
+// the rest are never drawn beside an unsaved order.
+claim never uses Nav except [
+  catalogue.NewVolumeDialog, leaves_screen.LeavesScreen, reading_screen.ReadingScreen,
+  reset_screens.ChoosePassword, sign_in.SignInAgain, transcribe_screen.TranscribeScreen,
+]
 
 // The page's settings, which an ordinary app leaves as they are.
 const config = site.Config {}
