@@ -37,6 +37,7 @@ A *page* is one side of one physical leaf. A *numbering* is one order of a volum
 - No two volumes have the same shelfmark, ignoring case. A volume is never deleted.
 - A volume has 1 to 2,000 leaves, and a page up to 20,000 characters.
 - A rearrangement needs a reason, and is refused if the volume's leaves have changed since it was begun.
+- An unsaved order isn't stored, so the curator is asked before they leave its screen.
 - If a leaf that an unsaved order leaves out is granted meanwhile, a warning takes the place of the preview.
 - An open grant form takes in leaves that are added at the end. Once it's outdated, it keeps showing the volume as it last did, and "Look again" says where the chosen pages have gone.
 - A leaf that was added by mistake can be taken out while it's blank and has never been granted.

@@ -52,7 +52,7 @@ A grant is saved as a list of physical pages, and numbers are only worked out to
 `stet test --thorough --scripts` runs all of those.
 
 ## Stet's parts
-The page uses the look, data_table, sortable, tabs, dialog, toasts, menus, combobox, shortcuts, avatar and icons. It leaves out panes, since the columns have to stack on a phone; tree_view, since leaves have no branches; diff_view, since a renumbering is read as a table; undo, since an unsaved order can be discarded; and tooltips, since hints are written on the screen.
+The page uses the look, data_table, sortable, dialog, toasts, menus, combobox, shortcuts, avatar and icons. It leaves out tabs, since a volume's have to be links for a screen to ask before an unsaved order is left; panes, since the columns have to stack on a phone; tree_view, since leaves have no branches; diff_view, since a renumbering is read as a table; undo, since an unsaved order can be discarded; and tooltips, since hints are written on the screen.
 
 ## Putting it online
 Stet's pages are experimental, and `stet doc KNOWN.pages` lists their known bugs.

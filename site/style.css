@@ -31,6 +31,10 @@ header > .volume-heading { flex: 1 1 20rem }
 .volume-heading { min-width: 0; overflow-wrap: anywhere }
 .volume-title { font: 600 1.1rem var(--font-text) }
 .shelfmark { color: var(--primary-text); font-weight: 600 }
+.volume-tabs { display: flex; flex-wrap: wrap; column-gap: 1.25rem; border-bottom: 1px solid var(--border) }
+.volume-tabs a { margin-bottom: -1px; padding-block: 0.5rem; border-bottom: 2px solid transparent; color: var(--muted-foreground); text-decoration: none }
+.volume-tabs a:hover { color: inherit }
+.volume-tabs a[aria-current] { border-color: currentColor; color: inherit; font-weight: 600 }
 .progress { display: inline-flex; align-items: center; gap: 0.75rem }
 .progress progress { width: 5rem }
 

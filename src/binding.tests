@@ -263,5 +263,6 @@ test "every way out of an unsaved order asks first" with test_tabs {
     tab.set_allowed(:dialogs, true)
     tab.click("Access")
     expect tab.address() == "/volumes/{id}/access"
+    expect tab.texts(css(".volume-tabs [aria-current]")) == ["Access"]
   })
 }

@@ -3,7 +3,6 @@ import editing { Draft }
 import icons { Icon }
 import router
 import widgets/dialog
-import widgets/tabs
 import ../../src/volumes { Details }
 import ./layout { Field, Shell }
 
@@ -14,18 +13,14 @@ table Tab    | label: Str {
   numberings | "Numberings"
 }
 
+fn Tab.address(self, id: Str) -> Href {
+  if self is :leaves { "/volumes/{id}" } else { "/volumes/{id}/{@name}" }
+}
+
 pub view VolumeLayout(id: Text, children: view()) at "/volumes/{id}" in Shell {
   live volume = await Server.volumes.one(id)
   live current_tab = Tab.from_name(router.segments().get(2) else "") else Tab.leaves
   var is_editing = false
-
-  fn go_to(chosen: Tab) {
-    if chosen is :leaves {
-      router.push("/volumes/{id}")
-    } else {
-      router.push("/volumes/{id}/{chosen.name}")
-    }
-  }
 
   <header>
     <VolumeHeading
@@ -37,16 +32,16 @@ pub view VolumeLayout(id: Text, children: view()) at "/volumes/{id}" in Shell {
       <Icon name={icons.pencil}/>"Edit details"
     </button>
   </header>
-  <tabs.Tabs
-    id="volume"
-    aria-label="Parts of the volume"
-    items={Tab.all}
-    selected={@current_tab}
-    on.select={go_to(value)}
-  >
-    view label(item) { {item.label} }
-  </tabs.Tabs>
-  <tabs.Panel id="volume" class="stack">children()</tabs.Panel>
+
+  // These are links, so that a screen with unsaved work can ask before it's left.
+  <nav class="volume-tabs" aria-label="Parts of the volume">
+    for tab in Tab.all {
+      <a href={tab.address(id)} aria-current={if tab == @current_tab { "page" }}>
+        {tab.label}
+      </a>
+    }
+  </nav>
+  <div class="stack">children()</div>
   if @is_editing {
     <DetailsDialog id={id} details={@volume.details} on.close={@is_editing = false}/>
   }
