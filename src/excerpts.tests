@@ -10,3 +10,43 @@ test "a Qur'an's words are found by their plain letters" {
   expect around("لَّهُۥ مَا فِي", "له ما")?.found == "لَّهُۥ مَا"
   expect around("يُضِلُّ بِهِۦ كَثِيرࣰا", "به كثيرا")?.found == "بِهِۦ كَثِيرࣰا"
 }
+
+// Unicode has no capitals or accents beyond its first two planes.
+fn characters_where(is_wanted: fn(Char) -> Bool) -> List<Char> {
+  List.filled_by(0x20000, code => code).filter_map(code => Char.of(code)).filter(is_wanted)
+}
+
+// Each spelling finds the other, and the excerpt is cut just around it. What comes first changes
+// size when its case and marks are ignored.
+fn expect_to_match(a: Str, b: Str) {
+  before = "Ⱥ\u{1dc4}ٱ\u{6e1} "
+  expect around("{before}{a} end", b) == Excerpt { before, found: a, after: " end" }
+  expect around("{before}{b} end", a) == Excerpt { before, found: b, after: " end" }
+}
+
+test "case is ignored in every alphabet" {
+  for letter in characters_where(c => unicode.is_letter(c) and unicode.upper_char(c) != c) {
+    expect_to_match("1{letter}", "1{unicode.upper_char(letter)}")
+  }
+}
+
+test "every accent, stroke and Arabic mark is ignored" {
+  marks = characters_where(c => {
+    // These are Unicode's blocks of combining marks, and then Arabic and Coptic's own.
+    unicode.category(c) is :nonspacing_mark
+      and (Int(c) is 0x300..=0x36f | 0x1ab0..=0x1aff | 0x1dc0..=0x1dff | 0xfe20..=0xfe2d
+        or Int(c) is 0x600..=0x6ff | 0x870..=0x8ff | 0x10ec0..=0x10eff | 0x2c80..=0x2cff)
+  })
+
+  for mark in marks {
+    for letter in ["a", "α", "ⲁ", "ب"] {
+      expect_to_match("1{letter}{mark}{letter}{mark}", "1{letter}{letter}")
+    }
+  }
+}
+
+test "a mark that's part of the spelling still has to match" {
+  expect around("कुल", "कल") is none
+  expect around("か\u{3099}き", "かき") is none
+  expect around("мои\u{306}", "мой")?.found == "мои\u{306}"
+}
