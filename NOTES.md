@@ -42,4 +42,4 @@ A *page* is one side of one physical leaf. A *numbering* is one order of a volum
 - An open grant form takes in leaves that are added at the end. Once it's outdated, it keeps showing the volume as it last did, and "Look again" says where the chosen pages have gone.
 - A leaf that was added by mistake can be taken out while it's blank and has never been granted.
 - A link to a page, and a transcription that's being typed, stay with the physical leaf.
-- A search ignores case, accents, Arabic vowel marks and line breaks, and lists each page once.
+- A search ignores case in every alphabet, accents, Coptic strokes, and Arabic vowel and pause marks, including a Qur'an's. It takes a line break for a space, and lists each page once.

@@ -11,6 +11,13 @@ test "a Qur'an's words are found by their plain letters" {
   expect around("يُضِلُّ بِهِۦ كَثِيرࣰا", "به كثيرا")?.found == "بِهِۦ كَثِيرࣰا"
 }
 
+test "a pause mark between two words doesn't part them, and can't be searched for" {
+  verse = "لَا رَيْبَ \u{6db} فِيهِ \u{6db} هُدًى"
+  expect around(verse, "ريب فيه")?.found == "رَيْبَ \u{6db} فِيهِ"
+  expect around(verse, "\u{6db} هدى \u{6db}")?.found == "هُدًى"
+  expect around(verse, "\u{6db} \u{6db}") is none
+}
+
 // Unicode has no capitals or accents beyond its first two planes.
 fn characters_where(is_wanted: fn(Char) -> Bool) -> List<Char> {
   List.filled_by(0x20000, code => code).filter_map(code => Char.of(code)).filter(is_wanted)
@@ -49,4 +56,12 @@ test "a mark that's part of the spelling still has to match" {
   expect around("कुल", "कल") is none
   expect around("か\u{3099}き", "かき") is none
   expect around("мои\u{306}", "мой")?.found == "мои\u{306}"
+}
+
+test "a text that has any letters finds itself, and no words make a search panic" (
+  a: Text,
+  b: Text,
+) {
+  expect around("{a} x{b}", "x{b}") is not none
+  _ = around(a, b)
 }
