@@ -11,8 +11,11 @@ import ./state { State }
 pub data History { past: List<Numbering>, current: Numbering }
 
 export query history(staff: Staff, db: State, id: Text) -> History {
+  claim if succeeds { db.volumes.row(id)?.numbering == result.current }
+  claim if succeeds { db.are_past_numberings(result.past, id) }
+
   current = access.volume(db, staff, id).numbering
-  History { past: db.past_numberings.all().under(id).values(), current }
+  History { past: db.past_numberings_of(id), current }
 }
 
 // `serial` and `leaf_count` are the volume's when the curator began. Within one numbering leaves

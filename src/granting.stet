@@ -102,7 +102,8 @@ pub spec fn are_their_grants(
     }
 }
 
-// Its ranges cover just the grant's pages, and it's shown as in force only while it opens them.
+// Its ranges cover just the grant's pages, it's shown as in force only while it opens them, and its
+// terms are shown as they were granted.
 spec fn ShownGrant.is_true_to(self, saved: Grant, current: Numbering, today: time.Date) -> Bool {
   (every folio: Folio {
     covers(@ranges, folio)
@@ -111,6 +112,8 @@ spec fn ShownGrant.is_true_to(self, saved: Grant, current: Numbering, today: tim
     and every page in saved.terms.pages {
       saved.opens(saved.terms.volume_id, page, today) == (@status is :in_force)
     }
+    and (@granted_as == saved.terms.range and @serial == saved.terms.serial)
+    and @last_day == saved.terms.last_day
 }
 
 fn shown(db: State, id: Str, saved: Grant, current: Numbering, today: time.Date) -> ShownGrant {

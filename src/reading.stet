@@ -84,6 +84,7 @@ export query open_volume(user: User, db: State, now: Now, id: Text) -> OpenVolum
   }
 
   claim if succeeds { db.volumes.row(id)?.numbering == result.numbering }
+  claim if succeeds { db.are_past_numberings(result.past_numberings, id) }
   claim if succeeds {
     are_their_grants(result.grants, db, user.id, id, cairo.date_at(now))
   }
@@ -94,7 +95,7 @@ export query open_volume(user: User, db: State, now: Now, id: Text) -> OpenVolum
   OpenVolume {
     details: pass.volume.details,
     numbering: pass.volume.numbering,
-    past_numberings: db.past_numberings.all().under(id).values(),
+    past_numberings: db.past_numberings_of(id),
     ranges: mine.ranges,
     grants: mine.grants,
   }

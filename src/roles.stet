@@ -11,6 +11,10 @@ pub table Role.rank(self) -> Int {
   :admin   => 5
 }
 
+// The rules and `Staff` both go by a curator's rank, so they'd agree even if it let scholars in.
+// Someone who joins gets the rank 0.
+claim Role.scholar.rank() == 0 and 0 < Role.curator.rank() < Role.admin.rank()
+
 pub fn with_rank(rank: Int) -> Role {
   Role.all.filter(role => role.rank() <= rank).max_by(role => role.rank()) else :scholar
 }

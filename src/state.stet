@@ -139,6 +139,21 @@ pub State is saved_state.Stored {
   }
 }
 
+// Whether these are all of a volume's earlier numberings, and no other volume's.
+pub spec fn State.are_past_numberings(self, listed: [Numbering], volume_id: Str) -> Bool {
+  every order: Numbering {
+    listed.has(order) == (any serial: Int { @past_numberings.row((volume_id, serial)) == order })
+  }
+}
+
+pub fn State.past_numberings_of(self, volume_id: Str) -> List<Numbering> {
+  claim @are_past_numberings(result, volume_id)
+
+  rows = @past_numberings.all().under(volume_id).to_list()
+  prove every ((_, serial), order) in rows { @past_numberings.row((volume_id, serial)) == order }
+  rows.map(((_, order)) => copy order)
+}
+
 // The leaves of a volume that are transcribed, or have ever been granted.
 pub fn State.leaves_in_use(self, volume_id: Str) -> Set<LeafId> {
   claim every leaf: LeafId { result.has(leaf) == @is_in_use(volume_id, leaf) }

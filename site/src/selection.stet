@@ -71,8 +71,9 @@ pub fn Selection.found_in(self, latest: Outline) -> List<Range> {
 
 // Grants the choice, and returns it. app.stet claims that the page has no other way to grant.
 pub fn Selection.grant(self, id: Text, scholar_id: Text, last_day: time.Date?) -> Range? {
-  claim before Server.granting.give(_, serial, _, range, _) {
-    serial == @seen.serial and @choice.range() == range
+  claim before Server.granting.give(volume, serial, scholar, range, until) {
+    (serial == @seen.serial and @choice.range() == range)
+      and (volume == id and scholar == scholar_id and until == last_day)
   }
 
   asked = try @choice.range()
