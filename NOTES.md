@@ -8,6 +8,12 @@ The brief leaves these open. Each has the answer that the app gives today.
 - **What counts as looking again?** Pressing "Look again", or opening the screen afresh. Either clears the form. Pressing Grant a second time isn't enough.
 - **How much of the table of numbers may a scholar see?** All of it, with the reason for each renumbering, for a volume in which they may read something. So a reason shouldn't quote a restricted page.
 - **Can a leaf be turned over, if it was bound back to front?** No. Its front is always its front.
+- **Should anyone be able to join?** Yes, for now. So a stranger can join under a scholar's name, with an address that only looks like theirs, as with a Cyrillic "а" in it. A curator who types the whole address is safe, but one who picks by eye could be fooled. share/joining.stet can make it by invitation only.
+- **Should a search find a word that's split over two lines?** It doesn't. Joining lines would find those, which are common in Greek and Coptic, but would also find words that aren't there. Nor does it ignore Syriac vowel points, or take ϲ for σ.
+- **Should a search's results keep up with new grants and corrections?** No. They're renumbered, and lose any page that's closed, but are otherwise as they were until the scholar searches again.
+- **Should the grant form keep its last day for the next grant?** It does, though the scholar and the range are cleared. So the next scholar gets that day too, unless the curator changes it.
+- **Should an unsaved order survive a colleague's work?** It has to be begun again if they add a leaf at the end, or transcribe or grant one that it has taken out.
+- **Should the register mark a scholar who is disabled?** It doesn't. They can't sign in, but their grants stay in force and are shown, ready for when they're enabled.
 
 ## Rules that must always hold
 A *page* is one side of one physical leaf. A *numbering* is one order of a volume's leaves, counted from 1.

@@ -33,21 +33,24 @@ A grant is saved as a list of physical pages, and numbers are only worked out to
 - The shelf, an open volume, an open page and a search give the same reply or refusal whatever is written on the pages that are closed to the scholar ([src/privacy.stet](src/privacy.stet)). That says nothing of how long a reply takes.
 
 **Of the ranges that are shown**
-- The ranges that are sent for the shelf, an open volume and the curators' register cover exactly the pages that the scholar may read, in the current numbering, and no page goes by two numbers. Each grant's own ranges cover exactly its pages. The function that writes ranges puts them in order, and joins any that touch.
+- The ranges that are sent for the shelf, an open volume and the curators' register cover exactly the pages that the scholar may read, in the current numbering, and no page goes by two numbers. Each grant is sent with ranges that cover exactly its pages, and with its own last day and the range that it was granted as. The function that writes ranges puts them in order, and joins any that touch.
 - The shelf has every volume in which the scholar may read something. The register has every grant in its volume, and an open volume has just the scholar's own.
 - The function that previews a rearrangement gives the ranges that each scholar has once it's saved, and gives none if the order would lose one of their pages.
-- The function behind the table of old and new numbers gives every leaf its right number in both.
+- The table of old and new numbers is sent all of its volume's numberings, and no other's. Given two of them, the function behind it gives every leaf its right number in both.
 
 **Of the grant form**
-- The page has one way to grant, which sends the range with the numbering that the form holds. News from the server never changes that numbering, and looking again clears the choice. The function that says where a choice has gone gives exactly those of its pages that are still in the volume.
+- The page has one way to grant, which sends the range with the numbering that the form holds, for the scholar and the last day that it's given. News from the server never changes that numbering, and looking again clears the choice. The function that says where a choice has gone gives exactly those of its pages that are still in the volume.
+- The function that lists scholars begins each entry with their own address, whatever name they gave. Given a scholar's whole address, it offers only them.
 
 ## What's only checked or tested
 - **Checked at run time.** When a new release starts, it checks the saved volumes for a leaf that's repeated, or in use and missing, and doesn't start if it finds one. Each change is checked for a repeated shelfmark, and for a scholar setting someone else's name.
+- **Checked by the compiler.** Only the views listed in site/src/app.stet can change screens without a link. That a curator is asked before leaving an unsaved order is tested.
 - **No proof says what a screen draws,** or which values it hands to a proved function. So it's only tested that the grant form shows the numbering that it holds and starts afresh only when asked, that the order which is sent is the one that was previewed, and that ranges, labels and the table of numbers are drawn rightly.
 - **The proofs leave out a call that panics,** so "accepted" means that nothing refuses it. A search through generated requests tests for panics.
 - Working out today's date in Cairo is only tested. So is that withdrawing an invitation ends that person's own grants.
 - That no other route gives away a closed page, and that nothing gives away another scholar's grants, is tested by comparing replies with the secret and without it.
-- Scenes test outdated forms, leaves that are added while a form is open, curators who act at once, a lost reply and a restart. A script runs the largest volume through the built server.
+- A search is tested with every capital letter in Unicode, and with its combining accents, Coptic strokes and Arabic marks.
+- Scenes test a stranger who poses as a scholar, outdated forms, leaves that are added while a form is open, curators who act at once, a lost reply and a restart. A script runs the largest volume through the built server.
 
 `stet test --thorough --scripts` runs all of those.
 
