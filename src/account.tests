@@ -1,7 +1,7 @@
 // Scenes get their users from `joined`, `signed_in` and `join_by_form`, and from people.tests.
-import test_tabs { BrowserTab, open_tab }
+import test_tabs { BrowserTab, css, open_tab }
 import server/scenarios {
-  Checkpoint, Reply, TestClient, anonymous, as_user, becomes_true, checkpoint, last_as_reply,
+  Checkpoint, Reply, TestClient, anonymous, as_user, becomes_true, checkpoint, last_as_reply, wait,
 }
 import ./main { play }
 import ./people { invited }
@@ -85,5 +85,37 @@ test "nobody joins without the code that was mailed to their address" with scena
     refusal = if anyone_may_join { "That code is wrong" } else { "You need an invitation" }
     expect post_join("bo", code).contains(refusal)
     expect anonymous().send(Server.account.sign_in("bo@example.com", "a-password")) fails _
+  })
+}
+
+test "a request to join is refused in the same words for any address, and mails nothing"
+    with scenarios {
+  play(() => {
+    _ = invited("sara")
+    since = checkpoint()
+
+    // The last has a Cyrillic letter, and looks just like Sara's.
+    for mailbox in ["omar", "sara", "s\u{430}ra"] {
+      for code in [none, some("123456")] {
+        joining = Server.account.join("sara", "{mailbox}@example.com", "a-password", code)
+        expect anonymous().send(joining) fails e
+          and e.kind is :forbidden
+          and e.message == "You need an invitation to join."
+      }
+    }
+
+    wait(1m)
+    expect since.outgoing_calls("MAIL").is_empty()
+    everyone = signed_in("admin").send(Server.people.list())
+    expect everyone.map(it => copy it.email).sorted() == ["admin@example.com", "sara@example.com"]
+  })
+}
+
+test "a visitor is only offered a sign-in, and is told to ask for an invitation"
+    with scenarios, test_tabs {
+  play(() => {
+    tab = open_tab("/")
+    expect tab.texts(css("main button, main a")) == ["Sign in", "Forgot your password?"]
+    expect tab.is_visible("No account yet? Ask a curator for an invitation.")
   })
 }

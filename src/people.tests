@@ -1,6 +1,9 @@
-import test_tabs { open_tab }
+import test_tabs { css, open_tab }
 import server/scenarios { TestClient, anonymous, checkpoint }
-import ./account { mailed_code, signed_in }
+import ../share/foliation { back, front, span }
+import ./account { mailed_code, sign_in_by_form, signed_in }
+import ./granting
+import ./leaves { transcribed }
 import ./main { play }
 import ./people
 import ./reset
@@ -17,6 +20,25 @@ pub fn invited(name: Str, role: Role = :scholar) -> (TestClient, Text) {
 pub fn id_of(staff: TestClient, name: Str) -> Text {
   everyone = staff.send(Server.people.list())
   copy (everyone.first_where(it => it.email == "{name}@example.com") else panic("not listed")).id
+}
+
+test "a scholar whom a curator invites chooses a password, signs in, and reads their pages"
+    with scenarios, test_tabs {
+  play(() => {
+    ((mona, _), since) = (invited("mona", :curator), checkpoint())
+    mona.send(Server.people.invite("Omar", "omar@example.com", :scholar))
+    id = transcribed(mona)
+    _ = mona.send(Server.granting.give(id, 1, id_of(mona, "omar"), span(back(3), front(9)), none))
+
+    tab = open_tab("/reset#{mailed_code("omar", since)}")
+    tab.type("Password", "omars-password")
+    tab.click("Set password")
+    tab.click("Sign in with it")
+    sign_in_by_form(tab, "omar", "omars-password")
+    expect tab.texts(css(".range-summary *")) == ["3v–9r", "12 pages"]
+    tab.click(css(".shelf a"))
+    expect tab.texts(css(".lines li")) == ["back of C"]
+  })
 }
 
 test "an admin invites someone as a curator, demotes them, and disables them"
