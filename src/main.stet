@@ -10,6 +10,8 @@ import server/compression
 import server/config
 import server/earlier_pages
 import server/http
+import server/members
+import server/password_reset
 import server/private_rows
 import server/saved_state
 import ./access
@@ -20,6 +22,20 @@ import ./state { database }
 
 // A saved transcription is only opened for a curator, or for a scholar whose pass has that page.
 claim never uses private_rows.read_as except [access.transcription, access.Pass.read]
+
+// An account is only added by an invitation, which takes `Staff`, or for the admin whom the
+// settings name. Each of Stet's other ways to add one is ruled out.
+claim never uses password_reset.invite except [people.Invitation.save]
+claim never uses members.add_admin_from_env_with except [people.add_first_admin]
+claim never uses members.add_account
+claim never uses password_reset.invite_by_hand
+claim never uses members.add_admin_from_env
+claim never uses backend.sign_up_with_code
+claim never uses members.sign_up
+claim never uses members.sign_up_and_log_in
+claim never uses members.sign_up_by_name
+claim never uses members.sign_up_with_identity
+claim never uses members.sign_up_as_guest
 
 fn main() {
   system.private_file_modes()  // so that this machine's other users can't read what it saves
