@@ -8,7 +8,6 @@ The brief leaves these open. Each has the answer that the app gives today.
 - **What counts as looking again?** Pressing "Look again", or opening the screen afresh. Either clears the form. Pressing Grant a second time isn't enough.
 - **How much of the table of numbers may a scholar see?** All of it, with the reason for each renumbering, for a volume in which they may read something. So a reason shouldn't quote a restricted page.
 - **Can a leaf be turned over, if it was bound back to front?** No. Its front is always its front.
-- **Should anyone be able to join?** Yes, for now. So a stranger can join under a scholar's name, with an address that only looks like theirs, as with a Cyrillic "а" in it. A curator who types the whole address is safe, but one who picks by eye could be fooled. share/joining.stet can make it by invitation only.
 - **Should a search find a word that's split over two lines?** It doesn't. Joining lines would find those, which are common in Greek and Coptic, but would also find words that aren't there. Nor does it ignore Syriac vowel points, or take ϲ for σ.
 - **Should a search's results keep up with new grants and corrections?** No. They're renumbered, and lose any page that's closed, but are otherwise as they were until the scholar searches again.
 - **Should the grant form keep its last day for the next grant?** It does, though the scholar and the range are cleared. So the next scholar gets that day too, unless the curator changes it.
@@ -26,10 +25,11 @@ A *page* is one side of one physical leaf. A *numbering* is one order of a volum
 6. Whenever a leaf's number changes, the volume gets a new numbering, and the old one is kept as it was.
 7. No leaf is in a volume twice, and one that's transcribed or has ever been granted never leaves it.
 8. Only curators change volumes, transcriptions and grants.
+9. Nobody gets a new account without an invitation from a curator or an admin, except an admin who is named in the server's settings.
 
 | Who | May see | May do |
 |-|-|-|
-| A visitor | The sign-in form | Join, as a scholar |
+| A visitor | The sign-in form | Sign in, or choose a password by a link that's mailed to an account |
 | A scholar | The pages of their grants that are in force, and for those volumes the details, the numberings and their own grants. Once all of those have ended, only the title | Read and search those pages |
 | A curator | Every volume, page, grant and account | Catalogue, transcribe, rearrange, grant and revoke. Invite and disable scholars |
 | An admin | The same | All that a curator may, and give out roles |
@@ -39,7 +39,8 @@ A *page* is one side of one physical leaf. A *numbering* is one order of a volum
 - Grants may overlap. A scholar reads every page that's in any grant in force, and ranges that touch are shown as one.
 - A grant may have a last day, which can't be in the past. It lasts until the end of that day in Cairo.
 - Pages are granted only to scholars whose accounts aren't disabled. Withdrawing an invitation revokes that person's grants.
-- The grant form lists a scholar by their address and then their name, since anyone can join under any name. Typing a whole address offers only its owner, and Enter picks them. After anything else, the curator has to choose from the list.
+- A request to join is refused, in the same words for any address, and nothing is mailed. Accounts that people once made for themselves stay, with their grants.
+- The grant form lists a scholar by their address and then their name, since an account can have any name. Typing a whole address offers only its owner, and Enter picks them. After anything else, the curator has to choose from the list.
 - No two volumes have the same shelfmark, ignoring case. A volume is never deleted.
 - A volume has 1 to 2,000 leaves, and a page up to 20,000 characters.
 - A rearrangement needs a reason, and is refused if the volume's leaves have changed since it was begun.

@@ -6,7 +6,7 @@ Curators transcribe the front and back of each leaf, and grant ranges such as 3v
 
     ADMIN_EMAIL=you@example.com ADMIN_PASSWORD=a-long-password stet run --watch
 
-Then open http://127.0.0.1:8081 and sign in. Add a volume, and invite curators and scholars under People. Scholars can also join by themselves. `stet run` prints the mail that it would send. It needs Node 22.15 or later, and the tests need Chromium too. Any admin can demote or disable another.
+Then open http://127.0.0.1:8081 and sign in. Add a volume, and invite curators and scholars under People. Nobody can join without an invitation. `stet run` prints the mail that it would send. It needs Node 22.15 or later, and the tests need Chromium too. Any admin can demote or disable another.
 
 ## How it works
 A grant is saved as a list of physical pages, and numbers are only worked out to be shown. Start with [share/foliation.stet](share/foliation.stet), which turns one into the other. [src/state.stet](src/state.stet) has the data and its rules, and [src/access.stet](src/access.stet) says who may read what. The screens are in site/src/, and [NOTES.md](NOTES.md) has the rules in words.
@@ -44,7 +44,7 @@ A grant is saved as a list of physical pages, and numbers are only worked out to
 
 ## What's only checked or tested
 - **Checked at run time.** When a new release starts, it checks the saved volumes for a leaf that's repeated, or in use and missing, and doesn't start if it finds one. Each change is checked for a repeated shelfmark, and for a scholar setting someone else's name.
-- **Checked by the compiler.** Only the views listed in site/src/app.stet can change screens without a link. That a curator is asked before leaving an unsaved order is tested.
+- **Checked by the compiler.** Only an invitation from a curator or an admin, and the admin in the settings, can add an account. That goes by a list in src/main.stet of Stet's ways to add one. Only the views listed in site/src/app.stet can change screens without a link. That a curator is asked before leaving an unsaved order is tested.
 - **No proof says what a screen draws,** or which values it hands to a proved function. So it's only tested that the grant form shows the numbering that it holds and starts afresh only when asked, that the order which is sent is the one that was previewed, and that ranges, labels and the table of numbers are drawn rightly.
 - **The proofs leave out a call that panics,** so "accepted" means that nothing refuses it. A search through generated requests tests for panics.
 - Working out today's date in Cairo is only tested. So is that withdrawing an invitation ends that person's own grants.

@@ -2,7 +2,7 @@ import tasks
 import test_tabs { BrowserTab, css }
 import server/scenarios { TestClient, kill, start, wait }
 import ../share/foliation { LeafId, back, front, label_all, span }
-import ./account { join_posing_as, signed_in }
+import ./account { signed_in }
 import ./binding { proposal_for, rebind }
 import ./leaves { transcribed, write }
 import ./main { play }
@@ -270,8 +270,9 @@ test "a leaf that's added while a form is being filled in can be granted from it
 test "a scholar's address picks them, and not a stranger who poses as them" with test_tabs {
   play(() => {
     // The wide spaces push whatever follows them out of the field.
-    join_posing_as("sara (sara@example.com){"\u{2003}".repeat(70)}", "eve")
-    join_posing_as("sara", "a.sara")
+    _ = invited("eve", alias: "sara (sara@example.com){"\u{2003}".repeat(70)}")
+    _ = invited("a.sara", alias: "sara")
+    _ = invited("s\u{430}ra", alias: "sara")
     room = Room()
     tab = room.curator.open_tab("/volumes/{room.id}/access")
     tab.type("From leaf", "3")
@@ -285,7 +286,7 @@ test "a scholar's address picks them, and not a stranger who poses as them" with
 
 test "Enter picks nobody by a name or part of an address, but the curator can" with test_tabs {
   play(() => {
-    join_posing_as("sara, or omar@example.com", "eve")
+    _ = invited("eve", alias: "sara, or omar@example.com")
     room = Room()
     tab = room.curator.open_tab("/volumes/{room.id}/access")
     tab.type("From leaf", "3")

@@ -9,10 +9,11 @@ import ./people
 import ./reset
 import ./roles { Role }
 
-// Returns someone whom the admin has invited, and their account's id.
-pub fn invited(name: Str, role: Role = :scholar) -> (TestClient, Text) {
+// Returns someone whom the admin has invited, and their account's id. `name` is their mailbox at
+// example.com, and they also go by it unless they have an alias.
+pub fn invited(name: Str, role: Role = :scholar, alias: Str? = none) -> (TestClient, Text) {
   (admin, since) = (signed_in("admin"), checkpoint())
-  admin.send(Server.people.invite(name, "{name}@example.com", role))
+  admin.send(Server.people.invite(alias else name, "{name}@example.com", role))
   anonymous().send(Server.reset.set_password(mailed_code(name, since), "a-password"))
   (signed_in(name), id_of(admin, name))
 }

@@ -12,7 +12,7 @@ pub table Role.rank(self) -> Int {
 }
 
 // The rules and `Staff` both go by a curator's rank, so they'd agree even if it let scholars in.
-// Someone who joins gets the rank 0.
+// A new account starts at the rank 0.
 claim Role.scholar.rank() == 0 and 0 < Role.curator.rank() < Role.admin.rank()
 
 pub fn with_rank(rank: Int) -> Role {

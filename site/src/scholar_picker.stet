@@ -1,5 +1,5 @@
-// Choosing whom a grant is for. Anyone can join under any name, even one that looks like an
-// address, so only the address that they've shown is theirs says who they are.
+// Choosing whom a grant is for. An account can have any name, even one that looks like an address,
+// so only its own address says whose it is.
 import text_search { equals_no_case }
 import widgets/combobox { Option }
 import ../../src/people { Person }
