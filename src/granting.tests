@@ -208,6 +208,73 @@ test "an outdated form is refused at each press, until the curator looks again" 
   })
 }
 
+// What the grant form's fields show.
+data Entries { scholar: Text = "", from: Text = "", through: Text = "", last_day: Text = "" }
+
+fn entries(tab: BrowserTab) -> Entries {
+  Entries {
+    scholar: tab.value("Scholar"),
+    from: tab.value("From leaf"),
+    through: tab.value("Through leaf"),
+    last_day: tab.value("Last day (optional)"),
+  }
+}
+
+// Each grant's scholar, range as it was written, and last day.
+fn Room.granted(self) -> List<(Text, Text, time.Date?)> {
+  @readers().flat_map(reader => {
+    reader.grants.map(it => (copy reader.name, it.granted_as.label(), it.last_day))
+  })
+}
+
+test "a grant's last day is confirmed, and doesn't go to the next scholar" with test_tabs {
+  play(() => {
+    (room, _) = (Room(), invited("omar"))
+    tab = room.curator.open_tab("/volumes/{room.id}/access")
+    fill_in_grant(tab, "3v", "9r")
+    tab.type("Last day (optional)", "2027-04-30")
+    tab.click("Grant")
+    expect entries(tab) == Entries {}
+    expect tab.is_visible("Granted 3v–9r through Apr 30, 2027.")
+
+    tab.type("Scholar", "omar@example.com (omar)")
+    tab.type("From leaf", "1")
+    tab.type("Through leaf", "2")
+    tab.click("Grant")
+    expect tab.is_visible("Granted 1r–2v with no last day.")
+    expect room.granted()
+      == [("sara", "3v–9r", time.Date.parse("2027-04-30")), ("omar", "1r–2v", none)]
+  })
+}
+
+test "looking again keeps the scholar and the last day, and clears the range" with test_tabs {
+  play(() => {
+    room = Room()
+    tab = room.curator.open_tab("/volumes/{room.id}/access")
+    fill_in_grant(tab, "3v", "9r")
+    tab.type("Last day (optional)", "2027-04-30")
+    kept = Entries { scholar: "sara@example.com (sara)", last_day: "2027-04-30" }
+    room.rebind(stray_after_five)
+    wait(3s)
+    tab.click("Grant")
+    expect tab.has_text(css("form"), "Nothing was granted")
+    expect entries(tab) == Entries { ..kept, from: "3", through: "9" }
+    expect tab.texts(css("form .ranges")) == ["3v–9r"]
+
+    tab.click("Look again")
+    expect tab.is_visible("What you had chosen as 3v–9r is now 3v–5v, 7r–10r.")
+    expect entries(tab) == kept
+    tab.click("Grant")
+    expect room.granted().is_empty()
+
+    tab.click("Page 7r")
+    tab.click("Page 10r")
+    tab.click("Grant")
+    expect room.granted() == [("sara", "7r–10r", time.Date.parse("2027-04-30"))]
+    expect tab.texts(css(".reader .range-summary *")) == ["7r–10r", "7 pages"]
+  })
+}
+
 test "a grant that a rearrangement overtakes on its way is refused" with test_tabs {
   play(() => {
     room = Room()
