@@ -1,7 +1,8 @@
+import random
 import tasks
 import test_tabs { BrowserTab, css }
 import server/scenarios { TestClient, kill, start, wait }
-import ../share/foliation { LeafId, back, front, label_all, span }
+import ../share/foliation { LeafId, Side, back, front, label_all, span }
 import ./account { signed_in }
 import ./binding { proposal_for, rebind }
 import ./leaves { transcribed, write }
@@ -209,21 +210,30 @@ test "an outdated form is refused at each press, until the curator looks again" 
 }
 
 // What the grant form's fields show.
-data Entries { scholar: Text = "", from: Text = "", through: Text = "", last_day: Text = "" }
+data Entries {
+  scholar: Text = "",
+  from: Text = "",
+  through: Text = "",
+  sides: (Text, Text) = ("front", "back"),
+  last_day: Text = "",
+}
 
 fn entries(tab: BrowserTab) -> Entries {
   Entries {
     scholar: tab.value("Scholar"),
     from: tab.value("From leaf"),
     through: tab.value("Through leaf"),
+    sides: (tab.value("From side"), tab.value("Through side")),
     last_day: tab.value("Last day (optional)"),
   }
 }
 
 // Each grant's scholar, range as it was written, and last day.
-fn Room.granted(self) -> List<(Text, Text, time.Date?)> {
+fn Room.granted(self) -> List<(Text, Text, Text)> {
   @readers().flat_map(reader => {
-    reader.grants.map(it => (copy reader.name, it.granted_as.label(), it.last_day))
+    reader.grants.map(
+      it => (copy reader.name, it.granted_as.label(), it.last_day.map(day => "{day}") else "")
+    )
   })
 }
 
@@ -242,8 +252,7 @@ test "a grant's last day is confirmed, and doesn't go to the next scholar" with 
     tab.type("Through leaf", "2")
     tab.click("Grant")
     expect tab.is_visible("Granted 1r–2v with no last day.")
-    expect room.granted()
-      == [("sara", "3v–9r", time.Date.parse("2027-04-30")), ("omar", "1r–2v", none)]
+    expect room.granted() == [("sara", "3v–9r", "2027-04-30"), ("omar", "1r–2v", "")]
   })
 }
 
@@ -258,8 +267,7 @@ test "looking again keeps the scholar and the last day, and clears the range" wi
     wait(3s)
     tab.click("Grant")
     expect tab.has_text(css("form"), "Nothing was granted")
-    expect entries(tab) == Entries { ..kept, from: "3", through: "9" }
-    expect tab.texts(css("form .ranges")) == ["3v–9r"]
+    expect entries(tab) == Entries { ..kept, from: "3", through: "9", sides: ("back", "front") }
 
     tab.click("Look again")
     expect tab.is_visible("What you had chosen as 3v–9r is now 3v–5v, 7r–10r.")
@@ -270,8 +278,75 @@ test "looking again keeps the scholar and the last day, and clears the range" wi
     tab.click("Page 7r")
     tab.click("Page 10r")
     tab.click("Grant")
-    expect room.granted() == [("sara", "7r–10r", time.Date.parse("2027-04-30"))]
+    expect room.granted() == [("sara", "7r–10r", "2027-04-30")]
     expect tab.texts(css(".reader .range-summary *")) == ["7r–10r", "7 pages"]
+  })
+}
+
+// Fills in some of the form and leaves the rest. The range may be backward, and the day past.
+fn enter_some(tab: BrowserTab, edit form: Entries, edit rng: random.Rng) {
+  if rng.below(4) > 0 {
+    form.scholar = ["sara@example.com (sara)", "omar@example.com (omar)"][rng.below(2)]
+    tab.type("Scholar", form.scholar)
+  }
+
+  if rng.below(4) > 0 {
+    (form.from, form.through) = ("{1 + rng.below(5)}", "{3 + rng.below(8)}")
+    form.sides = (Side.all[rng.below(2)].name, Side.all[rng.below(2)].name)
+    tab.type("From leaf", form.from)
+    tab.type("From side", form.sides.0)
+    tab.type("Through leaf", form.through)
+    tab.type("Through side", form.sides.1)
+  }
+
+  if rng.below(2) > 0 {
+    form.last_day = ["", "2027-02-28", "2027-04-30", "9999-12-31"][rng.below(4)]
+    tab.type("Last day (optional)", form.last_day)
+  }
+}
+
+// The grant that a form shows, or none if it's incomplete or has to be refused.
+fn Entries.grant(self) -> (Text, Text, Text)? {
+  first = Folio { number: try @from.to_int(), side: try Side.from_name(@sides.0) }
+  last = Folio { number: try @through.to_int(), side: try Side.from_name(@sides.1) }
+  if @scholar == "" or last.is_before(first) or @last_day == "2027-02-28" { return none }
+  (@scholar.cut('@').0, span(first, last).label(), @last_day)
+}
+
+test "whatever a curator does, a grant is what its form showed, and only the right fields clear" (
+  seed: u32,
+) with test_tabs {
+  set_time_limit(5m)
+  play(() => {
+    (room, _) = (Room(), invited("omar"))
+    tab = room.curator.open_tab("/volumes/{room.id}/access")
+    var rng = random.new(seed), order = List.filled_by(10, at => at + 1)
+    var form = Entries {}, granted = room.granted(), is_outdated = false
+    for _ in 0..16 {
+      enter_some(tab, edit form, edit rng)
+      if rng.below(4) == 0 {
+        order.reverse()
+        room.rebind(order)
+        wait(3s)
+        is_outdated = true
+      }
+
+      if is_outdated and rng.below(2) == 0 {
+        tab.click("Look again")
+        (form, is_outdated) = (Entries { scholar: form.scholar, last_day: form.last_day }, false)
+        expect not tab.has_text(css("form"), "Nothing was granted")
+      }
+
+      expect entries(tab) == form
+      tab.click("Grant")
+      if not is_outdated and form.grant() is some(shown_grant) {
+        granted.push(shown_grant)
+        form = Entries {}
+      }
+
+      expect entries(tab) == form
+      expect room.granted().sorted() == granted.sorted()
+    }
   })
 }
 
