@@ -5,12 +5,11 @@ The brief leaves these open. Each has the answer that the app gives today.
 
 - **Does a stray leaf that's put inside a granted range join the grant?** No. The scholar keeps just the pages that they had, and their range is shown in two parts.
 - **Is a screen outdated when a leaf has only been added at the end?** Not for a grant, since no number has changed. Otherwise typing in a volume leaf by leaf would make a numbering for each leaf.
-- **What counts as looking again?** Pressing "Look again", or opening the screen afresh. Either clears the form. Pressing Grant a second time isn't enough.
+- **What counts as looking again?** Pressing "Look again", or opening the screen afresh. Either clears the range. Pressing Grant a second time isn't enough.
 - **How much of the table of numbers may a scholar see?** All of it, with the reason for each renumbering, for a volume in which they may read something. So a reason shouldn't quote a restricted page.
 - **Can a leaf be turned over, if it was bound back to front?** No. Its front is always its front.
 - **Should a search find a word that's split over two lines?** It doesn't. Joining lines would find those, which are common in Greek and Coptic, but would also find words that aren't there. Nor does it ignore Syriac vowel points, or take ϲ for σ.
 - **Should a search's results keep up with new grants and corrections?** No. They're renumbered, and lose any page that's closed, but are otherwise as they were until the scholar searches again.
-- **Should the grant form keep its last day for the next grant?** It does, though the scholar and the range are cleared. So the next scholar gets that day too, unless the curator changes it.
 - **Should an unsaved order survive a colleague's work?** It has to be begun again if they add a leaf at the end, or transcribe or grant one that it has taken out.
 - **Should the register mark a scholar who is disabled?** It doesn't. They can't sign in, but their grants stay in force and are shown, ready for when they're enabled.
 
@@ -26,6 +25,7 @@ A *page* is one side of one physical leaf. A *numbering* is one order of a volum
 7. No leaf is in a volume twice, and one that's transcribed or has ever been granted never leaves it.
 8. Only curators change volumes, transcriptions and grants.
 9. Nobody gets a new account without an invitation from a curator or an admin, except an admin who is named in the server's settings.
+10. A grant has the scholar, the range and the last day that its form showed. After "Look again", nothing is granted until a range is chosen afresh.
 
 | Who | May see | May do |
 |-|-|-|
@@ -47,6 +47,7 @@ A *page* is one side of one physical leaf. A *numbering* is one order of a volum
 - An unsaved order isn't stored, so the curator is asked before they leave its screen.
 - If a leaf that an unsaved order leaves out is granted meanwhile, a warning takes the place of the preview.
 - An open grant form takes in leaves that are added at the end. Once it's outdated, it keeps showing the volume as it last did, and "Look again" says where the chosen pages have gone.
+- An accepted grant clears the form's scholar, range and last day, and its confirmation gives that day or says that there's none. A refused grant clears nothing. "Look again" clears only the range.
 - A leaf that was added by mistake can be taken out while it's blank and has never been granted.
 - A link to a page, and a transcription that's being typed, stay with the physical leaf.
 - A search ignores case in every alphabet, accents, Coptic strokes, and Arabic vowel and pause marks, including a Qur'an's. It takes a line break for a space, and lists each page once.

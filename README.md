@@ -50,6 +50,7 @@ A grant is saved as a list of physical pages, and numbers are only worked out to
 - Working out today's date in Cairo is only tested. So is that withdrawing an invitation ends that person's own grants.
 - That no other route gives away a closed page, and that nothing gives away another scholar's grants, is tested by comparing replies with the secret and without it.
 - A search is tested with every capital letter in Unicode, and with its combining accents, Coptic strokes and Arabic marks.
+- The grant form is tested against a model, through random entries, renumberings and presses: each grant is what the form showed, and just the right fields are cleared.
 - Scenes test a stranger who poses as a scholar, outdated forms, leaves that are added while a form is open, curators who act at once, a lost reply and a restart. A script runs the largest volume through the built server.
 
 `stet test --thorough --scripts` runs all of those.

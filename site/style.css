@@ -68,6 +68,7 @@ header > .volume-heading { flex: 1 1 20rem }
 
 /* Grants */
 input[role=combobox] { width: 100% }
+.range-fields { min-width: 0; margin: 0; padding: 0; border: 0 }
 .range-end { display: grid; grid-template-columns: 6.5rem 7rem minmax(0, 1fr); gap: 0.75rem; align-items: start }
 .range-end .opening { margin-top: 2rem }
 @media (width < 32rem) {

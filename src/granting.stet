@@ -204,13 +204,20 @@ fn check_range(range: Range, serial: Int, current: Numbering) {
 
   if serial != current.serial {
     fail calls.invalid(
-      "Nothing was granted, since this volume has been renumbered. Look again first."
+      "Nothing was granted, since this volume has been renumbered. Look again first.",
+      field: "range",
     )
   }
 
-  if range.last.is_before(range.first) { fail calls.invalid("That range ends before it begins.") }
+  if range.last.is_before(range.first) {
+    fail calls.invalid("That range ends before it begins.", field: "range")
+  }
+
   if not range.fits(current.leaves.size) {
-    fail calls.invalid("This volume's leaves are numbered 1 to {current.leaves.size}.")
+    fail calls.invalid(
+      "This volume's leaves are numbered 1 to {current.leaves.size}.",
+      field: "range",
+    )
   }
 }
 

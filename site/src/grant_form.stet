@@ -1,5 +1,6 @@
 // The form that grants a range. It holds on to the numbering that the curator last looked at, and
 // sends that, however the rest of the screen has been brought up to date since.
+import locale
 import time
 import widgets/toasts
 import ../../share/foliation { Range, label_all }
@@ -39,7 +40,6 @@ pub view GrantCard(id: Text, outline: Outline) {
       <p class="alert" role="status">{@whereabouts}</p>
     }
     <GrantForm
-      key={@work.seen.serial}
       id={id}
       work={edit @work}
       on.grant={(@work.choice, @whereabouts) = (Choice {}, "")}
@@ -51,28 +51,42 @@ pub view GrantCard(id: Text, outline: Outline) {
 view GrantForm(id: Text, edit work: Selection, on.grant) {
   live chosen: List<Range> = if @work.chosen() is some(range) { [range] } else { [] }
 
-  action give(scholar_id: Text, last_day: time.Date?) {
-    skip if running
-
-    asked = await @work.grant(id, scholar_id, last_day) else return
-    toasts.show("Granted {asked.label()}.", kind: :success)
-    await on.grant()
+  // Returns whether anything was granted.
+  fn give(scholar_id: Text, last_day: time.Date?) -> Bool {
+    asked = await @work.grant(id, scholar_id, last_day) else return false
+    term = if last_day is some(day) { "through {locale.date(day)}" } else { "with no last day" }
+    toasts.show("Granted {asked.label()} {term}.", kind: :success)
+    true
   }
 
   // Numbers that came back after a reload could be taken for those of a later numbering.
-  <form data-never-store="" on.submit={give(form)}>
+  <form
+    data-never-store=""
+    on.submit={
+      if await give(form) {
+        form.reset()
+        await on.grant()
+      }
+    }
+  >
     <ScholarPicker/>
-    <div class="stack close">
-      <p class="muted">"Click the first page and then the last, or type them in below."</p>
-      <PageMap
-        leaf_count={@work.seen.leaves.size}
-        ranges={@chosen}
-        current={if @work.choice.range() is none { @work.choice.first.folio() } else { none }}
-        on.pick={@work.choice = @work.choice.after_click(value)}
-      />
+
+    // Looking again starts this part afresh, along with any refusal of its range.
+    <div key={@work.seen.serial}>
+      <fieldset name="range" class="stack range-fields" aria-label="Range">
+        <div class="stack close">
+          <p class="muted">"Click the first page and then the last, or type them in below."</p>
+          <PageMap
+            leaf_count={@work.seen.leaves.size}
+            ranges={@chosen}
+            current={if @work.choice.range() is none { @work.choice.first.folio() } else { none }}
+            on.pick={@work.choice = @work.choice.after_click(value)}
+          />
+        </div>
+        <EndFields label="From" end={edit @work.choice.first} outline={@work.seen}/>
+        <EndFields label="Through" end={edit @work.choice.last} outline={@work.seen}/>
+      </fieldset>
     </div>
-    <EndFields label="From" end={edit @work.choice.first} outline={@work.seen}/>
-    <EndFields label="Through" end={edit @work.choice.last} outline={@work.seen}/>
     <Field label="Last day (optional)" name="last_day" type="date"/>
     <div class="row">
       if not @chosen.is_empty() { <RangeSummary ranges={@chosen}/> }
