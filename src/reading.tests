@@ -193,6 +193,28 @@ test "a search finds only the scholar's pages, by their current numbers" with te
   })
 }
 
+// Each page that's found, and then the words as that page spells them.
+fn search_for(tab: BrowserTab, words: Str) -> List<Text> {
+  tab.type("Search your pages", words)
+  tab.click("Search")
+  tab.texts(css(".hits a, .hits mark"))
+}
+
+test "a search finds other spellings in Arabic, Greek and Syriac, but only on open pages"
+    with test_tabs {
+  play(() => {
+    room = Room()
+    write(room.curator, room.id, 3, "في المقالة", "λόγοϲ ܐܰܠܳܗܳܐ")
+    write(room.curator, room.id, 4, "ΛΟΓΟΣ", "في المقالة λόγοϲ ܐܰܠܳܗܳܐ ΛΟΓΟΣ")
+    room.give(span(front(3), front(4)))
+    tab = room.sara.open_tab("/read/{room.id}")
+    expect search_for(tab, "المقاله") == ["3r", "المقالة"]
+    expect search_for(tab, "λογος") == ["3v", "λόγοϲ", "4r", "ΛΟΓΟΣ"]
+    expect search_for(tab, "ܐܠܗܐ") == ["3v", "ܐܰܠܳܗܳܐ"]
+    expect search_for(tab, "ΛΟΓΟϹ") == ["3v", "λόγοϲ", "4r", "ΛΟΓΟΣ"]
+  })
+}
+
 test "each volume shows its own ranges and grants, with any that has ended" with test_tabs {
   play(() => {
     room = Room()
