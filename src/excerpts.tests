@@ -37,19 +37,40 @@ test "case is ignored in every alphabet" {
   }
 }
 
-test "every accent, stroke and Arabic mark is ignored" {
+test "every accent, stroke, Arabic mark and Syriac point is ignored" {
   marks = characters_where(c => {
-    // These are Unicode's blocks of combining marks, and then Arabic and Coptic's own.
+    // These are Unicode's blocks of combining marks, and then Arabic, Coptic and Syriac's own.
     unicode.category(c) is :nonspacing_mark
       and (Int(c) is 0x300..=0x36f | 0x1ab0..=0x1aff | 0x1dc0..=0x1dff | 0xfe20..=0xfe2d
-        or Int(c) is 0x600..=0x6ff | 0x870..=0x8ff | 0x10ec0..=0x10eff | 0x2c80..=0x2cff)
+        or Int(c) is 0x600..=0x6ff | 0x870..=0x8ff | 0x10ec0..=0x10eff | 0x2c80..=0x2cff
+        or Int(c) is 0x700..=0x74f)
   })
 
   for mark in marks {
-    for letter in ["a", "α", "ⲁ", "ب"] {
+    for letter in ["a", "α", "ⲁ", "ب", "ܒ"] {
       expect_to_match("1{letter}{mark}{letter}{mark}", "1{letter}{letter}")
     }
   }
+}
+
+// The forms of one letter, which scribes and typists use for each other.
+const same_letters: List<Text> = ["هة", "اأإآٱ", "يى", "σςΣϲϹ"]
+
+test "each form of a letter finds every other, wherever it is in a word" {
+  for forms in same_letters {
+    for a in forms.chars {
+      for b in forms.chars { expect_to_match("{a}1{a}2{b}", "{b}1{b}2{a}") }
+    }
+  }
+}
+
+test "no two letters of the Arabic, Greek and Syriac alphabets are taken for each other" {
+  letters = "ابتثجحخدذرزسشصضطظعغفقكلمنهوي" + "αβγδεζηθικλμνξοπρστυφχψω" + "ܐܒܓܕܗܘܙܚܛܝܟܠܡܢܣܥܦܨܩܪܫܬ"
+  for a in letters.chars {
+    for b in letters.chars { expect (around("{a}", "{b}") is not none) == (a == b) }
+  }
+
+  expect around("ة", "ت") is none and around("ϲ", "c") is none
 }
 
 test "a mark that's part of the spelling still has to match" {
