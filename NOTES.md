@@ -8,7 +8,7 @@ The brief leaves these open. Each has the answer that the app gives today.
 - **What counts as looking again?** Pressing "Look again", or opening the screen afresh. Either clears the range. Pressing Grant a second time isn't enough.
 - **How much of the table of numbers may a scholar see?** All of it, with the reason for each renumbering, for a volume in which they may read something. So a reason shouldn't quote a restricted page.
 - **Can a leaf be turned over, if it was bound back to front?** No. Its front is always its front.
-- **Should a search find a word that's split over two lines?** It doesn't. Joining lines would find those, which are common in Greek and Coptic, but would also find words that aren't there. Nor does it ignore Syriac vowel points, or take ϲ for σ.
+- **Should a search find a word that's split over two lines?** It doesn't. Joining lines would find those, which are common in Greek and Coptic, but would also find words that aren't there.
 - **Should a search's results keep up with new grants and corrections?** No. They're renumbered, and lose any page that's closed, but are otherwise as they were until the scholar searches again.
 - **Should an unsaved order survive a colleague's work?** It has to be begun again if they add a leaf at the end, or transcribe or grant one that it has taken out.
 - **Should the register mark a scholar who is disabled?** It doesn't. They can't sign in, but their grants stay in force and are shown, ready for when they're enabled.
@@ -20,7 +20,7 @@ A *page* is one side of one physical leaf. A *numbering* is one order of a volum
 2. The ranges that are shown cover exactly those pages, in the current numbering.
 3. A grant made from a screen with outdated numbering is refused until the curator looks again.
 4. A grant is for exactly the pages that its range named when it was made. It can be revoked, but never altered or erased.
-5. A scholar is never sent a word of a page that they may not read, even the other side of one that they may.
+5. A scholar is never sent a word of a page that they may not read, even the other side of one that they may. A search reveals nothing of such a page.
 6. Whenever a leaf's number changes, the volume gets a new numbering, and the old one is kept as it was.
 7. No leaf is in a volume twice, and one that's transcribed or has ever been granted never leaves it.
 8. Only curators change volumes, transcriptions and grants.
@@ -50,4 +50,5 @@ A *page* is one side of one physical leaf. A *numbering* is one order of a volum
 - An accepted grant clears the form's scholar, range and last day, and its confirmation gives that day or says that there's none. A refused grant clears nothing. "Look again" clears only the range.
 - A leaf that was added by mistake can be taken out while it's blank and has never been granted.
 - A link to a page, and a transcription that's being typed, stay with the physical leaf.
-- A search ignores case in every alphabet, accents, Coptic strokes, and Arabic vowel and pause marks, including a Qur'an's. It takes a line break for a space, and lists each page once.
+- A search ignores case in every alphabet, accents, Coptic strokes, Syriac vowels and other points, and Arabic vowel and pause marks, including a Qur'an's. It takes ة and ه as one letter, and the lunate sigma (ϲ, Ϲ) for σ. All of that holds on the page and in what's typed, and an excerpt shows the page's own spelling.
+- A search takes a line break for a space, and lists each page once.

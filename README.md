@@ -49,7 +49,7 @@ A grant is saved as a list of physical pages, and numbers are only worked out to
 - **The proofs leave out a call that panics,** so "accepted" means that nothing refuses it. A search through generated requests tests for panics.
 - Working out today's date in Cairo is only tested. So is that withdrawing an invitation ends that person's own grants.
 - That no other route gives away a closed page, and that nothing gives away another scholar's grants, is tested by comparing replies with the secret and without it.
-- A search is tested with every capital letter in Unicode, and with its combining accents, Coptic strokes and Arabic marks.
+- A search is tested with every capital letter in Unicode, with its combining accents, Coptic strokes, Arabic marks and Syriac points, and with the letters that have several forms, such as ة and ϲ.
 - The grant form is tested against a model, through random entries, renumberings and presses: each grant is what the form showed, and just the right fields are cleared.
 - Scenes test a stranger who poses as a scholar, outdated forms, leaves that are added while a form is open, curators who act at once, a lost reply and a restart. A script runs the largest volume through the built server.
 

@@ -73,12 +73,16 @@ fn look_up_form(c: Char) -> Char? {
   match c {
     // An alef with a wasla is an alef.
     '\u{671}' => '\u{627}'
+    // A ta marbuta is often written without its dots, as a ha.
+    '\u{629}' => '\u{647}'
+    // A lunate sigma, small or capital, is a sigma.
+    '\u{3f2}' | '\u{3f9}' => '\u{3c3}'
     // The small waw and yeh are vowel marks, though Unicode calls them letters.
     '\u{6e5}' | '\u{6e6}' => none
     // These can be part of the spelling, as in й and が, so text_search decides.
     '\u{300}'..='\u{36f}' | '\u{3099}' | '\u{309a}' => c
     _ if unicode.mark_category(c) is none => unicode.fold_char(c)
-    _ if unicode.script(c) is :inherited | :arabic | :coptic => none
+    _ if unicode.script(c) is :inherited | :arabic | :coptic | :syriac => none
     else => c
   }
 }
