@@ -39,11 +39,7 @@ pub view GrantCard(id: Text, outline: Outline) {
     } else if not @whereabouts.is_empty() {
       <p class="alert" role="status">{@whereabouts}</p>
     }
-    <GrantForm
-      id={id}
-      work={edit @work}
-      on.grant={(@work.choice, @whereabouts) = (Choice {}, "")}
-    />
+    <GrantForm id={id} work={edit @work} on.grant={(@work.choice, @whereabouts) = (Choice {}, "")}/>
   </div>
 }
 
@@ -63,6 +59,7 @@ view GrantForm(id: Text, edit work: Selection, on.grant) {
   <form
     data-never-store=""
     on.submit={
+      // allow(unchecked-edit): a grant is only added, so this saves over nothing.
       if await give(form) {
         form.reset()
         await on.grant()
