@@ -157,6 +157,27 @@ test "an open page stays open through a renumbering, beside the new ranges and t
   })
 }
 
+test "a note in brackets turns neither its line nor its page around" with test_tabs {
+  play(() => {
+    room = Room()
+    lines: List<Text> = ["[lacuna] في المقالة الأولى", "في البصر", "[كذا] On light"]
+    write(room.curator, room.id, 1, lines.join("\n"), "[كذا]\n[lacuna] 12")
+    room.give(span(front(1), back(1)))
+    tab = room.sara.open_tab("/read/{room.id}")
+    expect tab.texts(css(".lines li")) == lines
+    expect tab.texts(css(".lines [dir=rtl]")) == lines[..2]
+    expect tab.texts(css(".lines [dir=ltr]")) == lines[2..]
+
+    // A line's number is on the side where its list item starts.
+    expect tab.count(css(".lines[dir=rtl] > li:not([dir])")) == 3
+
+    // With no letter outside brackets, it's left to the browser.
+    tab.click("Next page")
+    expect tab.texts(css(".lines[dir=auto] li")) == ["[كذا]", "[lacuna] 12"]
+    expect tab.count(css(".lines [dir]")) == 0
+  })
+}
+
 test "a page leaves the screen when its grant is revoked" with test_tabs {
   play(() => {
     room = Room()
