@@ -178,6 +178,59 @@ test "a note in brackets turns neither its line nor its page around" with test_t
   })
 }
 
+// Arabic and one of its ligatures, Syriac, Hebrew and Nabataean.
+const rtl_letters = "بﻻܐא\u{10880}"
+
+// Latin, Greek, Coptic, Ethiopic and Armenian.
+const ltr_letters = "aλⲁሀա"
+
+fn random_line(edit rng: random.Rng) -> Text {
+  kinds: [Str] = ["[", "[", "]", "]", rtl_letters, ltr_letters, "1١.،(\u{64e}"]
+  var line = ""
+  for _ in 0..=rng.below(9) {
+    choices = kinds[rng.below(kinds.size)].chars.list()
+    line.push_char(choices[rng.below(choices.size)])
+  }
+
+  line
+}
+
+// A slow model, which rubs out each pair of brackets and then looks at what's left.
+fn modeled_direction(line: Str) -> Text? {
+  var left = List<Char>()
+  for c in line.chars {
+    left.push(c)
+    if c == ']' and left.find_last_where(it => it == '[') is some(at) { left.truncate(at) }
+  }
+
+  letter = try left.first_where(c => (rtl_letters + ltr_letters).contains("{c}"))
+  if rtl_letters.contains("{letter}") { "rtl" } else { "ltr" }
+}
+
+test "each line and page runs the way of its first letter outside brackets" (seed: u32)
+    with test_tabs {
+  set_time_limit(5m)
+  play(() => {
+    room = Room()
+    var rng = random.new(seed)
+    pages = List.filled_by(6, _ => List.filled_by(1 + rng.below(60), _ => random_line(edit rng)))
+    for at, lines in pages { write(room.curator, room.id, at + 1, lines.join("\n"), "") }
+    room.give(span(front(1), back(6)))
+    tab = room.sara.open_tab("/read/{room.id}")
+    for at, lines in pages {
+      tab.click("Page {at + 1}r")
+      expect tab.texts(css(".lines li")) == lines
+      for way in ["ltr", "rtl"] {
+        expect tab.texts(css(".lines [dir={way}]"))
+          == lines.filter(it => modeled_direction(it) == way)
+      }
+
+      ways = lines.filter_map(it => modeled_direction(it))
+      expect tab.attribute(css(".lines"), "dir") == (ways.first() else "auto")
+    }
+  })
+}
+
 test "a page leaves the screen when its grant is revoked" with test_tabs {
   play(() => {
     room = Room()
