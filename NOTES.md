@@ -50,5 +50,6 @@ A *page* is one side of one physical leaf. A *numbering* is one order of a volum
 - An accepted grant clears the form's scholar, range and last day, and its confirmation gives that day or says that there's none. A refused grant clears nothing. "Look again" clears only the range.
 - A leaf that was added by mistake can be taken out while it's blank and has never been granted.
 - A link to a page, and a transcription that's being typed, stay with the physical leaf.
+- In finding a line's direction (README.md), brackets may nest: a "]" closes the nearest "[" that's open. Digits and marks aren't letters.
 - A search ignores case in every alphabet, accents, Coptic strokes, Syriac vowels and other points, and Arabic vowel and pause marks, including a Qur'an's. It takes ة and ه as one letter, and the lunate sigma (ϲ, Ϲ) for σ. All of that holds on the page and in what's typed, and an excerpt shows the page's own spelling.
 - A search takes a line break for a space, and lists each page once.

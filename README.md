@@ -11,6 +11,8 @@ Then open http://127.0.0.1:8081 and sign in. Add a volume, and invite curators a
 ## How it works
 A grant is saved as a list of physical pages, and numbers are only worked out to be shown. Start with [share/foliation.stet](share/foliation.stet), which turns one into the other. [src/state.stet](src/state.stet) has the data and its rules, and [src/access.stet](src/access.stet) says who may read what. The screens are in site/src/, and [NOTES.md](NOTES.md) has the rules in words.
 
+On a scholar's open page, a line's direction is that of its first letter outside square brackets, so "[lacuna] في المقالة" runs right to left. The page's direction, which places the line numbers, is found in the same way. A "[" that isn't closed on its line brackets nothing. A line or a page with no such letter is left to the browser, which goes by its first letter, even in brackets. The saved text doesn't change.
+
 ## What's proved
 `stet prove --thorough` proves these, taking Stet's store, sign-in and page runtime on trust.
 
@@ -51,6 +53,7 @@ A grant is saved as a list of physical pages, and numbers are only worked out to
 - That no other route gives away a closed page, and that nothing gives away another scholar's grants, is tested by comparing replies with the secret and without it.
 - A search is tested with every capital letter in Unicode, with its combining accents, Coptic strokes, Arabic marks and Syriac points, and with the letters that have several forms, such as ة and ϲ.
 - The grant form is tested against a model, through random entries, renumberings and presses: each grant is what the form showed, and just the right fields are cleared.
+- The directions of lines and pages are tested against a model, on random mixes of scripts and brackets.
 - Scenes test a stranger who poses as a scholar, outdated forms, leaves that are added while a form is open, curators who act at once, a lost reply and a restart. A script runs the largest volume through the built server.
 
 `stet test --thorough --scripts` runs all of those.

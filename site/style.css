@@ -109,6 +109,7 @@ input[role=combobox] { width: 100% }
 .open-page h2 small { font-size: 1rem; font-style: italic; font-weight: 400; color: var(--muted-foreground) }
 .lines { margin: 0; padding-inline: 2rem 0; font: 1.3rem/2 var(--font-text) }
 .lines li { min-height: 1lh; margin: 0; padding-inline-start: 0.75rem; white-space: pre-wrap; overflow-wrap: anywhere; unicode-bidi: plaintext }
+.lines div { text-align: start }
 .lines li::marker { content: counter(list-item); font: 0.75rem var(--font-sans); color: var(--muted-foreground) }
 .hits a { min-width: 3rem }
 .hits p { flex: 1; font: 1.05rem/1.6 var(--font-text) }

@@ -1,6 +1,7 @@
 // One page's transcription, with the buttons that turn to the next one that may be read.
 import icons { Icon }
 import ../../share/foliation { Folio, Range, next_in, previous_in }
+import ./direction
 
 pub view PageViewer(folio: Folio, text: Text, ranges: List<Range>, on.turn: Folio) {
   live previous = previous_in(ranges, folio)
@@ -31,8 +32,17 @@ pub view PageViewer(folio: Folio, text: Text, ranges: List<Range>, on.turn: Foli
     if text.is_blank() {
       <p class="empty">"Nothing has been transcribed on this page."</p>
     } else {
-      <ol class="lines" dir="auto">
-        for at, line in text.lines() key at { <li>{line}</li> }
+      <ol class="lines" dir={direction.of_page(text)?.name else "auto"}>
+        for at, line in text.lines() key at {
+          // The item keeps the page's direction, so that all the numbers are on one side.
+          <li>
+            if direction.of_line(line) is some(way) {
+              <div dir={way.name}>{line}</div>
+            } else {
+              "{line}"
+            }
+          </li>
+        }
       </ol>
     }
   </article>

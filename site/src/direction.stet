@@ -1,0 +1,41 @@
+// Which way a transcription runs. An editor's notes are in square brackets, and may be in another
+// script, so only the letters outside them count.
+import unicode
+
+pub type Direction = ltr | rtl
+
+pub fn of_page(text: Str) -> Direction? { text.lines().filter_map(line => of_line(line)).first() }
+
+// A "]" closes the nearest "[" that's open, and a "[" that's never closed brackets nothing.
+pub fn of_line(line: Str) -> Direction? {
+  var found: Direction? = none
+
+  // What had been found at each open bracket, to go back to if it's closed.
+  var at_brackets = List<Direction?>()
+  for c in line.chars {
+    match c {
+      '[' => at_brackets.push(found)
+      ']' => if at_brackets.pop() is some(earlier) { found = earlier }
+      else => if found is none and unicode.is_letter(c) { found = of_letter(c) }
+    }
+  }
+
+  found
+}
+
+expect of_line("[lacuna في البصر") == :ltr
+expect of_line("[two [or three] words] في البصر") == :rtl
+expect of_line("١٢ On light") == :ltr
+expect of_line(each("", "12.", "[lacuna]")) is none
+expect of_page("[lacuna]\n\nفي البصر\nOn light") == :rtl
+expect of_page("[two lines\nlost] في البصر") == :ltr
+
+// Unicode keeps these ranges for the scripts that run right to left.
+table of_letter(letter: Char) -> Direction {
+  '\u{590}'..='\u{8ff}'     => :rtl
+  '\u{fb1d}'..='\u{fdff}'   => :rtl
+  '\u{fe70}'..='\u{feff}'   => :rtl
+  '\u{10800}'..='\u{10fff}' => :rtl
+  '\u{1e800}'..='\u{1efff}' => :rtl
+  else                      => :ltr
+}
