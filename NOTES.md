@@ -11,7 +11,6 @@ The brief leaves these open. Each has the answer that the app gives today.
 - **Should a search find a word that's split over two lines?** It doesn't. Joining lines would find those, which are common in Greek and Coptic, but would also find words that aren't there.
 - **Should a search's results keep up with new grants and corrections?** No. They're renumbered, and lose any page that's closed, but are otherwise as they were until the scholar searches again.
 - **Should an unsaved order survive a colleague's work?** It has to be begun again if they add a leaf at the end, or transcribe or grant one that it has taken out.
-- **Should the register mark a scholar who is disabled?** It doesn't. They can't sign in, but their grants stay in force and are shown, ready for when they're enabled.
 
 ## Rules that must always hold
 A *page* is one side of one physical leaf. A *numbering* is one order of a volume's leaves, counted from 1.
@@ -39,6 +38,7 @@ A *page* is one side of one physical leaf. A *numbering* is one order of a volum
 - Grants may overlap. A scholar reads every page that's in any grant in force, and ranges that touch are shown as one.
 - A grant may have a last day, which can't be in the past. It lasts until the end of that day in Cairo.
 - Pages are granted only to scholars whose accounts aren't disabled. Withdrawing an invitation revokes that person's grants.
+- The register marks a disabled scholar "Disabled". If they have pages in force, it says that those will be open again if they're enabled. Their grants are unchanged, and can still be revoked.
 - A request to join is refused, in the same words for any address, and nothing is mailed. Accounts that people once made for themselves stay, with their grants.
 - The grant form lists a scholar by their address and then their name, since an account can have any name. Typing a whole address offers only its owner, and Enter picks them. After anything else, the curator has to choose from the list.
 - No two volumes have the same shelfmark, ignoring case. A volume is never deleted.

@@ -188,6 +188,19 @@ test "a curator grants a range, sees it follow a stray, and revokes it" with tes
   })
 }
 
+test "a disabled scholar's grant can be revoked, and no pages are then promised" with test_tabs {
+  play(() => {
+    room = Room()
+    room.give(span(back(3), front(9)))
+    room.curator.send(Server.people.set_disabled(room.sara_id, true))
+    tab = room.curator.open_tab("/volumes/{room.id}/access")
+    tab.click("Revoke 3v–9r from sara")
+    tab.click("Revoke the grant")
+    expect room.saras_ranges() == ""
+    expect tab.is_visible("Disabled") and not tab.has_text(css(".reader"), "open again")
+  })
+}
+
 test "an outdated form is refused at each press, until the curator looks again" with test_tabs {
   play(() => {
     room = Room()

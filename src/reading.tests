@@ -6,6 +6,7 @@ import ./account { joined, signed_in }
 import ./granting { Room, stray_after_five }
 import ./leaves { transcribed, write }
 import ./main { play }
+import ./people { invited }
 
 with scenarios
 
@@ -243,6 +244,30 @@ test "a page leaves the screen when its grant is revoked" with test_tabs {
     expect tab.is_visible("No pages of this volume are open to you.")
     tab.click("Go to the reading room")
     expect tab.texts(css(".ended-volumes li")) == ["Optics"]
+  })
+}
+
+test "the register marks a disabled scholar, who reads the same pages once they're enabled"
+    with test_tabs {
+  play(() => {
+    (room, (_, omar_id)) = (Room(), invited("omar"))
+    room.give(span(back(3), front(9)))
+    _ = room.curator.send(Server.granting.give(room.id, 1, omar_id, span(front(1), back(2)), none))
+    her_pages = readable(room.sara, room.id)
+    tab = room.curator.open_tab("/volumes/{room.id}/access")
+    notice = "They can't sign in. Their pages will be open again if they're enabled."
+
+    room.curator.send(Server.people.set_disabled(room.sara_id, true))
+    wait(3s)
+    expect tab.texts(css(".reader h3, .reader .badge, .reader .ranges"))
+      == ["omar", "1r–2v", "sara", "Disabled", "3v–9r"]
+    expect tab.is_visible(notice)
+    expect room.sara.send(Server.reading.shelf()) fails e and e.kind is :signed_out
+
+    room.curator.send(Server.people.set_disabled(room.sara_id, false))
+    wait(3s)
+    expect not tab.is_visible("Disabled") and not tab.is_visible(notice)
+    expect her_pages.size == 12 and readable(signed_in("sara"), room.id) == her_pages
   })
 }
 

@@ -23,17 +23,19 @@ view AccessScreen(id: Text) at "/volumes/{id}/access" in VolumeLayout {
         <p class="empty">"No pages of this volume have been granted."</p>
       }
       for reader in @register.readers.sorted_by(it => (it.ranges.is_empty(), it.name[..])) {
+        person = @everyone.first_where(it => it.id == reader.id)
         <ReaderCard
           reader={reader}
           leaf_count={@register.numbering.leaves.size}
-          email={@everyone.first_where(person => person.id == reader.id)?.email else ""}
+          email={person?.email else ""}
+          is_disabled={person?.is_disabled == true}
         />
       }
     </div>
   </div>
 }
 
-view ReaderCard(reader: Reader, leaf_count: Int, email: Str) {
+view ReaderCard(reader: Reader, leaf_count: Int, email: Str, is_disabled: Bool) {
   fn revoke(grant_id: Text) {
     is_sure = await dialog.confirm(
       "Revoke this grant to {reader.name}?",
@@ -49,10 +51,16 @@ view ReaderCard(reader: Reader, leaf_count: Int, email: Str) {
       <Avatar name={reader.name}/>
       <h3><bdi>{reader.name}</bdi></h3>
       <small class="muted">{email}</small>
+      if is_disabled { <span class="badge warning">"Disabled"</span> }
     </div>
     if reader.ranges.is_empty() {
       <p class="muted">"No pages are open to them now."</p>
     } else {
+      if is_disabled {
+        <p class="muted">
+          "They can't sign in. Their pages will be open again if they're enabled."
+        </p>
+      }
       <RangeSummary ranges={reader.ranges}/>
       <RangeBar ranges={reader.ranges} leaf_count={leaf_count}/>
     }
