@@ -314,6 +314,20 @@ test "a search finds other spellings in Arabic, Greek and Syriac, but only on op
   })
 }
 
+test "a search that finds nothing says that a word split over two lines isn't found"
+    with test_tabs {
+  play(() => {
+    room = Room()
+    write(room.curator, room.id, 1, "ὁ λο\nγος ἦν", "")
+    room.give(span(front(1), front(1)))
+    tab = room.sara.open_tab("/read/{room.id}")
+    notice = "A word that's split over two lines isn't found."
+    expect not tab.is_visible(notice)
+    expect search_for(tab, "λογος").is_empty() and tab.is_visible(notice)
+    expect search_for(tab, "γος") == ["1r", "γος"] and not tab.is_visible(notice)
+  })
+}
+
 test "each volume shows its own ranges and grants, with any that has ended" with test_tabs {
   play(() => {
     room = Room()

@@ -31,6 +31,9 @@ pub view PageSearch(id: Text, volume: OpenVolume) {
   if not @searched.is_empty() {
     count = if @listed.is_empty() { "none" } else { "{@listed.size}" }
     <p role="status" class="muted">"“" <bdi>{@searched}</bdi> "” is on {count} of your pages."</p>
+    if @listed.is_empty() {
+      <p class="muted">"A word that's split over two lines isn't found."</p>
+    }
     <ul class="list hits">
       for (folio, hit) in @listed key hit.page {
         <li>
