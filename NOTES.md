@@ -1,16 +1,7 @@
 # Notes
 
 ## Open questions
-The brief leaves these open. Each has the answer that the app gives today.
-
-- **Does a stray leaf that's put inside a granted range join the grant?** No. The scholar keeps just the pages that they had, and their range is shown in two parts.
-- **Is a screen outdated when a leaf has only been added at the end?** Not for a grant, since no number has changed. Otherwise typing in a volume leaf by leaf would make a numbering for each leaf.
-- **What counts as looking again?** Pressing "Look again", or opening the screen afresh. Either clears the range. Pressing Grant a second time isn't enough.
-- **How much of the table of numbers may a scholar see?** All of it, with the reason for each renumbering, for a volume in which they may read something. So a reason shouldn't quote a restricted page.
-- **Can a leaf be turned over, if it was bound back to front?** No. Its front is always its front.
-- **Should a search find a word that's split over two lines?** It doesn't. Joining lines would find those, which are common in Greek and Coptic, but would also find words that aren't there.
-- **Should a search's results keep up with new grants and corrections?** No. They're renumbered, and lose any page that's closed, but are otherwise as they were until the scholar searches again.
-- **Should an unsaved order survive a colleague's work?** It has to be begun again if they add a leaf at the end, or transcribe or grant one that it has taken out.
+There are none.
 
 ## Rules that must always hold
 A *page* is one side of one physical leaf. A *numbering* is one order of a volume's leaves, counted from 1.
@@ -35,6 +26,7 @@ A *page* is one side of one physical leaf. A *numbering* is one order of a volum
 
 ## Other rules
 - A front is written "3r" (recto) and a back "3v" (verso). A range includes both of its ends.
+- A stray joins no grant. If it's put inside a granted range, that range is shown in two parts.
 - Grants may overlap. A scholar reads every page that's in any grant in force, and ranges that touch are shown as one.
 - A grant may have a last day, which can't be in the past. It lasts until the end of that day in Cairo.
 - Pages are granted only to scholars whose accounts aren't disabled. Withdrawing an invitation revokes that person's grants.
@@ -45,11 +37,16 @@ A *page* is one side of one physical leaf. A *numbering* is one order of a volum
 - A volume has 1 to 2,000 leaves, and a page up to 20,000 characters.
 - A rearrangement needs a reason, and is refused if the volume's leaves have changed since it was begun.
 - An unsaved order isn't stored, so the curator is asked before they leave its screen.
+- An unsaved order has to be begun again after a colleague's work that affects it: rearranging the volume, adding a leaf at the end, or transcribing or granting one that the order leaves out.
 - If a leaf that an unsaved order leaves out is granted meanwhile, a warning takes the place of the preview.
-- An open grant form takes in leaves that are added at the end. Once it's outdated, it keeps showing the volume as it last did, and "Look again" says where the chosen pages have gone.
+- A leaf that's added at the end doesn't outdate a grant form, which takes it in. Once a form is outdated, it keeps showing the volume as it last did.
+- Only "Look again", or opening the screen afresh, counts as looking again. "Look again" says where the chosen pages have gone.
 - An accepted grant clears the form's scholar, range and last day, and its confirmation gives that day or says that there's none. A refused grant clears nothing. "Look again" clears only the range.
 - A leaf that was added by mistake can be taken out while it's blank and has never been granted.
+- A leaf can't be turned over, so its front is always its front.
+- A scholar sees the whole table of numbers, with the reason for each renumbering, for a volume in which they may read something. So a reason shouldn't quote a restricted page.
 - A link to a page, and a transcription that's being typed, stay with the physical leaf.
 - In finding a line's direction (README.md), brackets may nest: a "]" closes the nearest "[" that's open. Digits and marks aren't letters.
 - A search ignores case in every alphabet, accents, Coptic strokes, Syriac vowels and other points, and Arabic vowel and pause marks, including a Qur'an's. It takes ة and ه as one letter, and the lunate sigma (ϲ, Ϲ) for σ. All of that holds on the page and in what's typed, and an excerpt shows the page's own spelling.
-- A search takes a line break for a space, and lists each page once.
+- A search takes a line break for a space, and lists each page once. It doesn't join a word that's split over two lines, and says so when it finds nothing.
+- A search's results are renumbered, and lose any page that's closed. They take in new grants and corrections only at the next search.
