@@ -326,10 +326,10 @@ fn Entries.grant(self) -> (Text, Text, Text)? {
   (@scholar.cut('@').0, span(first, last).label(), @last_day)
 }
 
-test "whatever a curator does, a grant is what its form showed, and only the right fields clear" (
-  seed: u32,
-) with test_tabs {
+test "whatever a curator does, a grant is what its form showed, and only the right fields clear"
+    with test_tabs {
   set_time_limit(5m)
+  seed = each(0..10)  // Each is a slow run in Chromium.
   play(() => {
     (room, _) = (Room(), invited("omar"))
     tab = room.curator.open_tab("/volumes/{room.id}/access")
