@@ -1,5 +1,5 @@
 // An order of leaves that a curator is proposing.
-import ./foliation { Folio, LeafId, Page, Range, covers, pages_in_all, ranges_of, reaches }
+import ./foliation { Folio, LeafId, Order, Page, Range, covers, pages_in_all, ranges_of, reaches }
 
 // A stray has no id until it's saved. Its number only tells it from the proposal's other strays.
 pub type Slot = bound(LeafId) | stray(Int)
@@ -24,7 +24,7 @@ fn swap_runs(slots: [Slot], start: Int, middle: Int, end: Int) -> List<Slot> {
 
 // What some ranges of the current order would become in the proposed one. Returns none if that
 // leaves out any of their leaves.
-pub fn preview(slots: [Slot], ranges: [Range], current: [LeafId]) -> List<Range>? {
+pub fn preview(slots: [Slot], ranges: [Range], current: Order) -> List<Range>? {
   claim (result is not none) == every page: Page {
     if reaches(ranges, current, page) { slots.has(:bound(page.leaf)) }
   }
@@ -40,6 +40,7 @@ pub fn preview(slots: [Slot], ranges: [Range], current: [LeafId]) -> List<Range>
 
   (pages, kept) = (pages_in_all(current, ranges), Set.of(slots))
   if not pages.all(page => kept.has(:bound(page.leaf))) { return none }
-  unused_id = (current.max() else 0) + 1
-  ranges_of(slots.map(slot => if slot is :bound(leaf) { leaf } else { unused_id }), pages)
+  unused_id = (current.leaves.max() else 0) + 1
+  leaves = slots.map(slot => if slot is :bound(leaf) { leaf } else { unused_id })
+  ranges_of(Order { ..current, leaves }, pages)
 }

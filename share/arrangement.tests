@@ -20,7 +20,7 @@ test "a run can't be backward, outside the volume, or moved into itself" {
 }
 
 test "a preview splits a range at a stray, and is none if the range would lose a leaf" {
-  (granted, four) = ([span(back(1), front(3))], [1, 2, 3, 4])
+  (granted, four) = ([span(back(1), front(3))], Order { leaves: [1, 2, 3, 4] })
   expect preview(slots_of([3, 1, 0, 2]), granted, four).map(it => label_all(it)) == "1r, 2v, 4r–4v"
   expect preview(slots_of([1, 2, 4]), granted, four) is none
 }

@@ -7,10 +7,29 @@ pub type Side = front | back
 // A leaf keeps its id wherever it's moved, and no other leaf of its volume ever gets it.
 pub type LeafId = Int
 
+// `side` is as the leaf lay when it joined the volume, so it's never shown.
 pub data Page { leaf: LeafId, side: Side }
 
-// `number` is the leaf's place in the volume, counted from 1.
+// `number` is the leaf's place in the volume, counted from 1, and `side` is as the leaf lies there.
 pub data Folio { number: Int, side: Side }
+
+// How a volume's leaves lie. Those in `turned` are the other way round from when they joined it.
+pub data Order { leaves: List<LeafId>, turned: Set<LeafId> = Set() }
+
+pub fn Side.turned_if(self, is_turned: Bool) -> Side {
+  claim (result != self) == is_turned
+
+  if not is_turned { return self }
+  if self is :front { :back } else { :front }
+}
+
+// The page that lies on this side of a leaf.
+pub fn Order.page_on(self, leaf: LeafId, side: Side) -> Page {
+  Page { leaf, side: side.turned_if(@turned.has(leaf)) }
+}
+
+// The side of its leaf that a page lies on.
+pub fn Order.side_of(self, page: Page) -> Side { page.side.turned_if(@turned.has(page.leaf)) }
 
 // A range includes both of its ends.
 pub data Range { first: Folio, last: Folio }
@@ -39,70 +58,75 @@ pub fn Range.fits(self, leaf_count: Int) -> Bool {
 }
 
 // Returns the page that has this folio when the leaves are in this order.
-pub fn page_at(leaves: [LeafId], folio: Folio) -> Page? {
+pub fn page_at(order: Order, folio: Folio) -> Page? {
   // Most claims rest on this, so it has its own.
-  claim (result is not none) == (1 <= folio.number <= leaves.size)
-  claim every at in 0..leaves.size {
-    if folio.number == at + 1 { result == Page { leaf: leaves[at], side: folio.side } }
+  claim (result is not none) == (1 <= folio.number <= order.leaves.size)
+  claim every at in 0..order.leaves.size {
+    if folio.number == at + 1 {
+      result is some(page)
+        and page.leaf == order.leaves[at]
+        and (page.side != folio.side) == order.turned.has(page.leaf)
+    }
   }
 
-  if folio.number < 1 or folio.number > leaves.size { return none }
-  Page { leaf: leaves[folio.number - 1], side: folio.side }
+  if folio.number < 1 or folio.number > order.leaves.size { return none }
+  order.page_on(order.leaves[folio.number - 1], folio.side)
 }
 
 // Returns the pages that a range names, in reading order.
-pub fn pages_in(leaves: [LeafId], range: Range) -> List<Page> {
+pub fn pages_in(order: Order, range: Range) -> List<Page> {
   claim every page: Page {
-    result.has(page) == (any at in 0..leaves.size {
-      leaves[at] == page.leaf and range.has(Folio { number: at + 1, side: page.side })
+    result.has(page) == (any at in 0..order.leaves.size {
+      order.leaves[at] == page.leaf
+        and range.has(Folio { number: at + 1, side: order.side_of(page) })
     })
   }
 
   var pages = List<Page>()
-  for at, leaf in leaves {
-    if range.has(Folio { number: at + 1, side: :front }) { pages.push(Page { leaf, side: :front }) }
-    if range.has(Folio { number: at + 1, side: :back }) { pages.push(Page { leaf, side: :back }) }
+  for at, leaf in order.leaves {
+    if range.has(Folio { number: at + 1, side: :front }) { pages.push(order.page_on(leaf, :front)) }
+    if range.has(Folio { number: at + 1, side: :back }) { pages.push(order.page_on(leaf, :back)) }
   }
 
   pages
 }
 
-pub fn pages_in_all(leaves: [LeafId], ranges: [Range]) -> Set<Page> {
-  claim every page: Page { result.has(page) == reaches(ranges, leaves, page) }
+pub fn pages_in_all(order: Order, ranges: [Range]) -> Set<Page> {
+  claim every page: Page { result.has(page) == reaches(ranges, order, page) }
 
   var pages = Set<Page>()
-  for range in ranges { pages.extend(pages_in(leaves, range)) }
+  for range in ranges { pages.extend(pages_in(order, range)) }
   pages
 }
 
 // Writes a set of pages as ranges, in the numbers that this order gives them.
-pub fn ranges_of(leaves: [LeafId], pages: Set<Page>) -> List<Range> {
+pub fn ranges_of(order: Order, pages: Set<Page>) -> List<Range> {
   // The ranges cover these pages, and nothing else.
-  claim every folio: Folio { covers(result, folio) == is_among(leaves, pages, folio) }
+  claim every folio: Folio { covers(result, folio) == is_among(order, pages, folio) }
   claim are_tidy(result)
 
   var ranges = List<Range>()
-  for at, leaf in leaves {
+  for at, leaf in order.leaves {
     invariant every folio: Folio {
-      covers(ranges, folio) == (folio.number <= at and is_among(leaves, pages, folio))
+      covers(ranges, folio) == (folio.number <= at and is_among(order, pages, folio))
     }
 
     // So this leaf's folios come after all of the ranges, as `extend` needs.
     invariant are_tidy(ranges) and every range in ranges { range.last.number <= at }
 
     number = at + 1
-    if pages.has(Page { leaf, side: :front }) {
+    if pages.has(order.page_on(leaf, :front)) {
       extend(edit ranges, Folio { number, side: :front })
     }
 
-    if pages.has(Page { leaf, side: :back }) { extend(edit ranges, Folio { number, side: :back }) }
+    if pages.has(order.page_on(leaf, :back)) { extend(edit ranges, Folio { number, side: :back }) }
   }
 
   ranges
 }
 
 // Writes the pages that some ranges name in one order as ranges in another.
-pub fn rewrite(ranges: [Range], earlier: [LeafId], later: [LeafId]) -> List<Range> {
+pub fn rewrite(ranges: [Range], earlier: Order, later: Order) -> List<Range> {
   claim every folio: Folio {
     covers(result, folio)
       == (page_at(later, folio) is some(page) and reaches(ranges, earlier, page))
@@ -138,14 +162,15 @@ pub spec fn covers(ranges: [Range], folio: Folio) -> Bool {
 }
 
 // Whether someone who turns through the ranges comes to this page.
-pub spec fn reaches(ranges: [Range], leaves: [LeafId], page: Page) -> Bool {
-  any at in 0..leaves.size {
-    leaves[at] == page.leaf and covers(ranges, Folio { number: at + 1, side: page.side })
+pub spec fn reaches(ranges: [Range], order: Order, page: Page) -> Bool {
+  any at in 0..order.leaves.size {
+    order.leaves[at] == page.leaf
+      and covers(ranges, Folio { number: at + 1, side: order.side_of(page) })
   }
 }
 
-pub spec fn is_among(leaves: [LeafId], pages: Set<Page>, folio: Folio) -> Bool {
-  page_at(leaves, folio) is some(page) and pages.has(page)
+pub spec fn is_among(order: Order, pages: Set<Page>, folio: Folio) -> Bool {
+  page_at(order, folio) is some(page) and pages.has(page)
 }
 
 // Each range runs forward, and they're in order with a gap after each, so no two could be joined.

@@ -4,7 +4,7 @@ import calls
 import time
 import server/backend { Staff, User }
 import server/private_rows
-import ../share/foliation { Folio, LeafId, Page, Range, covers, page_at, ranges_of, reaches }
+import ../share/foliation { Folio, LeafId, Order, Page, Range, covers, page_at, ranges_of, reaches }
 import ./grant { Grant }
 import ./state { State, Transcription, Volume }
 
@@ -103,7 +103,7 @@ pub spec fn are_their_ranges(
 ) -> Bool {
   db.volumes.row(volume_id) is some(saved) and every folio: Folio {
     covers(ranges, folio)
-      == (page_at(saved.numbering.leaves, folio) is some(page)
+      == (page_at(saved.numbering.order(), folio) is some(page)
         and may_read(db, scholar_id, volume_id, page, today))
   }
 }
@@ -116,22 +116,22 @@ pub proof fn ranges_reach_each_page_once(
   db: State,
   scholar_id: Str,
   volume_id: Str,
-  leaves: [LeafId],
+  order: Order,
   today: time.Date,
 ) {
-  require db.is_valid() and db.volumes.row(volume_id)?.numbering.leaves == leaves
+  require db.is_valid() and db.volumes.row(volume_id)?.numbering.order() == order
   require are_their_ranges(ranges, db, scholar_id, volume_id, today)
 
   claim every page: Page {
-    reaches(ranges, leaves, page) == may_read(db, scholar_id, volume_id, page, today)
+    reaches(ranges, order, page) == may_read(db, scholar_id, volume_id, page, today)
   }
 
   claim every a: Folio, b: Folio {
-    if covers(ranges, a) and page_at(leaves, a) == page_at(leaves, b) { a == b }
+    if covers(ranges, a) and page_at(order, a) == page_at(order, b) { a == b }
   }
 
   prove every page: Page {
-    if may_read(db, scholar_id, volume_id, page, today) { reaches(ranges, leaves, page) }
+    if may_read(db, scholar_id, volume_id, page, today) { reaches(ranges, order, page) }
   } by {
     prove db.is_in_use(volume_id, page.leaf)
   }
@@ -147,7 +147,7 @@ pub fn permitted_ranges(
   claim every folio: Folio {
     covers(result, folio)
       == (db.volumes.row(volume_id) is some(saved)
-        and page_at(saved.numbering.leaves, folio) is some(page)
+        and page_at(saved.numbering.order(), folio) is some(page)
         and may_read(db, scholar_id, volume_id, page, today))
   }
 
@@ -155,9 +155,10 @@ pub fn permitted_ranges(
   claim if db.is_valid() and may_enter(db, scholar_id, volume_id, today) { not result.is_empty() }
 
   saved = db.volumes.get(volume_id) else return []
-  ranges = ranges_of(saved.numbering.leaves, permitted_pages(db, scholar_id, volume_id, today))
+  order = saved.numbering.order()
+  ranges = ranges_of(order, permitted_pages(db, scholar_id, volume_id, today))
   prove if db.is_valid() and may_enter(db, scholar_id, volume_id, today) { ranges.size > 0 } by {
-    ranges_reach_each_page_once(ranges, db, scholar_id, volume_id, saved.numbering.leaves, today)
+    ranges_reach_each_page_once(ranges, db, scholar_id, volume_id, order, today)
   }
 
   ranges

@@ -64,7 +64,14 @@ export mutation rearrange(
   check_keeps_used_leaves(proposal.slots, earlier, db.leaves_in_use(id))
 
   leaves = name_strays(proposal.slots, edit volume.last_leaf_id)
-  volume.numbering = Numbering { serial: earlier.serial + 1, leaves, reason, since: tx.now }
+  volume.numbering = Numbering {
+    ..earlier,
+    serial: earlier.serial + 1,
+    leaves,
+    reason,
+    since: tx.now,
+  }
+
   db.past_numberings.insert((id, earlier.serial), earlier)
   db.volumes.put(id, volume)
 }
@@ -83,13 +90,13 @@ pub fn preview_comes_true(
 ) -> ProofOnly<Bool> {
   claim if succeeds and (old db).is_valid() { result }
 
-  earlier = access.volume(db, staff, id).numbering
+  earlier = access.volume(db, staff, id).numbering.order()
   ranges = access.permitted_ranges(db, scholar_id, id, today)
   proof if db.is_valid() {
-    access.ranges_reach_each_page_once(ranges, db, scholar_id, id, earlier.leaves, today)
+    access.ranges_reach_each_page_once(ranges, db, scholar_id, id, earlier, today)
   }
 
-  previewed = preview(proposal.slots, ranges, earlier.leaves)
+  previewed = preview(proposal.slots, ranges, earlier)
   rearrange(staff, edit db, edit tx, id, proposal, reason)
   proof_only(previewed is some(shown) and are_their_ranges(shown, db, scholar_id, id, today))
 }

@@ -107,7 +107,7 @@ pub spec fn are_their_grants(
 spec fn ShownGrant.is_true_to(self, saved: Grant, current: Numbering, today: time.Date) -> Bool {
   (every folio: Folio {
     covers(@ranges, folio)
-      == (page_at(current.leaves, folio) is some(page) and saved.terms.pages.has(page))
+      == (page_at(current.order(), folio) is some(page) and saved.terms.pages.has(page))
   })
     and every page in saved.terms.pages {
       saved.opens(saved.terms.volume_id, page, today) == (@status is :in_force)
@@ -121,7 +121,7 @@ fn shown(db: State, id: Str, saved: Grant, current: Numbering, today: time.Date)
 
   ShownGrant {
     id,
-    ranges: ranges_of(current.leaves, Set.of(saved.terms.pages)),
+    ranges: ranges_of(current.order(), Set.of(saved.terms.pages)),
     granted_as: saved.terms.range,
     serial: saved.terms.serial,
     last_day: saved.terms.last_day,
@@ -172,7 +172,7 @@ export mutation give(
           or (anyone == scholar_id
             and volume_id == id
             and db.volumes.row(id) is some(volume)
-            and reaches([range], volume.numbering.leaves, page)
+            and reaches([range], volume.numbering.order(), page)
             and day <= (last_day else day)))
     }
   }
@@ -187,7 +187,7 @@ export mutation give(
   terms = Terms {
     scholar_id,
     volume_id: id,
-    pages: pages_in(current.leaves, range),
+    pages: pages_in(current.order(), range),
     range,
     serial,
     last_day,

@@ -9,6 +9,7 @@ import ./access { text_on }
 import ./excerpts
 import ./state { PageText, State, Transcription, Volume }
 
+// These are a Page's sides, so they don't change places when the leaf is turned over.
 pub data Sides { front: PageText = "", back: PageText = "" }
 
 fn Sides.new(saved: Transcription) -> Sides { Sides { front: saved.front, back: saved.back } }
@@ -18,11 +19,11 @@ spec fn Sides.are_on(self, db: State, id: Str, leaf: LeafId) -> Bool {
     and @back == text_on(db, id, Page { leaf, side: :back })
 }
 
-// `front` and `back` are each side's opening words.
+// `front` and `back` are each side's opening words, as the leaf now lies.
 pub data Leaf { key id: LeafId, front: Text, back: Text, is_in_use: Bool }
 
 // The leaves in the order of the numbering that has this serial.
-pub data Outline { serial: Int, leaves: List<Leaf> }
+pub data Outline { serial: Int, leaves: List<Leaf>, turned: Set<LeafId> }
 
 pub data OpenLeaf { number: Int, previous: LeafId?, next: LeafId?, text: Sides }
 
@@ -32,21 +33,19 @@ export query outline(staff: Staff, db: State, id: Text) -> Outline {
     db.volumes.row(id)?.numbering is some(order)
       and result.serial == order.serial
       and result.leaves.map(leaf => leaf.id) == order.leaves
+      and result.turned == order.turned
   }
 
   current = access.volume(db, staff, id).numbering
   in_use = db.leaves_in_use(id)
   leaves = current.leaves.map(leaf => {
     text = access.transcription(db, staff, id, leaf)
-    Leaf {
-      id: leaf,
-      front: excerpts.opening(text.front),
-      back: excerpts.opening(text.back),
-      is_in_use: in_use.has(leaf),
-    }
+    var front = excerpts.opening(text.front), back = excerpts.opening(text.back)
+    if current.turned.has(leaf) { (front, back) = (back, front) }
+    Leaf { id: leaf, front, back, is_in_use: in_use.has(leaf) }
   })
 
-  Outline { serial: current.serial, leaves }
+  Outline { serial: current.serial, leaves, turned: current.turned }
 }
 
 export query open(staff: Staff, db: State, id: Text, leaf: LeafId) -> OpenLeaf {
@@ -112,6 +111,7 @@ export mutation append(staff: Staff, edit db: State, id: Text) -> LeafId {
     (old db).volumes.row(id)?.numbering is some(was)
       and db.volumes.row(id)?.numbering is some(now)
       and (now.serial == was.serial and now.leaves == was.leaves + [result])
+      and now.turned == was.turned
   }
 
   var volume = access.volume(db, staff, id)

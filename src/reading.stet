@@ -78,7 +78,7 @@ export query open_volume(user: User, db: State, now: Now, id: Text) -> OpenVolum
   claim if succeeds {
     every folio: Folio {
       covers(result.ranges, folio)
-        == (page_at(result.numbering.leaves, folio) is some(page)
+        == (page_at(result.numbering.order(), folio) is some(page)
           and may_read(db, user.id, id, page, cairo.date_at(now)))
     }
   }
@@ -121,9 +121,9 @@ export query open_page(user: User, db: State, now: Now, id: Text, wanted: Page?)
 }
 
 fn first_page(pass: access.Pass) -> Page {
-  leaves = pass.volume.numbering.leaves
-  range = ranges_of(leaves, pass.pages).first() else panic("a granted leaf stays in its volume")
-  page_at(leaves, range.first) else panic("a range lies inside its volume")
+  order = pass.volume.numbering.order()
+  range = ranges_of(order, pass.pages).first() else panic("a granted leaf stays in its volume")
+  page_at(order, range.first) else panic("a range lies inside its volume")
 }
 
 pub type SearchWords = Text
@@ -141,16 +141,17 @@ export query search(user: User, db: State, now: Now, id: Text, words: SearchWord
   claim if succeeds {
     db.volumes.row(id) is some(volume)
       and result == volume.numbering.leaves.flat_map(leaf => {
-        hit_on(db, user, now, id, Page { leaf, side: :front }, words)
-          + hit_on(db, user, now, id, Page { leaf, side: :back }, words)
+        hit_on(db, user, now, id, volume.numbering.order().page_on(leaf, :front), words)
+          + hit_on(db, user, now, id, volume.numbering.order().page_on(leaf, :back), words)
       })
   }
 
   pass = access.pass_for(db, user, id, cairo.date_at(now))
+  order = pass.volume.numbering.order()
   var hits = List<Hit>()
-  for leaf in pass.volume.numbering.leaves {
+  for leaf in order.leaves {
     for side in Side.all {
-      page = Page { leaf, side }
+      page = order.page_on(leaf, side)
       text = pass.read(db, page) else continue
       if excerpts.around(text, words) is some(excerpt) { hits.push(Hit { page, excerpt }) }
     }

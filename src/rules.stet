@@ -34,18 +34,22 @@ fn new_grants_match_their_ranges(before: State, after: State) -> Bool {
       volume = after.volumes.get(terms.volume_id) else return false
       terms.serial == volume.numbering.serial
         and terms.range.fits(volume.numbering.leaves.size)
-        and terms.pages == pages_in(volume.numbering.leaves, terms.range)
+        and terms.pages == pages_in(volume.numbering.order(), terms.range)
     },
   )
 }
 
-// Leaves that are added at the end change no number, so they can join the current numbering.
+// Leaves that are added at the end change no number, so they can join the current numbering. A turn
+// can't, since it changes which page is the front.
 fn numberings_are_kept(before: State, after: State) -> Bool {
   after.past_numberings.all_old_rows(before.past_numberings, _ => false)
     and after.volumes.all_changes(before.volumes, (id, old_volume, new_volume) => {
       was = old_volume?.numbering else return true
       now = new_volume?.numbering else return false
-      if now.serial == was.serial { return now.leaves.starts_with(was.leaves) }
+      if now.serial == was.serial {
+        return now.leaves.starts_with(was.leaves) and now.turned == was.turned
+      }
+
       now.serial > was.serial and after.past_numberings.get((id, was.serial)) == was
     })
 }

@@ -109,7 +109,7 @@ pub State is saved_state.Stored {
     proved require grants_match
 
     history_stays = tx.keeps_rule(
-      "new numbers make a new numbering, and the old one is kept",
+      "new numbers or sides make a new numbering, and the old one is kept",
       numberings_are_kept(before, after),
     )
     proved require history_stays

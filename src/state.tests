@@ -4,10 +4,16 @@
 import ../share/foliation { back, front, span }
 import ./grant { Signature, Terms }
 
-fn volume_of(serial: Int, leaves: List<LeafId>) -> Volume {
+fn volume_of(serial: Int, leaves: List<LeafId>, turned: [LeafId] = []) -> Volume {
   Volume {
     details: Details { shelfmark: "MS 1", title: "Optics" },
-    numbering: Numbering { serial, leaves, reason: "Rebound", since: Moment.epoch() },
+    numbering: Numbering {
+      serial,
+      leaves,
+      reason: "Rebound",
+      since: Moment.epoch(),
+      turned: Set.of(turned),
+    },
     last_leaf_id: max(5, leaves.max() else 0),
   }
 }
@@ -22,7 +28,7 @@ fn sample_grant() -> Grant {
   terms = Terms {
     scholar_id: "sara",
     volume_id: "optics",
-    pages: pages_in([1, 2, 3, 4], range),
+    pages: pages_in(foliation.Order { leaves: [1, 2, 3, 4] }, range),
     range,
     serial: 2,
     last_day: none,
@@ -47,9 +53,9 @@ fn sample_state() -> State {
   sample
 }
 
-fn renumber(edit db: State, leaves: List<LeafId>) {
+fn renumber(edit db: State, leaves: List<LeafId>, turned: [LeafId] = []) {
   db.past_numberings.insert(("optics", 2), sample_volume().numbering)
-  db.volumes.put("optics", volume_of(3, leaves))
+  db.volumes.put("optics", volume_of(3, leaves, turned: turned))
 }
 
 // Returns whether the rules let Ann make this edit, if she has this role.
@@ -117,6 +123,12 @@ test "new numbers make a new numbering, and the old one is kept" {
   ])))
   expect not is_allowed(:curator, db => db.past_numberings.remove(("optics", 1)))
   expect not is_allowed(:curator, db => db.volumes.remove("optics"))
+}
+
+test "a turn makes a new numbering, though no leaf's number changes" {
+  expect is_allowed(:curator, db => renumber(edit db, [1, 2, 3, 4], turned: [1]))
+  turned = volume_of(each(1, 2, 3), [1, 2, 3, 4], turned: [1])
+  expect not is_allowed(:curator, db => db.volumes.put("optics", turned))
 }
 
 test "only a leaf that's blank and was never granted can be taken out" {

@@ -27,7 +27,7 @@ view ReadingScreen(id: Text, leaf_id: Int? = none, side: Side = :front) at "/rea
   }
 
   fn turn_to(wanted: Folio) {
-    page = page_at(@volume.numbering.leaves, wanted) else return
+    page = page_at(@volume.numbering.order(), wanted) else return
     router.step(address_of(id, page))
   }
 

@@ -1,6 +1,6 @@
 // The range that a curator is choosing, together with the numbering that they're choosing it in.
 import time
-import ../../share/foliation { Folio, Range, Side, covers, page_at, reaches, rewrite }
+import ../../share/foliation { Folio, Order, Range, Side, covers, page_at, reaches, rewrite }
 import ../../src/granting
 import ../../src/leaves { Outline }
 
@@ -60,13 +60,17 @@ pub fn Selection.found_in(self, latest: Outline) -> List<Range> {
   claim if @choice.range() is some(range) and range.fits(@seen.leaves.size) {
     every folio: Folio {
       covers(result, folio)
-        == (page_at(latest.leaves.map(leaf => leaf.id), folio) is some(page)
-          and reaches([range], @seen.leaves.map(leaf => leaf.id), page))
+        == (page_at(order_of(latest), folio) is some(page)
+          and reaches([range], order_of(@seen), page))
     }
   }
 
   chosen = @chosen() else return []
-  rewrite([chosen], @seen.leaves.map(leaf => leaf.id), latest.leaves.map(leaf => leaf.id))
+  rewrite([chosen], order_of(@seen), order_of(latest))
+}
+
+fn order_of(outline: Outline) -> Order {
+  Order { leaves: outline.leaves.map(leaf => leaf.id), turned: outline.turned }
 }
 
 // Grants the choice, and returns it. app.stet claims that the page has no other way to grant.

@@ -1,8 +1,9 @@
 import ../../share/foliation { LeafId, back, front, label_all, span }
 import ../../src/leaves { Leaf }
 
-pub fn outline_of(serial: Int, ids: [LeafId]) -> Outline {
-  Outline { serial, leaves: ids.map(id => Leaf { id, front: "", back: "", is_in_use: false }) }
+pub fn outline_of(serial: Int, ids: [LeafId], turned: [LeafId] = []) -> Outline {
+  leaves = ids.map(id => Leaf { id, front: "", back: "", is_in_use: false })
+  Outline { serial, leaves, turned: Set.of(turned) }
 }
 
 // 2v–3r of three leaves, in numbering 1.
@@ -26,4 +27,13 @@ test "a choice is found wherever its leaves have gone, unless they were taken ou
   expect label_all(sample().found_in(outline_of(2, [3, 2, 1]))) == "1r, 2v"
   expect label_all(sample().found_in(outline_of(2, [1, 3]))) == "2r"
   expect sample().found_in(outline_of(2, [1])).is_empty()
+}
+
+test "a choice is found on the other side of a leaf that's turned over, or turned back" {
+  turned = outline_of(2, [1, 2, 3], turned: [3])
+  var work = sample()
+  expect label_all(work.found_in(turned)) == "2v, 3v"
+  work.look_again(turned)
+  work.choice = sample().choice
+  expect label_all(work.found_in(outline_of(3, [1, 2, 3], turned: [2]))) == "2r, 3v"
 }

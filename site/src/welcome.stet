@@ -1,5 +1,5 @@
 // What a visitor sees: an example of what the reading room does, and the form for signing in.
-import ../../share/foliation { Folio, LeafId, Range, pages_in, ranges_of }
+import ../../share/foliation { Folio, LeafId, Order, Range, rewrite }
 import ./range_views { RangeBar, RangeSummary }
 import ./sign_in { SignInForm }
 
@@ -38,7 +38,7 @@ const granted = Range {
 }
 
 view Example(caption: Str, leaves: List<LeafId>) {
-  live ranges = ranges_of(leaves, Set.of(pages_in(first_order, granted)))
+  live ranges = rewrite([granted], Order { leaves: first_order }, Order { leaves })
 
   <div class="stack close">
     <p>{caption}</p>
