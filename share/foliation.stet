@@ -46,7 +46,7 @@ pub fn Range.has(self, folio: Folio) -> Bool {
 }
 
 // How many pages a reader passes before coming to this one.
-spec fn place(folio: Folio) -> Int {
+pub spec fn place(folio: Folio) -> Int {
   2 * (folio.number - 1) + (if folio.side is :back { 1 } else { 0 })
 }
 

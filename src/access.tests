@@ -6,7 +6,7 @@ import server/two_worlds
 import ../share/foliation { Page, Side, back, front, span }
 import ./account { joined, signed_in }
 import ./binding { proposal_for, rebind }
-import ./granting { Room, stray_after_five }
+import ./granting { Room }
 import ./leaves { Sides, write }
 import ./main { play }
 import ./people { id_of, invited }
@@ -45,7 +45,7 @@ test "a scholar learns nothing of the pages beside theirs, or of a stray among t
     room = Room()
     room.give(span(back(3), front(9)))
     room.curator.send(Server.granting.revoke(room.give(span(front(1), back(1)))))
-    room.rebind(stray_after_five)
+    room.rebind([1, 2, -3, 4, 5, 0, 6, 7, 8, 9, 10])  // Leaf 3 is turned, and leaf 9 isn't.
     _ = worlds.secretly_either(
       owner: room.curator,
       outsiders: [copy room.sara, anonymous()],

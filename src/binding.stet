@@ -1,9 +1,9 @@
-// Putting a volume's leaves in a new order.
+// Putting a volume's leaves in a new order, and turning them over.
 import calls
 import time
 import server/backend { Staff, Tx }
-import ../share/arrangement { Slot, preview }
-import ../share/foliation { LeafId, Page }
+import ../share/arrangement { Slot, keeps, kept_leaves, preview, proposed_page, turned_after }
+import ../share/foliation { Folio, LeafId, Page, page_at }
 import ../share/numbering { Numbering, Reason, max_leaves }
 import ./access { are_their_ranges, may_read }
 import ./state { State }
@@ -50,10 +50,23 @@ export mutation rearrange(
       and db.volumes.differs_only_at((old db).volumes, id)
   }
 
-  // A stray comes in blank, and is in nobody's grant.
+  // Each page lies where it was proposed, so a leaf that isn't turned again stays as it lay.
+  claim if succeeds and (old db).is_valid() {
+    (old db).volumes.row(id)?.numbering is some(was)
+      and db.volumes.row(id)?.numbering is some(now)
+      and every folio: Folio {
+        if proposed_page(proposal.slots, was.turned, folio) is some(page) {
+          page_at(now.order(), folio) == page
+        }
+      }
+  }
+
+  // A stray comes in blank and unturned, and is in nobody's grant.
   claim if succeeds and (old db).is_valid() and db.volumes.row(id) is some(now) {
     every at, leaf in now.numbering.leaves {
-      if proposal.slots.get(at) is some(:stray(_)) { not db.is_in_use(id, leaf) }
+      if proposal.slots.get(at) is some(:stray(_)) {
+        not db.is_in_use(id, leaf) and not now.numbering.turned.has(leaf)
+      }
     }
   }
 
@@ -65,11 +78,11 @@ export mutation rearrange(
 
   leaves = name_strays(proposal.slots, edit volume.last_leaf_id)
   volume.numbering = Numbering {
-    ..earlier,
     serial: earlier.serial + 1,
     leaves,
     reason,
     since: tx.now,
+    turned: turned_after(proposal.slots, earlier.turned),
   }
 
   db.past_numberings.insert((id, earlier.serial), earlier)
@@ -96,7 +109,7 @@ pub fn preview_comes_true(
     access.ranges_reach_each_page_once(ranges, db, scholar_id, id, earlier, today)
   }
 
-  previewed = preview(proposal.slots, ranges, earlier)
+  previewed = preview(proposal.slots, earlier.turned, ranges, earlier)
   rearrange(staff, edit db, edit tx, id, proposal, reason)
   proof_only(previewed is some(shown) and are_their_ranges(shown, db, scholar_id, id, today))
 }
@@ -107,7 +120,7 @@ spec fn is_acceptable(db: State, id: Str, proposal: Proposal) -> Bool {
     and (proposal.serial == current.serial and proposal.leaf_count == current.leaves.size)
     and is_new_order(proposal.slots, current.leaves)
     and every leaf in current.leaves {
-      if db.is_in_use(id, leaf) { proposal.slots.has(:bound(leaf)) }
+      if db.is_in_use(id, leaf) { keeps(proposal.slots, leaf) }
     }
 }
 
@@ -119,7 +132,7 @@ fn name_strays(slots: [Slot], edit last_id: LeafId) -> List<LeafId> {
   var leaves = List<LeafId>()
   for slot in slots {
     match slot {
-      :bound(leaf) => leaves.push(leaf)
+      :bound(leaf) | :turned(leaf) => leaves.push(leaf)
       :stray(_) => {
         last_id += 1
         leaves.push(last_id)
@@ -134,7 +147,7 @@ fn name_strays(slots: [Slot], edit last_id: LeafId) -> List<LeafId> {
 spec fn fills(leaves: [LeafId], slots: [Slot], used: LeafId, latest: LeafId) -> Bool {
   leaves.size <= slots.size and every at in 0..leaves.size {
     match slots[at] {
-      :bound(leaf) => leaves[at] == leaf
+      :bound(leaf) | :turned(leaf) => leaves[at] == leaf
       :stray(_) => used < leaves[at] <= latest and every earlier in 0..at {
         if slots[earlier] is :stray(_) { leaves[earlier] < leaves[at] }
       }
@@ -142,7 +155,7 @@ spec fn fills(leaves: [LeafId], slots: [Slot], used: LeafId, latest: LeafId) -> 
   }
 }
 
-// It's within the limits, differs from the current order, and neither invents nor repeats a leaf.
+// It's within the limits, moves some page, and neither invents nor repeats a leaf.
 spec fn is_new_order(slots: [Slot], leaves: [LeafId]) -> Bool {
   1 <= slots.size <= 2_000
     and slots != leaves.map(leaf => Slot.bound(leaf))
@@ -151,8 +164,8 @@ spec fn is_new_order(slots: [Slot], leaves: [LeafId]) -> Bool {
 
 spec fn has_only_once(slots: [Slot], leaves: [LeafId]) -> Bool {
   every at in 0..slots.size {
-    if slots[at] is :bound(leaf) {
-      leaves.has(leaf) and every earlier in 0..at { slots[earlier] != slots[at] }
+    if slots[at].leaf() is some(leaf) {
+      leaves.has(leaf) and every earlier in 0..at { slots[earlier].leaf() != leaf }
     }
   }
 }
@@ -177,10 +190,10 @@ fn check_slots(slots: [Slot], current: Numbering) {
   for at, slot in slots {
     invariant has_only_once(slots[..at], current.leaves)
     invariant every leaf: LeafId {
-      unplaced.has(leaf) == (current.leaves.has(leaf) and not slots[..at].has(:bound(leaf)))
+      unplaced.has(leaf) == (current.leaves.has(leaf) and not keeps(slots[..at], leaf))
     }
 
-    :bound(leaf) = slot else continue
+    leaf = slot.leaf() else continue
     if not unplaced.has(leaf) {
       fail calls.invalid("That order repeats a leaf, or has one that isn't in this volume.")
     }
@@ -191,12 +204,12 @@ fn check_slots(slots: [Slot], current: Numbering) {
 
 fn check_keeps_used_leaves(slots: [Slot], current: Numbering, in_use: Set<LeafId>) {
   claim succeeds == every leaf in current.leaves {
-    if in_use.has(leaf) { slots.has(:bound(leaf)) }
+    if in_use.has(leaf) { keeps(slots, leaf) }
   }
 
-  kept = Set.of(slots)
+  kept = kept_leaves(slots)
   for at, leaf in current.leaves {
-    if in_use.has(leaf) and not kept.has(:bound(leaf)) {
+    if in_use.has(leaf) and not kept.has(leaf) {
       fail calls.invalid("Leaf {at + 1} has been transcribed or granted, so it can't be taken out.")
     }
   }

@@ -4,7 +4,7 @@ import server/scenarios { TestClient, wait }
 import ../share/arrangement { slots_of }
 import ../share/foliation { back, front, span }
 import ./account { signed_in }
-import ./granting { Room, stray_after_five }
+import ./granting { Room, stray_after_five, third_turned }
 import ./leaves { Sides, transcribed, write }
 import ./main { play }
 import ./people { invited }
@@ -12,7 +12,7 @@ import ./volumes { catalogued }
 
 with scenarios
 
-// `order` has the leaves' ids, and 0 for a stray.
+// `order` has the leaves' ids, with a minus sign on each that's to be turned, and 0 for a stray.
 pub fn proposal_for(curator: TestClient, id: Str, order: [LeafId]) -> Proposal {
   outline = curator.send(Server.leaves.outline(id))
   Proposal { serial: outline.serial, leaf_count: outline.leaves.size, slots: slots_of(order) }
@@ -38,12 +38,35 @@ test "a transcription moves with its leaf, and a stray comes in blank" {
   })
 }
 
+test "a turn alone makes a new numbering, and lasts through moves until it's turned again" {
+  play(() => {
+    room = Room()
+    room.give(span(back(3), front(9)))
+    begun = proposal_for(room.curator, room.id, stray_after_five)
+    room.rebind(third_turned)
+    expect room.saras_ranges() == "3r, 4r–9r"
+    expect room.give(span(front(1), front(3))) fails e and e.message.contains("Look again")
+    expect room.curator.send(Server.binding.rearrange(room.id, begun, "A stray")) fails e
+      and e.message.contains("leaves have changed")
+    expect room.rebind([1, 2, 3, 4, 5, 6, 7, 8, 9, 10]) fails e
+      and e.message.contains("already in that order")
+
+    room.rebind([3, 1, 2, 4, 5, 6, 7, 8, 9, 10])
+    expect room.saras_ranges() == "1r, 4r–9r"
+    room.rebind([-3, 1, 2, 4, 5, 6, 7, 8, 9, 10])
+    expect room.saras_ranges() == "1v, 4r–9r"
+    expect room.curator.send(Server.volumes.one(room.id)).serial == 4
+  })
+}
+
 test "an order that repeats, invents or loses a leaf, or changes nothing, is refused" {
   play(() => {
     curator = signed_in("admin")
     id = catalogued(curator, 3)
     write(curator, id, 2, "", "On light")
     expect rebind(curator, id, [1, 2, 2, 3]) fails e and e.message.contains("repeats a leaf")
+    expect rebind(curator, id, [1, 2, -2, 3]) fails e and e.message.contains("repeats a leaf")
+    expect rebind(curator, id, [1, 2, 3, -4]) fails e and e.message.contains("isn't in this volume")
     expect rebind(curator, id, [1, 2, 3, 4]) fails e and e.message.contains("isn't in this volume")
     expect rebind(curator, id, [1, 3]) fails e and e.message.contains("Leaf 2 has been transcribed")
     expect rebind(curator, id, [1, 2, 3]) fails e and e.message.contains("already in that order")

@@ -31,6 +31,7 @@ pub fn Room.readers(self) -> List<Reader> { @curator.send(Server.granting.regist
 pub fn Room.saras_ranges(self) -> Text { label_all(@readers().flat_map(it => it.ranges)) }
 
 pub const stray_after_five: List<LeafId> = [1, 2, 3, 4, 5, 0, 6, 7, 8, 9, 10]
+pub const third_turned: List<LeafId> = [1, 2, -3, 4, 5, 6, 7, 8, 9, 10]
 
 test "a grant follows its leaves, and leaves out a stray that's put among them" {
   play(() => {
@@ -84,6 +85,25 @@ test "a grant that races a rearrangement gets the leaves that were meant, or non
 
     expect replies[1].status() == 200
     expect room.saras_ranges() == (if replies[0].status() == 200 { "2r–3v" } else { "" })
+  })
+}
+
+test "a grant that races a turn gets the side that was meant, or none" {
+  play(() => {
+    room = Room()
+    turning =
+      Server.binding.rearrange(room.id, proposal_for(room.curator, room.id, third_turned), "Turned")
+    giving = Server.granting.give(room.id, 1, room.sara_id, span(front(3), front(3)), none)
+    replies = simulate(only: [], () => {
+      tasks.map_index(2, i => if i == 0 {
+        room.curator.post_call(giving)
+      } else {
+        room.curator.post_call(turning)
+      })
+    })
+
+    expect replies[1].status() == 200
+    expect room.saras_ranges() == (if replies[0].status() == 200 { "3v" } else { "" })
   })
 }
 

@@ -84,7 +84,7 @@ fn random_range(edit rng: random.Rng, leaf_count: Int) -> Range {
   span(ends[0], ends[1])
 }
 
-test "through grants, strays and shuffles, what's read and what's shown are what was granted" (
+test "through grants, strays, shuffles and turns, what's read and shown is what was granted" (
   seed: u32,
 ) {
   set_time_limit(2m)
@@ -99,13 +99,19 @@ test "through grants, strays and shuffles, what's read and what's shown are what
 
       var order = List.filled_by(leaf_count + 1, leaf => leaf)
       rng.shuffle(edit order)
-      room.rebind(order)
+      room.rebind(order.map(leaf => if rng.below(2) == 0 { -leaf } else { leaf }))
       write(room.curator, room.id, leaf_count + 1, "front of {serial}", "back of {serial}")
 
       shown = room.sara.send(Server.reading.open_volume(room.id)).ranges
       expect readable(room.sara, room.id).sorted() == granted.keys().sorted()
       expect texts_in(room, shown).sorted() == granted.keys().sorted()
       expect room.sara.send(Server.reading.shelf()).open[0].ranges == shown
+
+      // A search's hits are in reading order, and the desk opens at the first.
+      hits = room.sara.send(Server.reading.search(room.id, "of"))
+      expect hits.map(hit => hit.excerpt.before + hit.excerpt.found + hit.excerpt.after)
+        == texts_in(room, shown)
+      expect room.sara.send(Server.reading.open_page(room.id, none)).page == hits[0].page
     }
   })
 }

@@ -165,7 +165,12 @@ view StrayForm(edit work: Plan) {
 view EffectOnScholars(work: Plan, register: Register) {
   live effects = register.readers
     .filter(reader => not reader.ranges.is_empty())
-    .map(reader => (copy reader, preview(work.slots, reader.ranges, register.numbering.order())))
+    .map(
+      reader => (
+        copy reader,
+        preview(work.slots, work.base.turned, reader.ranges, register.numbering.order()),
+      )
+    )
 
   // A colleague may have granted a leaf since this plan was begun.
   if @effects.any(((_, previewed)) => previewed is none) {
