@@ -90,6 +90,7 @@ input[role=combobox] { width: 100% }
 @media (width < 56rem) { .planned-leaves { max-height: 55dvh; overflow-y: auto } }
 .planned-leaf { display: flex; flex: 1; align-items: center; gap: 0.75rem; min-width: 0; min-height: 1.9rem }
 .planned-leaf .leaf-number { min-width: 2rem }
+.planned-leaf > div { display: flex; flex: 1; flex-wrap: wrap; align-items: center; gap: 0.2rem 0.5rem; min-width: 0 }
 .planned-leaf .opening { flex: 0 1 auto; margin-right: auto }
 
 /* Old and new numbers */

@@ -208,7 +208,7 @@ test "a curator moves a leaf by its handle, and takes out a blank one" with test
     tab = curator.open_tab("/volumes/{id}/order")
     expect not tab.is_visible("Take out leaf 1")
     tab.click("Take out leaf 3")
-    tab.press_in(css(".planned-leaves li:first-child button"), "space")
+    tab.press_in(css(".planned-leaves li:first-child > button"), "space")
     tab.press("down")
     tab.press("space")
     expect tab.is_visible("1 leaf taken out, 2 leaves renumbered")

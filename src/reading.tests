@@ -11,7 +11,7 @@ import ./people { invited }
 with scenarios
 
 // Asks for every page that the volume could have, and returns the texts that come.
-fn readable(scholar: TestClient, id: Str) -> List<Text> {
+pub fn readable(scholar: TestClient, id: Str) -> List<Text> {
   var texts = List<Text>()
   for leaf in 0..=14 {
     for side in Side.all {
@@ -119,7 +119,7 @@ test "through grants, strays, shuffles and turns, what's read and shown is what 
 // ## Through the page
 
 // The open page's heading, and then its lines.
-fn shown_page(tab: BrowserTab) -> List<Text> { tab.texts(css(".open-page h2, .lines li")) }
+pub fn shown_page(tab: BrowserTab) -> List<Text> { tab.texts(css(".open-page h2, .lines li")) }
 
 test "a scholar turns through their pages, and passes over a stray" with test_tabs {
   play(() => {
@@ -299,7 +299,7 @@ test "a search finds only the scholar's pages, by their current numbers" with te
 }
 
 // Each page that's found, and then the words as that page spells them.
-fn search_for(tab: BrowserTab, words: Str) -> List<Text> {
+pub fn search_for(tab: BrowserTab, words: Str) -> List<Text> {
   tab.type("Search your pages", words)
   tab.click("Search")
   tab.texts(css(".hits a, .hits mark"))

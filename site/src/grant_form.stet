@@ -32,7 +32,7 @@ pub view GrantCard(id: Text, outline: Outline) {
     if @is_outdated {
       <div class="alert warning outdated" role="alert">
         <p>
-          "This form shows numbering {@work.seen.serial}, but the volume is now in numbering {outline.serial}. The same numbers may mean other leaves."
+          "This form shows numbering {@work.seen.serial}, but the volume is now in numbering {outline.serial}. The same numbers may mean other pages."
         </p>
         <button type="button" on.click={look_again()}>"Look again"</button>
       </div>

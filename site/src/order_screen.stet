@@ -1,4 +1,4 @@
-// Rearranging a volume. Moves and strays add up in a plan, which is saved as one new numbering.
+// Rearranging a volume. Moves, turns and strays add up in a plan, which is saved as one numbering.
 import calls
 import icons { Icon }
 import router
@@ -12,7 +12,7 @@ import ../../src/granting { Register }
 import ../../src/leaves { Outline }
 import ./layout { Field }
 import ./leaves_screen { Opening }
-import ./plan { Plan, PlannedLeaf }
+import ./plan { Plan, PlannedLeaf, row_id }
 import ./volume_layout { VolumeLayout }
 
 view OrderScreen(id: Text) at "/volumes/{id}/order" in VolumeLayout {
@@ -57,17 +57,23 @@ view Workbench(id: Text, outline: Outline, register: Register, on.restart) {
   }
   <div class="desk">
     <div class="stack" inert={save.running}>
-      <div class="tools"><MoveForm work={edit @work}/><StrayForm work={edit @work}/></div>
+      <div class="tools">
+        <MoveForm work={edit @work}/><TurnForm work={edit @work}/><StrayForm work={edit @work}/>
+      </div>
       <Sortable
         class="planned-leaves"
         items={@work.planned_leaves()}
-        id={leaf => leaf.slot}
+        id={leaf => row_id(leaf.slot)}
         name={leaf => leaf.was.map(was => "leaf {was}") else "the stray leaf"}
         label="Leaves"
-        on.move={value.apply(edit @work.slots, slot => slot)}
+        on.move={value.apply(edit @work.slots, slot => row_id(slot))}
       >
         view row(leaf) {
-          <LeafRow leaf={leaf} on.take_out={@work.slots.retain(slot => slot != leaf.slot)}/>
+          <LeafRow
+            leaf={leaf}
+            on.turn={@work.turn(leaf.number, leaf.number)}
+            on.take_out={@work.slots.retain(slot => slot != leaf.slot)}
+          />
         }
       </Sortable>
     </div>
@@ -78,7 +84,7 @@ view Workbench(id: Text, outline: Outline, register: Register, on.restart) {
           if @is_changed {
             {@work.summary()}
           } else {
-            "Drag a leaf, move several, or insert a stray. Nothing changes until you save."
+            "Drag a leaf, move several, turn some over, or insert a stray. Nothing changes until you save."
           }
         </p>
       </hgroup>
@@ -94,13 +100,19 @@ view Workbench(id: Text, outline: Outline, register: Register, on.restart) {
   </div>
 }
 
-view LeafRow(leaf: PlannedLeaf, on.take_out) {
+view LeafRow(leaf: PlannedLeaf, on.turn, on.take_out) {
   <div class="planned-leaf">
     <span class="leaf-number">"{leaf.number}"</span>
-    <Opening words={leaf.opening}/>
-    match leaf.was {
-      none => <span class="badge primary">"Stray"</span>
-      some(was) => if was != leaf.number { <span class="badge">"was {was}"</span> }
+    <div>
+      <Opening words={leaf.opening}/>
+      match leaf.was {
+        none => <span class="badge primary">"Stray"</span>
+        some(was) => if was != leaf.number { <span class="badge">"was {was}"</span> }
+      }
+      if leaf.is_turned { <span class="badge primary">"Turned over"</span> }
+    </div>
+    if leaf.was is not none {
+      <button class="small" aria-label="Turn over leaf {leaf.number}" on.click={on.turn()}>"Turn"</button>
     }
     if not leaf.is_in_use {
       <button
@@ -132,6 +144,22 @@ view MoveForm(edit work: Plan) {
     <Field label="through" name="last" inputmode="numeric"/>
     <Field label="to follow" name="follows" inputmode="numeric" placeholder="0 = start" required/>
     <button>"Move"</button>
+  </form>
+}
+
+view TurnForm(edit work: Plan) {
+  fn turn(first: Int, last: Int?) { @work.turn(first, last else first) }
+
+  <form
+    data-never-store=""
+    on.submit={
+      turn(form)
+      form.reset()
+    }
+  >
+    <Field label="Turn leaves" name="first" inputmode="numeric" required/>
+    <Field label="through" aria-label="Turn through" name="last" inputmode="numeric"/>
+    <button>"Turn over"</button>
   </form>
 }
 

@@ -1,5 +1,6 @@
 // A new order that a curator is working on, and hasn't saved.
-import ../../share/arrangement { Slot }
+import calls
+import ../../share/arrangement { Slot, turn_run }
 import ../../src/binding { Proposal }
 import ../../src/leaves { Outline }
 
@@ -7,12 +8,19 @@ import ../../src/leaves { Outline }
 pub data Plan { base: Outline, slots: List<Slot>, strays_made: Int = 0 }
 
 // A leaf in its planned place. `was` is its number in the base, which a stray doesn't have.
+// `is_turned` says that this plan turns it.
 pub data PlannedLeaf {
   slot: Slot,
   number: Int,
   was: Int? = none,
+  is_turned: Bool = false,
   opening: Text = "",
   is_in_use: Bool = false,
+}
+
+// What a slot's row is known by, so that it keeps the focus when its leaf is turned.
+pub fn row_id(slot: Slot) -> Slot {
+  if slot is :turned(leaf) { :bound(leaf) } else { slot }
 }
 
 pub fn Plan.new(base: Outline) -> Plan {
@@ -30,15 +38,22 @@ pub fn Plan.insert_stray(edit self, after: Int) {
   @slots.insert(after, :stray(@strays_made))
 }
 
+pub fn Plan.turn(edit self, first: Int, last: Int) {
+  @slots = turn_run(@slots, first, last)
+    else fail calls.invalid("Choose leaves from 1 to {@slots.size}, with the lower number first.")
+}
+
 pub fn Plan.planned_leaves(self) -> List<PlannedLeaf> {
   var places = Map<Slot, Int>()
   for at, leaf in @base.leaves { places[:bound(leaf.id)] = at }
   List.filled_by(@slots.size, at => {
     (slot, number) = (@slots[at], at + 1)
-    place = places.get(slot) else return PlannedLeaf { slot, number }
+    place = places.get(row_id(slot)) else return PlannedLeaf { slot, number }
     leaf = @base.leaves[place]
-    opening = if leaf.front.is_empty() { leaf.back } else { leaf.front }
-    PlannedLeaf { slot, number, was: place + 1, opening, is_in_use: leaf.is_in_use }
+    is_turned = slot is :turned(_)
+    (front, back) = if is_turned { (leaf.back, leaf.front) } else { (leaf.front, leaf.back) }
+    opening = if front.is_empty() { back } else { front }
+    PlannedLeaf { slot, number, was: place + 1, is_turned, opening, is_in_use: leaf.is_in_use }
   })
 }
 
@@ -49,6 +64,7 @@ pub fn Plan.summary(self) -> Text {
     (inserted, "inserted"),
     (@base.leaves.size + inserted - planned.size, "taken out"),
     (planned.count(leaf => leaf.was is some(was) and was != leaf.number), "renumbered"),
+    (planned.count(leaf => leaf.is_turned), "turned over"),
   ]
 
   counts

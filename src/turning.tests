@@ -1,0 +1,242 @@
+// Turning leaves over, through the page. Each scene starts with ten leaves, A to J, whose pages
+// read A1 (1r), A2 (1v), B1 (2r) and so on. Sara has 3v–9r, which is C2 through I1.
+import test_tabs { BrowserTab, css }
+import server/scenarios { kill, start, wait }
+import ../share/foliation { back, front, span }
+import ./account { signed_in }
+import ./granting { Room, third_turned }
+import ./leaves { write }
+import ./main { play }
+import ./people { invited }
+import ./reading { readable, search_for, shown_page }
+import ./volumes { catalogued }
+
+with scenarios
+
+pub fn lettered_room() -> Room {
+  room = Room()
+  for at, letter in ["A", "B", "C", "D", "E", "F", "G", "H", "I", "J"] {
+    write(room.curator, room.id, at + 1, "{letter}1", "{letter}2")
+  }
+
+  room.give(span(back(3), front(9)))
+  room
+}
+
+fn open_order(room: Room) -> BrowserTab { room.curator.open_tab("/volumes/{room.id}/order") }
+
+fn open_desk(room: Room) -> BrowserTab { room.sara.open_tab("/read/{room.id}") }
+
+fn turn(tab: BrowserTab, first: Str, last: Str = "") {
+  tab.type("Turn leaves", first)
+  tab.type("Turn through", last)
+  tab.click("Turn over")
+}
+
+fn save(tab: BrowserTab) {
+  tab.type("Reason, which scholars will see", "Bound back to front")
+  tab.click("Save the new order")
+}
+
+fn openings(tab: BrowserTab) -> Text { tab.texts(css(".opening")).join(" ") }
+
+// The numbers of the rows that are marked as turned.
+fn marked(tab: BrowserTab) -> Text {
+  rows = tab.texts(css(".planned-leaf", showing: "Turned over"))
+  rows.map(row => Text(row.cut(' ').0)).join(" ")
+}
+
+fn previewed(tab: BrowserTab) -> List<Text> { tab.texts(css(".effects .yours")) }
+
+fn serial_of(room: Room) -> Int { room.curator.send(Server.volumes.one(room.id)).serial }
+
+test "one leaf is turned by its row's button, and Sara keeps her side of it" with test_tabs {
+  set_time_limit(2m)
+  play(() => {
+    room = lettered_room()
+    her_pages = readable(room.sara, room.id)
+    tab = open_order(room)
+    tab.click("Turn over leaf 3")
+    expect openings(tab) == "A1 B1 C2 D1 E1 F1 G1 H1 I1 J1" and marked(tab) == "3"
+    expect tab.is_visible("1 leaf turned over") and previewed(tab) == ["3r, 4r–9r"]
+    expect tab.is_focused("Turn over leaf 3")
+    save(tab)
+    expect serial_of(room) == 2 and marked(tab) == ""
+
+    for is_restarted in [false, true] {
+      if is_restarted {
+        kill()
+        start([])
+      }
+
+      granted_as = "Granted as 3v–9r in numbering 1, on Mar 1, 2027, by Admin"
+      tab.visit("/volumes/{room.id}/access")
+      expect tab.texts(css(".ranges")) == ["3r, 4r–9r"] and tab.is_visible(granted_as)
+      tab.visit("/volumes/{room.id}")
+      expect tab.texts(css(".opening"))[3..7] == ["B2", "C2", "C1", "D1"]
+
+      desk = room.sara.open_tab("/")
+      expect desk.texts(css(".ranges")) == ["3r, 4r–9r"]
+      desk.click(css(".shelf a"))
+      expect desk.texts(css(".ranges")) == ["3r, 4r–9r"] and desk.is_visible(granted_as)
+      expect shown_page(desk) == ["3r the front of leaf 3", "C2"] and desk.is_disabled("Page 3v")
+      desk.click("Next page")
+      expect shown_page(desk) == ["4r the front of leaf 4", "D1"]
+      desk.click("Previous page")
+      expect shown_page(desk) == ["3r the front of leaf 3", "C2"]
+      expect search_for(desk, "C1").is_empty() and readable(room.sara, room.id) == her_pages
+      desk.close()
+    }
+  })
+}
+
+test "a run is turned as a block, and is read and searched in its new order" with test_tabs {
+  play(() => {
+    room = lettered_room()
+    (tab, desk) = (open_order(room), open_desk(room))
+    expect search_for(desk, "H") == ["8r", "H", "8v", "H"]
+    turn(tab, "8", "10")
+    save(tab)
+    wait(3s)
+    expect desk.texts(css(".ranges")) == ["3v–7v, 9v–10v"]
+
+    // The results that were showing have followed their pages, and a new search gives the same.
+    expect desk.texts(css(".hits li")) == ["10r H2", "10v H1"]
+    expect search_for(desk, "H") == ["10r", "H", "10v", "H"]
+    desk.click(css(".hits a", text: "10v"))
+    expect shown_page(desk) == ["10v the back of leaf 10", "H1"]
+    desk.click("Previous page")
+    expect shown_page(desk) == ["10r the front of leaf 10", "H2"]
+    desk.click("Previous page")
+    expect shown_page(desk) == ["9v the back of leaf 9", "I1"]
+  })
+}
+
+test "a whole volume is turned, and a leaf that's then added isn't" with test_tabs {
+  play(() => {
+    room = lettered_room()
+    tab = open_order(room)
+    turn(tab, "1", "10")
+    save(tab)
+    desk = open_desk(room)
+    expect room.saras_ranges() == "2v–8r" and shown_page(desk) == ["2v the back of leaf 2", "I1"]
+    desk.click("Page 8r")
+    expect shown_page(desk) == ["8r the front of leaf 8", "C2"]
+
+    tab.click("Leaves")
+    tab.click("Add a leaf at the end")
+    tab.type("Front (11r)", "K1")
+    tab.click("Save")
+    tab.click("Rearrange")
+    expect openings(tab) == "J2 I2 H2 G2 F2 E2 D2 C2 B2 A2 K1" and marked(tab) == ""
+    expect serial_of(room) == 2
+  })
+}
+
+test "turns mix with strays and moves, and are saved as one numbering" with test_tabs {
+  play(() => {
+    room = lettered_room()
+    tab = open_order(room)
+    tab.type("A stray after", "5")
+    tab.click("Insert")
+    turn(tab, "3", "7")
+    tab.type("Move leaves", "7")
+    tab.type("to follow", "0")
+    tab.click("Move")
+    fronts = "C2 A1 B1 F2 Blank E2 D2 G1 H1 I1 J1"
+    expect tab.is_visible("1 leaf inserted, 10 leaves renumbered, 4 leaves turned over")
+    expect openings(tab) == fronts and marked(tab) == "1 4 6 7"
+    expect previewed(tab) == ["1r, 4r–4v, 6r–10r"] and not tab.is_visible("Turn over leaf 5")
+    save(tab)
+    expect openings(tab) == fronts and serial_of(room) == 2
+    expect room.saras_ranges() == "1r, 4r–4v, 6r–10r"
+  })
+}
+
+test "a turned leaf stays turned when it's dragged, and isn't counted once it's taken out"
+    with test_tabs {
+  play(() => {
+    curator = signed_in("admin")
+    id = catalogued(curator, 3)
+    write(curator, id, 1, "A1", "A2")
+    write(curator, id, 2, "B1", "")
+    tab = curator.open_tab("/volumes/{id}/order")
+    for number in 1..=3 { tab.click("Turn over leaf {number}") }
+    tab.click("Take out leaf 3")
+    tab.press_in(css(".planned-leaves li:first-child > button"), "space")
+    tab.press("down")
+    tab.press("space")
+    expect tab.is_visible("1 leaf taken out, 2 leaves renumbered, 2 leaves turned over")
+    expect openings(tab) == "B1 A2" and marked(tab) == "1 2"
+    save(tab)
+    tab.click("Leaves")
+    expect tab.texts(css(".opening")) == ["Front is blank", "B1", "A2", "A1"]
+  })
+}
+
+test "a bad run is refused, and turning twice restores the pages" with test_tabs {
+  play(() => {
+    room = lettered_room()
+    tab = open_order(room)
+    as_bound = openings(tab)
+    for (first, last) in [("6", "4"), ("0", ""), ("11", ""), ("9", "11")] {
+      turn(tab, first, last)
+      expect tab.is_visible("Choose leaves from 1 to 10, with the lower number first.")
+      expect openings(tab) == as_bound and not tab.is_visible("Save the new order")
+    }
+
+    turn(tab, "4", "6")
+    expect openings(tab) == "A1 B1 C1 F2 E2 D2 G1 H1 I1 J1"
+    turn(tab, "4", "6")
+    expect openings(tab) == as_bound and not tab.is_visible("Save the new order")
+
+    for ranges in ["3r, 4r–9r", "3v–9r"] {
+      turn(tab, "3")
+      expect marked(tab) == "3" and previewed(tab) == [ranges]
+      save(tab)
+      expect room.saras_ranges() == ranges
+    }
+
+    expect serial_of(room) == 3 and openings(tab) == as_bound
+  })
+}
+
+test "a colleague's turn outdates an unsaved order, whose preview stays true to its rows"
+    with test_tabs {
+  play(() => {
+    room = lettered_room()
+    tab = open_order(room)
+    turn(tab, "9")
+    room.rebind(third_turned)
+    wait(3s)
+    expect previewed(tab) == ["3v–8v, 9v"]
+    save(tab)
+    expect tab.has_text(css("main"), "Nothing was saved") and room.saras_ranges() == "3r, 4r–9r"
+    tab.click("Start again")
+    expect openings(tab) == "A1 B1 C2 D1 E1 F1 G1 H1 I1 J1" and marked(tab) == ""
+  })
+}
+
+test "a turn outdates a grant form, which then grants the sides as they lie" with test_tabs {
+  play(() => {
+    (room, (omar, _)) = (lettered_room(), invited("omar"))
+    tab = room.curator.open_tab("/volumes/{room.id}/access")
+    tab.type("Scholar", "omar@example.com (omar)")
+    tab.click("Page 1r")
+    tab.click("Page 3r")
+    tab.type("Last day (optional)", "2027-04-30")
+    room.rebind(third_turned)
+    wait(3s)
+    tab.click("Grant")
+    expect tab.has_text(css("form"), "Nothing was granted") and room.readers().size == 1
+
+    tab.click("Look again")
+    expect tab.is_visible("What you had chosen as 1r–3r is now 1r–2v, 3v.")
+    for _ in 0..2 { tab.click("Page 3v") }
+    expect tab.texts(css(".range-end .opening")) == ["C1", "C1"]
+    tab.click("Grant")
+    expect tab.is_visible("Granted 3v through Apr 30, 2027.")
+    expect readable(omar, room.id) == ["C1"]
+    expect readable(room.sara, room.id).filter(text => text.starts_with("C")) == ["C2"]
+  })
+}
