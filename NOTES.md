@@ -53,6 +53,7 @@ A *page* is one side of one physical leaf. A *numbering* is one order of a volum
 - A scholar sees the whole table of numbers, with the reason for each renumbering, for a volume in which they may read something. So a reason shouldn't quote a restricted page.
 - A link, an open page and a search result stay with the physical page. So does text that's being typed, or is restored after a reload.
 - If a leaf is turned while it's open for typing, the screen says so and relabels the boxes, which stay where they are. When it's next opened, the front comes first.
+- Unsaved text from another tab is quoted under the label that it was typed under, which a turn can outdate. The screen says so, and "Continue here" puts it on its own side.
 - If a link names a page that's closed to a scholar, or the open page's grant ends, the desk stays for as long as they may read something in that volume. In the page's place it says that the page isn't open to them, and offers their first page. A link to a leaf that isn't in the volume gets the same.
 - In finding a line's direction (README.md), brackets may nest: a "]" closes the nearest "[" that's open. Digits and marks aren't letters.
 - A search ignores case in every alphabet, accents, Coptic strokes, Syriac vowels and other points, and Arabic vowel and pause marks, including a Qur'an's. It takes ة and ه as one letter, and the lunate sigma (ϲ, Ϲ) for σ. All of that holds on the page and in what's typed, and an excerpt shows the page's own spelling.

@@ -25,7 +25,8 @@ pub data Leaf { key id: LeafId, front: Text, back: Text, is_in_use: Bool }
 // The leaves in the order of the numbering that has this serial.
 pub data Outline { serial: Int, leaves: List<Leaf>, turned: Set<LeafId> }
 
-pub data OpenLeaf { number: Int, previous: LeafId?, next: LeafId?, text: Sides }
+// While `is_turned`, `text.back` lies in front.
+pub data OpenLeaf { number: Int, is_turned: Bool, previous: LeafId?, next: LeafId?, text: Sides }
 
 export query outline(staff: Staff, db: State, id: Text) -> Outline {
   // The grant form and a plan both take this serial to stand for this order.
@@ -50,11 +51,15 @@ export query outline(staff: Staff, db: State, id: Text) -> Outline {
 
 export query open(staff: Staff, db: State, id: Text, leaf: LeafId) -> OpenLeaf {
   claim if succeeds { result.text.are_on(db, id, leaf) }
+  claim if succeeds {
+    db.volumes.row(id)?.numbering.turned.has(leaf) == result.is_turned
+  }
 
   volume = access.volume(db, staff, id)
   number = number_in(volume, leaf)
   OpenLeaf {
     number,
+    is_turned: volume.numbering.turned.has(leaf),
     previous: volume.numbering.leaves.get(number - 2),
     next: volume.numbering.leaves.get(number),
     text: Sides(access.transcription(db, staff, id, leaf)),

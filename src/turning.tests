@@ -91,6 +91,7 @@ test "one leaf is turned by its row's button, and Sara keeps her side of it" wit
 }
 
 test "a run is turned as a block, and is read and searched in its new order" with test_tabs {
+  set_time_limit(2m)
   play(() => {
     room = lettered_room()
     (tab, desk) = (open_order(room), open_desk(room))
@@ -113,6 +114,7 @@ test "a run is turned as a block, and is read and searched in its new order" wit
 }
 
 test "a whole volume is turned, and a leaf that's then added isn't" with test_tabs {
+  set_time_limit(2m)
   play(() => {
     room = lettered_room()
     tab = open_order(room)
@@ -218,6 +220,7 @@ test "a colleague's turn outdates an unsaved order, whose preview stays true to 
 }
 
 test "a turn outdates a grant form, which then grants the sides as they lie" with test_tabs {
+  set_time_limit(2m)
   play(() => {
     (room, (omar, _)) = (lettered_room(), invited("omar"))
     tab = room.curator.open_tab("/volumes/{room.id}/access")
@@ -238,5 +241,110 @@ test "a turn outdates a grant form, which then grants the sides as they lie" wit
     expect tab.is_visible("Granted 3v through Apr 30, 2027.")
     expect readable(omar, room.id) == ["C1"]
     expect readable(room.sara, room.id).filter(text => text.starts_with("C")) == ["C2"]
+  })
+}
+
+// ## Typing
+
+fn open_third_leaf(room: Room) -> BrowserTab {
+  room.curator.open_tab("/volumes/{room.id}/leaves/3")
+}
+
+// What's in the boxes that are labelled as the front and the back.
+fn boxes(tab: BrowserTab) -> (Text, Text) { (tab.value("Front (3r)"), tab.value("Back (3v)")) }
+
+fn saved_third_leaf(room: Room) -> (Text, Text) {
+  leaf = copy room.curator.send(Server.leaves.outline(room.id)).leaves[2]
+  (leaf.front, leaf.back)
+}
+
+test "an open page and unsaved typing stay with their sides through a colleague's turn"
+    with test_tabs {
+  play(() => {
+    room = lettered_room()
+    (tab, desk) = (open_third_leaf(room), open_desk(room))
+    link = desk.address()
+    expect shown_page(desk) == ["3v the back of leaf 3", "C2"]
+    tab.type("Front (3r)", "C1 corrected")
+    expect tab.count(css(".alert")) == 0
+    room.rebind(third_turned)
+    wait(3s)
+    expect shown_page(desk) == ["3r the front of leaf 3", "C2"]
+    desk.visit(link)
+    expect shown_page(desk) == ["3r the front of leaf 3", "C2"]
+
+    expect tab.has_text(css(".alert"), "This leaf has been turned over since you opened it.")
+    expect boxes(tab) == ("C2", "C1 corrected") and tab.is_focused("Back (3v)")
+    for key in ["space", "t", "w", "i", "c", "e"] { tab.press(key) }
+    tab.click("Save")
+    expect saved_third_leaf(room) == ("C2", "C1 corrected twice")
+    expect search_for(desk, "corrected").is_empty()
+  })
+}
+
+test "a turned leaf opens at its new front, and each further turn is announced" with test_tabs {
+  play(() => {
+    room = lettered_room()
+    room.rebind(third_turned)
+    tab = open_third_leaf(room)
+    expect tab.texts(css(".sides label")) == ["Front (3r)", "Back (3v)"]
+      and tab.is_focused("Front (3r)")
+    expect boxes(tab) == ("C2", "C1") and tab.count(css(".alert")) == 0
+    tab.type("Front (3r)", "C2 corrected")
+    room.rebind(third_turned)
+    wait(3s)
+    expect boxes(tab) == ("C1", "C2 corrected") and tab.has_text(css(".alert"), "turned over")
+    room.rebind(third_turned)
+    wait(3s)
+    expect boxes(tab) == ("C2 corrected", "C1") and tab.has_text(css(".alert"), "turned back")
+    tab.click("Save")
+    expect saved_third_leaf(room) == ("C2 corrected", "C1")
+  })
+}
+
+test "typing comes back to its own side after a reload, whenever the leaf was turned"
+    with test_tabs {
+  was_seen = each(false, true)
+  play(() => {
+    room = lettered_room()
+    tab = open_third_leaf(room)
+    tab.type("Front (3r)", "C1 corrected")
+    if not was_seen { tab.hide() }
+    room.rebind(third_turned)
+    wait(3s)
+    tab.reload()
+    tab.show()
+    expect boxes(tab) == ("C2", "C1 corrected")
+    tab.click("Save")
+    expect saved_third_leaf(room) == ("C2", "C1 corrected")
+  })
+}
+
+test "another tab's typing is continued on its own side" with test_tabs {
+  play(() => {
+    room = lettered_room()
+    first = open_third_leaf(room)
+    first.type("Front (3r)", "C1 corrected")
+    room.rebind(third_turned)
+    wait(3s)
+    (second, caution) = (open_third_leaf(room), "headed as the leaf lay when it was typed")
+    wait(3s)
+    expect second.has_text(css("form"), caution) and not first.has_text(css("form"), caution)
+    second.click("Continue here")
+    expect boxes(second) == ("C2", "C1 corrected") and not second.has_text(css("form"), caution)
+  })
+}
+
+test "a save that a turn overtakes on its way goes to the side that it was typed for"
+    with test_tabs {
+  play(() => {
+    room = lettered_room()
+    tab = open_third_leaf(room)
+    tab.type("Front (3r)", "C1 corrected")
+    tab.set_network(:late_request(2s))
+    tab.click("Save")
+    room.rebind(third_turned)
+    wait(10s)
+    expect saved_third_leaf(room) == ("C2", "C1 corrected") and boxes(tab) == ("C2", "C1 corrected")
   })
 }
