@@ -95,6 +95,8 @@ input[role=combobox] { width: 100% }
 
 /* Old and new numbers */
 .concordance { max-height: 28rem }
+.concordance :is(th, td):last-child { padding-inline-start: 1.25rem }
+.concordance .change { display: grid }
 .renumbered { color: var(--primary-text); font-weight: 600 }
 .yours { color: var(--lapis); font-weight: 600 }
 

@@ -50,6 +50,11 @@ fn previewed(tab: BrowserTab) -> List<Text> { tab.texts(css(".effects .yours")) 
 
 fn serial_of(room: Room) -> Int { room.curator.send(Server.volumes.one(room.id)).serial }
 
+// The rows of the table of old and new numbers that are marked as turned.
+fn turned_rows(tab: BrowserTab) -> List<Text> {
+  tab.texts(css(".concordance tr", showing: "Turned over"))
+}
+
 test "one leaf is turned by its row's button, and Sara keeps her side of it" with test_tabs {
   set_time_limit(2m)
   play(() => {
@@ -74,12 +79,15 @@ test "one leaf is turned by its row's button, and Sara keeps her side of it" wit
       expect tab.texts(css(".ranges")) == ["3r, 4r–9r"] and tab.is_visible(granted_as)
       tab.visit("/volumes/{room.id}")
       expect tab.texts(css(".opening"))[3..7] == ["B2", "C2", "C1", "D1"]
+      tab.click("Numberings")
+      expect turned_rows(tab) == ["3 3 Turned over 3r → 3v 3v → 3r"]
 
       desk = room.sara.open_tab("/")
       expect desk.texts(css(".ranges")) == ["3r, 4r–9r"]
       desk.click(css(".shelf a"))
       expect desk.texts(css(".ranges")) == ["3r, 4r–9r"] and desk.is_visible(granted_as)
       expect shown_page(desk) == ["3r the front of leaf 3", "C2"] and desk.is_disabled("Page 3v")
+      expect turned_rows(desk) == ["3 3 3r Turned over 3r → 3v 3v → 3r"]
       desk.click("Next page")
       expect shown_page(desk) == ["4r the front of leaf 4", "D1"]
       desk.click("Previous page")
@@ -100,6 +108,12 @@ test "a run is turned as a block, and is read and searched in its new order" wit
     save(tab)
     wait(3s)
     expect desk.texts(css(".ranges")) == ["3v–7v, 9v–10v"]
+    desk.click("Include leaves that aren't mine")
+    expect turned_rows(desk) == [
+      "10 8 Turned over 10r → 8v 10v → 8r",
+      "9 9 9v Turned over 9r → 9v 9v → 9r",
+      "8 10 10r, 10v Turned over 8r → 10v 8v → 10r",
+    ]
 
     // The results that were showing have followed their pages, and a new search gives the same.
     expect desk.texts(css(".hits li")) == ["10r H2", "10v H1"]
@@ -131,11 +145,15 @@ test "a whole volume is turned, and a leaf that's then added isn't" with test_ta
     tab.click("Save")
     tab.click("Rearrange")
     expect openings(tab) == "J2 I2 H2 G2 F2 E2 D2 C2 B2 A2 K1" and marked(tab) == ""
+    tab.click("Numberings")
+    tab.scroll_by(css(".concordance"), 0.0, 2000.0)
+    expect tab.texts(css(".concordance tr", showing: "11")) == ["— 11 Inserted"]
     expect serial_of(room) == 2
   })
 }
 
 test "turns mix with strays and moves, and are saved as one numbering" with test_tabs {
+  set_time_limit(2m)
   play(() => {
     room = lettered_room()
     tab = open_order(room)
@@ -157,6 +175,7 @@ test "turns mix with strays and moves, and are saved as one numbering" with test
 
 test "a turned leaf stays turned when it's dragged, and isn't counted once it's taken out"
     with test_tabs {
+  set_time_limit(2m)
   play(() => {
     curator = signed_in("admin")
     id = catalogued(curator, 3)
@@ -177,6 +196,7 @@ test "a turned leaf stays turned when it's dragged, and isn't counted once it's 
 }
 
 test "a bad run is refused, and turning twice restores the pages" with test_tabs {
+  set_time_limit(2m)
   play(() => {
     room = lettered_room()
     tab = open_order(room)
@@ -200,11 +220,41 @@ test "a bad run is refused, and turning twice restores the pages" with test_tabs
     }
 
     expect serial_of(room) == 3 and openings(tab) == as_bound
+    tab.click("Numberings")
+    expect turned_rows(tab) == ["3 3 Turned over 3r → 3v 3v → 3r"]
+    tab.type("Old numbers from", "Numbering 1, of Mar 1, 2027")
+    expect turned_rows(tab) == [] and tab.count(css(".concordance .change")) == 10
+  })
+}
+
+test "the largest volume is turned, and its table can be read on a small phone" with test_tabs {
+  set_time_limit(5m)
+  play(() => {
+    small = Room()
+    room = Room { ..small, id: catalogued(small.curator, 2_000, shelfmark: "MS 2") }
+    room.give(span(back(3), front(9)))
+    tab = open_order(room)
+    turn(tab, "1", "2000")
+    expect previewed(tab) == ["1992v–1998r"]
+    save(tab)
+    expect room.saras_ranges() == "1992v–1998r"
+
+    // This leaves the widest numbers on both sides of an arrow.
+    room.give(span(front(1000), back(1000)), serial: 2)
+    desk = open_desk(room)
+    tab.click("Numberings")
+    for phone in [tab, desk] { phone.resize(320, 700) }
+    expect turned_rows(desk)[0] == "1001 1000 1000r, 1000v Turned over 1001r → 1000v 1001v → 1000r"
+    expect turned_rows(tab)[0] == "2000 1 Turned over 2000r → 1v 2000v → 1r"
+    for phone in [tab, desk] {
+      expect not phone.overflows_horizontally(css("html, .concordance, .concordance td"))
+    }
   })
 }
 
 test "a colleague's turn outdates an unsaved order, whose preview stays true to its rows"
     with test_tabs {
+  set_time_limit(2m)
   play(() => {
     room = lettered_room()
     tab = open_order(room)
@@ -260,6 +310,7 @@ fn saved_third_leaf(room: Room) -> (Text, Text) {
 
 test "an open page and unsaved typing stay with their sides through a colleague's turn"
     with test_tabs {
+  set_time_limit(2m)
   play(() => {
     room = lettered_room()
     (tab, desk) = (open_third_leaf(room), open_desk(room))

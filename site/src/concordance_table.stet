@@ -6,8 +6,9 @@ import ../../share/concordance
 import ../../share/foliation { Folio, Range, Side }
 import ../../share/numbering { Numbering }
 
-// `yours` has the sides of the leaf that the scholar may read.
-data Row { leaf: Int, was: Int?, now: Int?, change: Text, yours: Text }
+// `yours` has the sides of the leaf that the scholar may read. `pairs` says where each page of a
+// turned leaf has gone, and is empty for any other.
+data Row { leaf: Int, was: Int?, now: Int?, change: Text, pairs: List<Text>, yours: Text }
 
 Row is fields.Fields
 
@@ -54,6 +55,11 @@ fn rows_for(earlier: Numbering, current: Numbering, ranges: [Range]) -> List<Row
     was: link.was,
     now: link.now,
     change: link.change(),
+    pairs: if link.is_turned {
+      link.pairs().map(((was, now)) => "{was.label()} → {now.label()}")
+    } else {
+      []
+    },
     yours: link.now.map(number => sides_within(ranges, number)) else "",
   })
 }
@@ -68,8 +74,8 @@ fn sides_within(ranges: [Range], number: Int) -> Text {
 
 view LinkTable(rows: List<Row>, is_for_scholar: Bool) {
   live columns = [
-    column("was", "Old", width: 88),
-    column("now", "Now", width: 88),
+    column("was", "Old", width: 68),
+    column("now", "Now", width: 76),
     column("change", "Change", sortable: false, hidden: is_for_scholar),
     column("yours", "Yours", sortable: false, hidden: not is_for_scholar),
   ]
@@ -81,11 +87,23 @@ view LinkTable(rows: List<Row>, is_for_scholar: Bool) {
       match field {
         "was" => "{number_or_dash(row.was)}"
         "now" => <span class.renumbered={row.was != row.now}>{number_or_dash(row.now)}</span>
-        "change" => <span class="muted">{row.change}</span>
-        else => <span class="yours">{row.yours}</span>
+        "change" => <Change row={row}/>
+        else => {
+          <span class="yours">{row.yours}</span>
+
+          // A fourth column wouldn't fit on a phone, or beside the page.
+          if not row.pairs.is_empty() { <Change row={row}/> }
+        }
       }
     }
   </data_table.Table>
+}
+
+view Change(row: Row) {
+  <div class="change">
+    <span class="muted">{row.change}</span>
+    for pair in row.pairs { <span>{pair}</span> }
+  </div>
 }
 
 fn number_or_dash(number: Int?) -> Text { number.map(n => "{n}") else "—" }

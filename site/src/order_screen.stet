@@ -112,7 +112,9 @@ view LeafRow(leaf: PlannedLeaf, on.turn, on.take_out) {
       if leaf.is_turned { <span class="badge primary">"Turned over"</span> }
     </div>
     if leaf.was is not none {
-      <button class="small" aria-label="Turn over leaf {leaf.number}" on.click={on.turn()}>"Turn"</button>
+      <button class="small" aria-label="Turn over leaf {leaf.number}" on.click={on.turn()}>
+        "Turn"
+      </button>
     }
     if not leaf.is_in_use {
       <button

@@ -86,7 +86,13 @@ view PageBox(folio: Folio, edit text: Draft<PageText>, is_first: Bool) {
   <div>
     <label>
       "{if folio.side is :front { "Front" } else { "Back" }} ({folio.label()})"
-      <textarea class="paper" dir="auto" spellcheck="false" autofocus={is_first} value={edit @text}></textarea>
+      <textarea
+        class="paper"
+        dir="auto"
+        spellcheck="false"
+        autofocus={is_first}
+        value={edit @text}
+      ></textarea>
     </label>
   </div>
 }
