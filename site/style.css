@@ -110,6 +110,8 @@ input[role=combobox] { width: 100% }
 .open-page > header > button { align-self: center }
 .open-page h2 { flex: 1; margin: 0; text-align: center; font: 600 1.6rem var(--font-text); color: var(--primary-text) }
 .open-page h2 small { font-size: 1rem; font-style: italic; font-weight: 400; color: var(--muted-foreground) }
+.open-page.closed { display: grid; place-content: center; justify-items: center; gap: 1rem; border-style: dashed; background: none; box-shadow: none; text-align: center }
+.open-page.closed p { margin: 0; font: 1.3rem var(--font-text) }
 .lines { margin: 0; padding-inline: 2rem 0; font: 1.3rem/2 var(--font-text) }
 .lines li { min-height: 1lh; margin: 0; padding-inline-start: 0.75rem; white-space: pre-wrap; overflow-wrap: anywhere; unicode-bidi: plaintext }
 .lines div { text-align: start }

@@ -1,5 +1,4 @@
 // What a scholar sees: their volumes, their ranges, and the pages that they may read.
-import calls
 import server/backend { Now, User }
 import ../share/foliation { Folio, Page, Range, Side, covers, page_at, ranges_of }
 import ../share/numbering { Numbering }
@@ -103,21 +102,24 @@ export query open_volume(user: User, db: State, now: Now, id: Text) -> OpenVolum
 
 pub data OpenPage { page: Page, text: Text }
 
-// Opens the page that's wanted, or else the first that the scholar may read.
-export query open_page(user: User, db: State, now: Now, id: Text, wanted: Page?) -> OpenPage {
-  claim if succeeds { may_read(db, user.id, id, result.page, cairo.date_at(now)) }
-  claim if succeeds { result.text == text_on(db, id, result.page) }
-  claim if wanted is some(page)
-      and db.volumes.row(id) is not none
-      and may_read(db, user.id, id, page, cairo.date_at(now)) {
-    succeeds and result.page == page
+// Opens the page that's wanted, or else the first that the scholar may read. Gives none for a page
+// that's closed to them, since a refusal would take their whole desk away.
+export query open_page(user: User, db: State, now: Now, id: Text, wanted: Page?) -> OpenPage? {
+  claim succeeds == may_enter(db, user.id, id, cairo.date_at(now))
+  claim if succeeds and wanted is none { result is not none }
+  claim if succeeds and result is some(opened) {
+    may_read(db, user.id, id, opened.page, cairo.date_at(now))
+      and opened.text == text_on(db, id, opened.page)
+  }
+
+  claim if wanted is some(page) and succeeds {
+    result?.page
+      == (if may_read(db, user.id, id, page, cairo.date_at(now)) { some(page) } else { none })
   }
 
   pass = access.pass_for(db, user, id, cairo.date_at(now))
   page = wanted else first_page(pass)
-  text =
-    pass.read(db, page) else fail calls.forbidden("That page isn't among those that you may read.")
-  OpenPage { page, text }
+  OpenPage { page, text: try pass.read(db, page) }
 }
 
 fn first_page(pass: access.Pass) -> Page {

@@ -3,7 +3,7 @@ import test_tabs { BrowserTab, css }
 import server/scenarios { TestClient, wait }
 import ../share/foliation { Side, back, front, span }
 import ./account { joined, signed_in }
-import ./granting { Room, stray_after_five }
+import ./granting { Room, stray_after_five, third_turned }
 import ./leaves { transcribed, write }
 import ./main { play }
 import ./people { invited }
@@ -16,11 +16,11 @@ pub fn readable(scholar: TestClient, id: Str) -> List<Text> {
   for leaf in 0..=14 {
     for side in Side.all {
       opened = scholar.send(Server.reading.open_page(id, Page { leaf, side })) catch e {
-        expect e.kind is :forbidden | :not_found
+        expect e.kind is :not_found
         continue
       }
 
-      texts.push(opened.text)
+      if opened is some(it) { texts.push(it.text) }
     }
   }
 
@@ -111,7 +111,7 @@ test "through grants, strays, shuffles and turns, what's read and shown is what 
       hits = room.sara.send(Server.reading.search(room.id, "of"))
       expect hits.map(hit => hit.excerpt.before + hit.excerpt.found + hit.excerpt.after)
         == texts_in(room, shown)
-      expect room.sara.send(Server.reading.open_page(room.id, none)).page == hits[0].page
+      expect room.sara.send(Server.reading.open_page(room.id, none))?.page == hits[0].page
     }
   })
 }
@@ -253,6 +253,41 @@ test "a page leaves the screen when its grant is revoked" with test_tabs {
   })
 }
 
+test "the desk stays when its page is closed, until nothing in the volume is open" with test_tabs {
+  set_time_limit(2m)
+  play(() => {
+    room = Room()
+    (lasting, brief) = (room.give(span(back(3), front(9))), room.give(span(front(1), back(1))))
+    (tab, notice) = (room.sara.open_tab("/read/{room.id}"), "This page isn't open to you.")
+    expect shown_page(tab) == ["1r the front of leaf 1", "front of A"]
+    expect search_for(tab, "front of A") == ["1r", "front of A"]
+    room.curator.send(Server.granting.revoke(brief))
+    wait(3s)
+    expect not tab.has_text(css(".desk .paper, .hits"), "front of A") and tab.is_visible(notice)
+    expect tab.texts(css(".ranges")) == ["3v–9r"] and tab.value("Search your pages") == "front of A"
+    expect search_for(tab, "back of D") == ["4v", "back of D"]
+    tab.click("Go to your first page, 3v")
+    expect shown_page(tab) == ["3v the back of leaf 3", "back of C"] and not tab.is_visible(notice)
+
+    // The other side of a granted page, and then a leaf that isn't in the volume.
+    for leaf in [3, 99] {
+      tab.visit("/read/{room.id}?leaf_id={leaf}&side=front")
+      expect tab.is_visible(notice) and tab.is_visible("Go to your first page, 3v")
+      expect tab.texts(css(".ranges")) == ["3v–9r"] and tab.is_visible("Search your pages")
+    }
+
+    room.rebind(third_turned)
+    wait(3s)
+    expect tab.is_visible("Go to your first page, 3r")
+    expect not tab.received_text().contains("front of C")
+
+    room.curator.send(Server.granting.revoke(lasting))
+    wait(3s)
+    expect tab.is_visible("No pages of this volume are open to you.")
+      and tab.count(css(".desk")) == 0
+  })
+}
+
 test "the register marks a disabled scholar, who reads the same pages once they're enabled"
     with test_tabs {
   play(() => {
@@ -349,6 +384,7 @@ test "each volume shows its own ranges and grants, with any that has ended" with
     tab.visit("/read/{room.id}")
     expect tab.texts(css(".grant p > *")) == ["6r–10v", "1r–2v", "Ended Mar 1, 2027"]
     tab.visit("/read/{room.id}?leaf_id=1&side=front")
-    expect tab.is_visible("That page isn't among those that you may read.")
+    expect tab.is_visible("This page isn't open to you.") and not tab.is_visible("front of A")
+    expect tab.is_visible("Go to your first page, 6r")
   })
 }

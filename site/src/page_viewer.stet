@@ -47,3 +47,15 @@ pub view PageViewer(folio: Folio, text: Text, ranges: List<Range>, on.turn: Foli
     }
   </article>
 }
+
+// Takes the place of a page that the scholar may not read.
+pub view ClosedPage(ranges: List<Range>, on.turn: Folio) {
+  <article id="open-page" class="paper open-page closed">
+    <p role="alert">"This page isn't open to you."</p>
+    if ranges.first() is some(range) {
+      <button on.click={on.turn(range.first)}>
+        "Go to your first page, {range.first.label()}"
+      </button>
+    }
+  </article>
+}

@@ -8,14 +8,14 @@ import ./access_screen { GrantRecord }
 import ./concordance_table { Concordance, NumberingHistory }
 import ./layout { Shell }
 import ./page_search { PageSearch }
-import ./page_viewer { PageViewer }
+import ./page_viewer { ClosedPage, PageViewer }
 import ./range_views { PageMap, RangeSummary }
 import ./volume_layout { VolumeHeading }
 
 view ReadingScreen(id: Text, leaf_id: Int? = none, side: Side = :front) at "/read/{id}" in Shell {
   live volume = await Server.reading.open_volume(id)
   live opened = await Server.reading.open_page(id, leaf_id.map(leaf => Page { leaf, side }))
-  live folio = @volume.numbering.folio_of(@opened.page)
+  live folio = if @opened is some(opened) { @volume.numbering.folio_of(opened.page) } else { none }
 
   var listener = shortcuts.Listener()
 
@@ -23,7 +23,7 @@ view ReadingScreen(id: Text, leaf_id: Int? = none, side: Side = :front) at "/rea
   task name_the_page {
     run while leaf_id is none
 
-    router.replace(address_of(id, @opened.page))
+    if @opened is some(opened) { router.replace(address_of(id, opened.page)) }
   }
 
   fn turn_to(wanted: Folio) {
@@ -44,13 +44,15 @@ view ReadingScreen(id: Text, leaf_id: Int? = none, side: Side = :front) at "/rea
     />
     <div class="desk">
       <div class="stack">
-        if @folio is some(folio) {
+        if @opened is some(opened) and @folio is some(folio) {
           <PageViewer
             folio={folio}
-            text={@opened.text}
+            text={opened.text}
             ranges={@volume.ranges}
             on.turn={turn_to(value)}
           />
+        } else if @opened is none {
+          <ClosedPage ranges={@volume.ranges} on.turn={turn_to(value)}/>
         }
         <PageMap
           leaf_count={@volume.numbering.leaves.size}
