@@ -85,14 +85,8 @@ pub fn turn_run(slots: [Slot], first: Int, last: Int) -> List<Slot>? {
 
   // The run's pages are in exactly the reverse order, and no other page has moved.
   claim if result is some(after) {
-    after.size == slots.size and every turned: Set<LeafId>, now: Folio, was: Folio {
-      if (if first <= now.number <= last {
-        place(now) + place(was)
-          == place(Folio { number: first, side: :front })
-            + place(Folio { number: last, side: :back })
-      } else {
-        was == now
-      }) {
+    after.size == slots.size and every turned: Set<LeafId>, was: Folio, now: Folio {
+      if turn_takes(was, now, first, last) {
         proposed_page(after, turned, now) == proposed_page(slots, turned, was)
       }
     }
@@ -102,6 +96,14 @@ pub fn turn_run(slots: [Slot], first: Int, last: Int) -> List<Slot>? {
   slots[..first - 1]
     + slots[first - 1..last].reversed().map(slot => slot.turned_over())
     + slots[last..]
+}
+
+// Whether a turn should take the page at `was` to `now`. Within the run, it ends up as far from the
+// end as it was from the start.
+spec fn turn_takes(was: Folio, now: Folio, first: Int, last: Int) -> Bool {
+  if was.number < first or was.number > last { return now == was }
+  (start, end) = (Folio { number: first, side: :front }, Folio { number: last, side: :back })
+  place(end) - place(now) == place(was) - place(start)
 }
 
 pub proof fn turning_again_restores(slots: [Slot], first: Int, last: Int) {

@@ -29,7 +29,7 @@ pub fn Order.page_on(self, leaf: LeafId, side: Side) -> Page {
 }
 
 // The side of its leaf that a page lies on.
-pub fn Order.side_of(self, page: Page) -> Side { page.side.turned_if(@turned.has(page.leaf)) }
+spec fn Order.side_of(self, page: Page) -> Side { page.side.turned_if(@turned.has(page.leaf)) }
 
 // A range includes both of its ends.
 pub data Range { first: Folio, last: Folio }

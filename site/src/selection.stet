@@ -70,6 +70,8 @@ pub fn Selection.found_in(self, latest: Outline) -> List<Range> {
 }
 
 fn order_of(outline: Outline) -> Order {
+  claim result.leaves == outline.leaves.map(leaf => leaf.id) and result.turned == outline.turned
+
   Order { leaves: outline.leaves.map(leaf => leaf.id), turned: outline.turned }
 }
 
