@@ -25,8 +25,8 @@ pub data Leaf { key id: LeafId, front: Text, back: Text, is_in_use: Bool }
 // The leaves in the order of the numbering that has this serial.
 pub data Outline { serial: Int, leaves: List<Leaf>, turned: Set<LeafId> }
 
-// While `is_turned`, `text.back` lies in front.
-pub data OpenLeaf { number: Int, is_turned: Bool, previous: LeafId?, next: LeafId?, text: Sides }
+// While `is_turned`, `sides.back` lies in front.
+pub data OpenLeaf { number: Int, is_turned: Bool, previous: LeafId?, next: LeafId?, sides: Sides }
 
 export query outline(staff: Staff, db: State, id: Text) -> Outline {
   // The grant form and a plan both take this serial to stand for this order.
@@ -50,7 +50,7 @@ export query outline(staff: Staff, db: State, id: Text) -> Outline {
 }
 
 export query open(staff: Staff, db: State, id: Text, leaf: LeafId) -> OpenLeaf {
-  claim if succeeds { result.text.are_on(db, id, leaf) }
+  claim if succeeds { result.sides.are_on(db, id, leaf) }
   claim if succeeds {
     db.volumes.row(id)?.numbering.turned.has(leaf) == result.is_turned
   }
@@ -62,7 +62,7 @@ export query open(staff: Staff, db: State, id: Text, leaf: LeafId) -> OpenLeaf {
     is_turned: volume.numbering.turned.has(leaf),
     previous: volume.numbering.leaves.get(number - 2),
     next: volume.numbering.leaves.get(number),
-    text: Sides(access.transcription(db, staff, id, leaf)),
+    sides: Sides(access.transcription(db, staff, id, leaf)),
   }
 }
 

@@ -8,7 +8,7 @@ import ./volumes { catalogued }
 with scenarios
 
 pub fn write(curator: TestClient, id: Str, leaf: LeafId, front: Str, back: Str) {
-  was = curator.send(Server.leaves.open(id, leaf)).text
+  was = curator.send(Server.leaves.open(id, leaf)).sides
   _ = curator.send(Server.leaves.transcribe(id, leaf, Edit.of(was, Sides { front, back })))
 }
 
@@ -62,10 +62,10 @@ test "two curators on one page don't overwrite each other unasked" with test_tab
     tab.type("Front (1r)", "Karim's reading")
     write(mona, id, 1, "Mona's reading", "")
     tab.click("Save")
-    expect mona.send(Server.leaves.open(id, 1)).text.front == "Mona's reading"
+    expect mona.send(Server.leaves.open(id, 1)).sides.front == "Mona's reading"
     tab.click("Keep mine")
     tab.click("Save")
-    expect mona.send(Server.leaves.open(id, 1)).text.front == "Karim's reading"
+    expect mona.send(Server.leaves.open(id, 1)).sides.front == "Karim's reading"
   })
 }
 

@@ -11,7 +11,7 @@ import ./volume_layout { VolumeLayout }
 
 view TranscribeScreen(id: Text, leaf: Int) at "/volumes/{id}/leaves/{leaf}" in VolumeLayout {
   live opened = await Server.leaves.open(id, leaf)
-  var draft = Draft.of(@opened.text)
+  var draft = Draft.of(@opened.sides)
   var goes_on = false
 
   // The boxes are laid out as the leaf lay when it was opened. A turn then changes only their
