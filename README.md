@@ -2,14 +2,14 @@
 
 A manuscript reading room, where a scholar's permission stays with the same physical leaves however the volume is reordered.
 
-Curators transcribe the front and back of each leaf, and grant ranges such as 3v–9r. They can move leaves or insert a stray, and see what that does to everyone's ranges before they save. Scholars read and search their pages, beside their ranges in today's numbers (now 3v–5v, 7r–10r) and a table of old and new ones. Transcriptions can be in any script, including Arabic. The app's own words are in English.
+Curators transcribe the front and back of each leaf, and grant ranges such as 3v–9r. They can move leaves, turn them over or insert a stray, and see what that does to everyone's ranges before they save. Scholars read and search their pages, beside their ranges in today's numbers (now 3v–5v, 7r–10r) and a table of old and new ones. Transcriptions can be in any script, including Arabic. The app's own words are in English.
 
     ADMIN_EMAIL=you@example.com ADMIN_PASSWORD=a-long-password stet run --watch
 
 Then open http://127.0.0.1:8081 and sign in. Add a volume, and invite curators and scholars under People. Nobody can join without an invitation. `stet run` prints the mail that it would send. It needs Node 22.15 or later, and the tests need Chromium too. Any admin can demote or disable another.
 
 ## How it works
-A grant is saved as a list of physical pages, and numbers are only worked out to be shown. Start with [share/foliation.stet](share/foliation.stet), which turns one into the other. [src/state.stet](src/state.stet) has the data and its rules, and [src/access.stet](src/access.stet) says who may read what. The screens are in site/src/, and [NOTES.md](NOTES.md) has the rules in words.
+A grant is saved as a list of physical pages, and numbers are only worked out to be shown. A page's saved side is the one that it had when its leaf joined the volume, and each numbering lists the leaves that lie the other way round. So turning a leaf touches no grant, transcription or link. Start with [share/foliation.stet](share/foliation.stet), which works out numbers and sides from pages. [src/state.stet](src/state.stet) has the data and its rules, and [src/access.stet](src/access.stet) says who may read what. The screens are in site/src/, and [NOTES.md](NOTES.md) has the rules in words.
 
 On a scholar's open page, a line's direction is that of its first letter outside square brackets, so "[lacuna] في المقالة" runs right to left. The page's direction, which places the line numbers, is found in the same way. A "[" that isn't closed on its line brackets nothing. A line or a page with no such letter is left to the browser, which goes by its first letter, even in brackets. The saved text doesn't change.
 
@@ -17,28 +17,29 @@ On a scholar's open page, a line's direction is that of its first letter outside
 `stet prove --thorough` proves these, taking Stet's store, sign-in and page runtime on trust.
 
 **Of every change, including any route that's added later**
-- Reordering or inserting leaves gives nobody a page and takes none away, and changes no transcription.
+- Reordering, inserting or turning leaves gives nobody a page and takes none away, and changes no transcription.
 - No leaf is in a volume twice, and one that's transcribed or has ever been granted never leaves it.
 - A grant has exactly the pages of its range, in the numbering that was current. After that it can only be revoked.
-- A leaf's number only changes in a new numbering, and the old numbering is kept unaltered.
+- A page's number or side only changes in a new numbering, and the old numbering is kept unaltered.
 - Only curators and admins change volumes, transcriptions and grants.
 
 **Of what curators do**
 - A grant is accepted exactly when it names the current numbering, a range inside the volume, a scholar whose account is open, and no day that has passed. That scholar gains those pages until that day, and nobody gains or loses any other.
 - Revoking ends the grant that was named, and no other. Withdrawing an invitation ends nobody else's.
-- A rearrangement is accepted exactly when it was begun from the volume as it is, is a new order of 1 to 2,000 leaves, repeats and invents none, and keeps each that's in use. What's saved is that order, and a stray comes in blank and in nobody's grant.
-- Transcribing saves each side as it was typed, unless both are blank, and changes no other leaf.
+- A rearrangement is accepted exactly when it was begun from the volume as it is, has 1 to 2,000 leaves, moves or turns something, repeats and invents none, and keeps each that's in use. What's saved is that order, in which each leaf lies as it did unless the order turns it. A stray comes in blank, unturned and in nobody's grant.
+- The function that turns a run refuses just one that's backward or outside the volume. It puts the run's pages in exactly the reverse order and moves no other page, and turning it again restores them.
+- Transcribing saves each physical side as it was typed, unless both are blank, and changes no other leaf.
 
 **Of what scholars read**
-- A scholar can open a page exactly when a grant in force gives it to them, and the text that's sent is that page's own.
-- A search lists just those of their pages that match, in reading order, each with an excerpt of its own text. Matching the words and cutting the excerpt are only tested.
+- A scholar can open a page exactly when a grant in force gives it to them, and the text that's sent is that page's own. While they may read something in a volume, asking for a closed page of it gets an empty reply, and not a refusal.
+- A search lists just those of their pages that match, in reading order as the leaves now lie, each with an excerpt of its own text. Matching the words and cutting the excerpt are only tested.
 - The shelf, an open volume, an open page and a search give the same reply or refusal whatever is written on the pages that are closed to the scholar ([src/privacy.stet](src/privacy.stet)). That says nothing of how long a reply takes.
 
 **Of the ranges that are shown**
 - The ranges that are sent for the shelf, an open volume and the curators' register cover exactly the pages that the scholar may read, in the current numbering, and no page goes by two numbers. Each grant is sent with ranges that cover exactly its pages, and with its own last day and the range that it was granted as. The function that writes ranges puts them in order, and joins any that touch.
 - The shelf has every volume in which the scholar may read something. The register has every grant in its volume, and an open volume has just the scholar's own.
 - The function that previews a rearrangement gives the ranges that each scholar has once it's saved, and gives none if the order would lose one of their pages.
-- The table of old and new numbers is sent all of its volume's numberings, and no other's. Given two of them, the function behind it gives every leaf its right number in both.
+- The table of old and new numbers is sent all of its volume's numberings, and no other's. Given two of them, the function behind it gives every leaf its right number in both. For a leaf that's in both, it pairs each old side with the one where that page now lies.
 
 **Of the grant form**
 - The page has one way to grant, which sends the range with the numbering that the form holds, for the scholar and the last day that it's given. News from the server never changes that numbering, and looking again clears the choice. The function that says where a choice has gone gives exactly those of its pages that are still in the volume.
@@ -47,14 +48,14 @@ On a scholar's open page, a line's direction is that of its first letter outside
 ## What's only checked or tested
 - **Checked at run time.** When a new release starts, it checks the saved volumes for a leaf that's repeated, or in use and missing, and doesn't start if it finds one. Each change is checked for a repeated shelfmark, and for a scholar setting someone else's name.
 - **Checked by the compiler.** Only an invitation from a curator or an admin, and the admin in the settings, can add an account. That goes by a list in src/main.stet of Stet's ways to add one. Only the views listed in site/src/app.stet can change screens without a link. That a curator is asked before leaving an unsaved order is tested.
-- **No proof says what a screen draws,** or which values it hands to a proved function. So it's only tested that the grant form shows the numbering that it holds and starts afresh only when asked, that the order which is sent is the one that was previewed, and that ranges, labels and the table of numbers are drawn rightly.
+- **No proof says what a screen draws,** or which values it hands to a proved function. So it's only tested that the grant form shows the numbering that it holds and starts afresh only when asked, that the order which is sent is the one that was previewed, that each box for typing is tied to its own side, and that ranges, labels, opening words and the table of numbers are drawn rightly.
 - **The proofs leave out a call that panics,** so "accepted" means that nothing refuses it. A search through generated requests tests for panics.
 - Working out today's date in Cairo is only tested. So is that withdrawing an invitation ends that person's own grants.
 - That no other route gives away a closed page, and that nothing gives away another scholar's grants, is tested by comparing replies with the secret and without it.
 - A search is tested with every capital letter in Unicode, with its combining accents, Coptic strokes, Arabic marks and Syriac points, and with the letters that have several forms, such as ة and ϲ.
 - The grant form is tested against a model, through random entries, renumberings and presses: each grant is what the form showed, and just the right fields are cleared.
 - The directions of lines and pages are tested against a model, on random mixes of scripts and brackets.
-- Scenes test a stranger who poses as a scholar, outdated forms, leaves that are added while a form is open, curators who act at once, a lost reply and a restart. A script runs the largest volume through the built server.
+- Scenes test a stranger who poses as a scholar, outdated forms, leaves that are added while a form is open, curators who act at once, a leaf that's turned while it's read or typed, a closed page at the desk, a lost reply and a restart. Scripts run the largest volume through the built server, and data that was saved before leaves could be turned.
 
 `stet test --thorough --scripts` runs all of those.
 
@@ -64,7 +65,7 @@ The page uses the look, data_table, sortable, dialog, toasts, menus, combobox, s
 ## Putting it online
 Stet's pages are experimental, and `stet doc KNOWN.pages` lists their known bugs.
 
-For a hosting service, run `stet release --verify --target x86_64-linux-gnu` and then `stet deploy docker`, which adds a Dockerfile and out/backup. Ship everything in out/, and give it these settings. `stet doc DEPLOY BACKUPS` has the rest.
+For a hosting service, run `stet release --verify --target x86_64-linux-gnu` and then `stet deploy docker`, which adds a Dockerfile and out/backup. Ship everything in out/, and give it these settings. `stet doc DEPLOY BACKUPS` has the rest. A release from before leaves could be turned refuses data that has a turned leaf, so back up before you upgrade.
 - HOST=0.0.0.0 serves other machines, and PORT is 8080 by default. HOSTS lists the names that people call it by, separated by commas, such as notes.example.com or a router's nas.lan or nas.fritz.box. The server refuses any other, apart from an address or a local name such as localhost.
 - STET_BEHIND_PROXY=https says that a proxy in front of it handles TLS. With no proxy, as on a local network, set it to `none`. Passwords and cookies then travel unencrypted.
 - DATA is the folder that it saves in, which has to be on a disk that lasts. After the first start, set DATA_THERE=1, so that it won't start empty if that disk is missing. Back it up with `out/backup --from FOLDER --to NEW_FOLDER`, and never with cp.
