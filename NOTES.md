@@ -1,7 +1,7 @@
 # Notes
 
 ## Open questions
-There are none.
+- **Is it right that a scholar's table has words only from their own pages?** The ticket takes a row's words from the front, or the back if that's blank, and doesn't mention closed pages. Rule 5 forbids sending a word of those, or whether they're blank, so it's kept. With 3v–9r, leaf 3's row has the words of 3v, where a curator's has those of 3r, and a leaf that isn't theirs has none.
 
 ## Rules that must always hold
 A *page* is one side of one physical leaf. A *numbering* is one order of a volume's leaves, counted from 1, and says which way round each one lies.
@@ -17,6 +17,7 @@ A *page* is one side of one physical leaf. A *numbering* is one order of a volum
 9. Nobody gets a new account without an invitation from a curator or an admin, except an admin who is named in the server's settings.
 10. A grant has the scholar, the range and the last day that its form showed. After "Look again", nothing is granted until a range is chosen afresh.
 11. Turning a run of leaves puts its pages in exactly the reverse order, and moves no other page. Turning it again restores them.
+12. The words in a row of the table of numbers are from that row's own leaf, however the volume has been moved or turned, and however the table is sorted.
 
 | Who | May see | May do |
 |-|-|-|
@@ -50,6 +51,10 @@ A *page* is one side of one physical leaf. A *numbering* is one order of a volum
 - An unsaved stray goes with its run, but never counts as turned, so its row has no button for that.
 - An unsaved order marks and counts as "Turned over" just the leaves that it turns, including any that it turns back. Their opening words are the new front's, or the back's if that's blank.
 - The table of numbers has one row for each leaf. One that lies differently in the two numberings is marked "Turned over", with both pairs, as in 4r → 6v and 4v → 6r. One that's in only one of them isn't.
+- A page's opening words are its first line that isn't blank, cut to 48 columns. On every screen they run the way that the whole line does on a scholar's page, even if the cut falls inside a [note].
+- A row of the table has its leaf's opening words: those of the side that lies in front now, or of the back if that's blank, whichever old numbering is chosen. It says "Blank" if both sides are, and nothing for a leaf that's been taken out. An open table follows corrections and renumberings.
+- A scholar's row takes its words from just the sides that they may read. If that's one side and it's blank, the row says "Front is blank" or "Back is blank", whatever is on the other. A leaf that's wholly closed to them has neither words nor "Blank".
+- The table never scrolls sideways, down to 320 px. Words may be cut short to fit, but numbers and pairs aren't.
 - A scholar sees the whole table of numbers, with the reason for each renumbering, for a volume in which they may read something. So a reason shouldn't quote a restricted page.
 - A link, an open page and a search result stay with the physical page. So does text that's being typed, or is restored after a reload.
 - If a leaf is turned while it's open for typing, the screen says so and relabels the boxes, which stay where they are. When it's next opened, the front comes first.
