@@ -25,7 +25,7 @@ pub fn rebind(curator: TestClient, id: Str, order: [LeafId], reason: Str = "Rebo
 // The letter on each leaf of a volume that `transcribed` made, or "_" for a blank one.
 fn letters(curator: TestClient, id: Str) -> Text {
   outline = curator.send(Server.leaves.outline(id))
-  outline.leaves.map(leaf => Text(leaf.front.strip_prefix("front of ") else "_")).join("")
+  outline.leaves.map(leaf => Text(leaf.front.words.strip_prefix("front of ") else "_")).join("")
 }
 
 test "a transcription moves with its leaf, and a stray comes in blank" {

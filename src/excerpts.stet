@@ -4,15 +4,6 @@ import unicode
 
 const width = 48
 
-pub fn opening(text: Str) -> Text {
-  (first_line, _) = text.trim().cut('\n')
-  unicode.truncate(first_line.trim(), width)
-}
-
-expect opening("\n On light\nand color") == "On light"
-expect opening("ض".repeat(60)) == "{"ض".repeat(47)}…"
-expect opening(" ") == ""
-
 // Some words that were searched for, as the page spells them, with what's on either side.
 pub data Excerpt { before: Text, found: Text, after: Text }
 

@@ -5,8 +5,8 @@ import server/backend { Staff }
 import server/private_rows { Private }
 import ../share/foliation { LeafId, Page }
 import ../share/numbering { max_leaves }
+import ../share/opening { Opening }
 import ./access { text_on }
-import ./excerpts
 import ./state { PageText, State, Transcription, Volume }
 
 // These are a Page's sides, so they don't change places when the leaf is turned over.
@@ -20,7 +20,7 @@ spec fn Sides.are_on(self, db: State, id: Str, leaf: LeafId) -> Bool {
 }
 
 // `front` and `back` are each side's opening words, as the leaf now lies.
-pub data Leaf { key id: LeafId, front: Text, back: Text, is_in_use: Bool }
+pub data Leaf { key id: LeafId, front: Opening, back: Opening, is_in_use: Bool }
 
 // The leaves in the order of the numbering that has this serial.
 pub data Outline { serial: Int, leaves: List<Leaf>, turned: Set<LeafId> }
@@ -41,7 +41,7 @@ export query outline(staff: Staff, db: State, id: Text) -> Outline {
   in_use = db.leaves_in_use(id)
   leaves = current.leaves.map(leaf => {
     text = access.transcription(db, staff, id, leaf)
-    var front = excerpts.opening(text.front), back = excerpts.opening(text.back)
+    var front = opening.of_page(text.front), back = opening.of_page(text.back)
     if current.turned.has(leaf) { (front, back) = (back, front) }
     Leaf { id: leaf, front, back, is_in_use: in_use.has(leaf) }
   })

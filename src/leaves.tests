@@ -88,3 +88,29 @@ test "there's no leaf beyond a volume's own, or beyond the limit" {
     expect curator.send(Server.leaves.append(id)) fails e and e.message.contains("2,000 leaves")
   })
 }
+
+test "opening words run the way of their line, on each of a curator's screens" with test_tabs {
+  set_time_limit(2m)
+  play(() => {
+    curator = signed_in("admin")
+    id = catalogued(curator, 4)
+    (arabic, english) = ("[lacuna] في المقالة الأولى", "[كذا] On light")
+    long_note = "[the first three lines are lost where the leaf is torn] في البصر"
+    for at, line in [arabic, english, long_note, "[كذا]"] { write(curator, id, at + 1, line, "") }
+    cut_note = "[the first three lines are lost where the leaf …"
+
+    tab = curator.open_tab("/volumes/{id}")
+    for screen in ["Leaves", "Rearrange"] {
+      tab.click(screen)
+      expect tab.texts(css(".opening[dir=rtl]")) == [arabic, cut_note]
+      expect tab.texts(css(".opening[dir=ltr]")) == [english]
+      expect tab.texts(css(".opening[dir=auto]:not(.muted)")) == ["[كذا]"]
+    }
+
+    tab.click("Access")
+    tab.click("Page 1r")
+    tab.click("Page 2r")
+    expect tab.texts(css(".range-end .opening[dir=rtl]")) == [arabic]
+    expect tab.texts(css(".range-end .opening[dir=ltr]")) == [english]
+  })
+}

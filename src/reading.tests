@@ -70,7 +70,7 @@ test "a grant ends when it's revoked, or at midnight in Cairo after its last day
 // shares no code with the server's ranges.
 fn texts_in(room: Room, ranges: [Range]) -> List<Text> {
   outline = room.curator.send(Server.leaves.outline(room.id))
-  texts = outline.leaves.flat_map(leaf => [copy leaf.front, copy leaf.back])
+  texts = outline.leaves.flat_map(leaf => [copy leaf.front.words, copy leaf.back.words])
   ranges.flat_map(range => texts[counted(range.first)..counted(range.last) + 1].list())
 }
 

@@ -305,7 +305,7 @@ fn boxes(tab: BrowserTab) -> (Text, Text) { (tab.value("Front (3r)"), tab.value(
 
 fn saved_third_leaf(room: Room) -> (Text, Text) {
   leaf = copy room.curator.send(Server.leaves.outline(room.id)).leaves[2]
-  (leaf.front, leaf.back)
+  (leaf.front.words, leaf.back.words)
 }
 
 test "an open page and unsaved typing stay with their sides through a colleague's turn"

@@ -51,7 +51,7 @@ def check_turned():
     check_volume("MS 1", "3r-3r, 4r-9r", [[], [3]])
     check_volume("MS 2", "3v-5v, 7r-10r", [[], []])
     third = curator.call("leaves/outline", id=ids["MS 1"])["leaves"][2]
-    assert (third["front"], third["back"]) == ("C2", "C1")
+    assert (third["front"]["words"], third["back"]["words"]) == ("C2", "C1")
 
 
 curator, scholar, ids = Client(), Client(), {}

@@ -6,7 +6,7 @@ import widgets/toasts
 import ../../share/foliation { Range, label_all }
 import ../../src/leaves { Outline }
 import ./layout { Field }
-import ./leaves_screen { Opening }
+import ./leaves_screen { OpeningWords }
 import ./range_views { PageMap, RangeSummary }
 import ./scholar_picker { ScholarPicker }
 import ./selection { Choice, End, Selection }
@@ -118,7 +118,7 @@ view EndFields(label: Str, edit end: End, outline: Outline) {
     if @end.number is some(number)
         and number >= 1
         and outline.leaves.get(number - 1) is some(leaf) {
-      <Opening words={if @end.side is :front { leaf.front } else { leaf.back }}/>
+      <OpeningWords of={if @end.side is :front { leaf.front } else { leaf.back }}/>
     }
   </div>
 }

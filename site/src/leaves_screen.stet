@@ -1,6 +1,7 @@
 // A volume's leaves, laid out in order.
 import icons { Icon }
 import router
+import ../../share/opening { Opening }
 import ../../src/leaves
 import ./volume_layout { VolumeLayout }
 
@@ -24,13 +25,13 @@ view LeavesScreen(id: Text) at "/volumes/{id}" in VolumeLayout {
       <li>
         <a
           class="leaf-card paper"
-          class.blank={leaf.front.is_empty() and leaf.back.is_empty()}
+          class.blank={leaf.front.is_blank() and leaf.back.is_blank()}
           href="/volumes/{id}/leaves/{leaf.id}"
           aria-label="Leaf {at + 1}"
         >
           <span class="leaf-number">"{at + 1}"</span>
-          <Opening words={leaf.front} blank="Front is blank"/>
-          <Opening words={leaf.back} blank="Back is blank"/>
+          <OpeningWords of={leaf.front} blank="Front is blank"/>
+          <OpeningWords of={leaf.back} blank="Back is blank"/>
         </a>
       </li>
     }
@@ -38,8 +39,8 @@ view LeavesScreen(id: Text) at "/volumes/{id}" in VolumeLayout {
 }
 
 // A page's first words.
-pub view Opening(words: Str, blank: Str = "Blank") {
-  <span class="opening" class.muted={words.is_empty()} dir="auto">
-    if words.is_empty() { {blank} } else { {words} }
+pub view OpeningWords(of: Opening, blank: Str = "Blank") {
+  <span class="opening" class.muted={of.is_blank()} dir={of.direction?.name else "auto"}>
+    if of.is_blank() { {blank} } else { {of.words} }
   </span>
 }

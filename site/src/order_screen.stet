@@ -11,7 +11,7 @@ import ../../src/binding
 import ../../src/granting { Register }
 import ../../src/leaves { Outline }
 import ./layout { Field }
-import ./leaves_screen { Opening }
+import ./leaves_screen { OpeningWords }
 import ./plan { Plan, PlannedLeaf, row_id }
 import ./volume_layout { VolumeLayout }
 
@@ -104,7 +104,7 @@ view LeafRow(leaf: PlannedLeaf, on.turn, on.take_out) {
   <div class="planned-leaf">
     <span class="leaf-number">"{leaf.number}"</span>
     <div>
-      <Opening words={leaf.opening}/>
+      <OpeningWords of={leaf.opening}/>
       match leaf.was {
         none => <span class="badge primary">"Stray"</span>
         some(was) => if was != leaf.number { <span class="badge">"was {was}"</span> }

@@ -1,7 +1,7 @@
 // One page's transcription, with the buttons that turn to the next one that may be read.
 import icons { Icon }
+import ../../share/direction
 import ../../share/foliation { Folio, Range, next_in, previous_in }
-import ./direction
 
 pub view PageViewer(folio: Folio, text: Text, ranges: List<Range>, on.turn: Folio) {
   live previous = previous_in(ranges, folio)

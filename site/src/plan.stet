@@ -1,6 +1,7 @@
 // A new order that a curator is working on, and hasn't saved.
 import calls
 import ../../share/arrangement { Slot, turn_run }
+import ../../share/opening { Opening }
 import ../../src/binding { Proposal }
 import ../../src/leaves { Outline }
 
@@ -14,7 +15,7 @@ pub data PlannedLeaf {
   number: Int,
   was: Int? = none,
   is_turned: Bool = false,
-  opening: Text = "",
+  opening: Opening = Opening {},
   is_in_use: Bool = false,
 }
 
@@ -52,8 +53,14 @@ pub fn Plan.planned_leaves(self) -> List<PlannedLeaf> {
     leaf = @base.leaves[place]
     is_turned = slot is :turned(_)
     (front, back) = if is_turned { (leaf.back, leaf.front) } else { (leaf.front, leaf.back) }
-    opening = if front.is_empty() { back } else { front }
-    PlannedLeaf { slot, number, was: place + 1, is_turned, opening, is_in_use: leaf.is_in_use }
+    PlannedLeaf {
+      slot,
+      number,
+      was: place + 1,
+      is_turned,
+      opening: opening.of_leaf(front, back),
+      is_in_use: leaf.is_in_use,
+    }
   })
 }
 

@@ -1,8 +1,9 @@
 import ../../share/foliation { LeafId, back, front, label_all, span }
+import ../../share/opening { Opening }
 import ../../src/leaves { Leaf }
 
 pub fn outline_of(serial: Int, ids: [LeafId], turned: [LeafId] = []) -> Outline {
-  leaves = ids.map(id => Leaf { id, front: "", back: "", is_in_use: false })
+  leaves = ids.map(id => Leaf { id, front: Opening {}, back: Opening {}, is_in_use: false })
   Outline { serial, leaves, turned: Set.of(turned) }
 }
 

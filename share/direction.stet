@@ -18,6 +18,9 @@ pub fn of_line(line: Str) -> Direction? {
       ']' => if at_brackets.pop() is some(earlier) { found = earlier }
       else => if found is none and unicode.is_letter(c) { found = of_letter(c) }
     }
+
+    // No later bracket can take this back, and a line can be as long as a page.
+    if found is not none and at_brackets.is_empty() { break }
   }
 
   found
