@@ -95,8 +95,12 @@ input[role=combobox] { width: 100% }
 
 /* Old and new numbers */
 .concordance { max-height: 28rem }
-.concordance :is(th, td):last-child { padding-inline-start: 1.25rem }
-.concordance .change { display: grid }
+.concordance :is(th, td) { padding-inline: 0 0.375rem }
+.concordance :is(th, td):last-child { padding-inline: 0.75rem 0 }
+.concordance td { padding-block: 3px }
+.concordance .opening { width: fit-content; max-width: 100%; overflow: clip visible; line-height: 1.125rem }
+.concordance :is(.change, .change > div) { display: flex; flex-wrap: wrap; column-gap: 0.5rem; font-size: 0.8125rem; line-height: 1rem }
+.concordance .change > div { column-gap: 0.875rem }
 .renumbered { color: var(--primary-text); font-weight: 600 }
 .yours { color: var(--lapis); font-weight: 600 }
 

@@ -5,17 +5,26 @@ import server/backend { Staff, Tx }
 import ../share/arrangement { Slot, keeps, kept_leaves, preview, proposed_page, turned_after }
 import ../share/foliation { Folio, LeafId, Page, page_at }
 import ../share/numbering { Numbering, Reason, max_leaves }
+import ../share/opening { Opening }
 import ./access { are_their_ranges, may_read }
+import ./leaves
 import ./state { State }
 
-pub data History { past: List<Numbering>, current: Numbering }
+// `openings` has the words for the table of numbers, which there isn't until a renumbering.
+pub data History { past: List<Numbering>, current: Numbering, openings: Map<LeafId, Opening> }
 
 export query history(staff: Staff, db: State, id: Text) -> History {
   claim if succeeds { db.volumes.row(id)?.numbering == result.current }
   claim if succeeds { db.are_past_numberings(result.past, id) }
 
   current = access.volume(db, staff, id).numbering
-  History { past: db.past_numberings_of(id), current }
+  past = db.past_numberings_of(id)
+  if past.is_empty() { return History { past, current, openings: Map() } }
+  openings = Map.of(
+    leaves.outline(staff, db, id).leaves,
+    leaf => (leaf.id, opening.of_leaf(leaf.front, leaf.back)),
+  )
+  History { past, current, openings }
 }
 
 // `serial` and `leaf_count` are the volume's when the curator began. Within one numbering leaves

@@ -168,7 +168,7 @@ test "the table links the numbers of any earlier numbering to today's" with test
     tab.type("Old numbers from", "Numbering 1, of Mar 1, 2027")
     expect tab.texts(old_numbers) == ["1", "3", "—", "2", "4"]
     expect tab.texts(css("td:nth-child(3)"))
-      == ["", "Renumbered", "Inserted", "Renumbered", "Taken out"]
+      == ["Blank", "Blank Renumbered", "Blank Inserted", "Blank Renumbered", "Taken out"]
     expect tab.texts(css(".history bdi")) == ["Resewn", "A stray was found", "As first catalogued"]
   })
 }

@@ -2,7 +2,7 @@
 // read A1 (1r), A2 (1v), B1 (2r) and so on. Sara has 3v–9r, which is C2 through I1.
 import test_tabs { BrowserTab, css }
 import server/scenarios { kill, start, wait }
-import ../share/foliation { back, front, span }
+import ../share/foliation { Range, back, front, span }
 import ./account { signed_in }
 import ./granting { Room, third_turned }
 import ./leaves { write }
@@ -13,13 +13,13 @@ import ./volumes { catalogued }
 
 with scenarios
 
-pub fn lettered_room() -> Room {
+pub fn lettered_room(saras: Range = span(back(3), front(9))) -> Room {
   room = Room()
   for at, letter in ["A", "B", "C", "D", "E", "F", "G", "H", "I", "J"] {
     write(room.curator, room.id, at + 1, "{letter}1", "{letter}2")
   }
 
-  room.give(span(back(3), front(9)))
+  room.give(saras)
   room
 }
 
@@ -80,7 +80,7 @@ test "one leaf is turned by its row's button, and Sara keeps her side of it" wit
       tab.visit("/volumes/{room.id}")
       expect tab.texts(css(".opening"))[3..7] == ["B2", "C2", "C1", "D1"]
       tab.click("Numberings")
-      expect turned_rows(tab) == ["3 3 Turned over 3r → 3v 3v → 3r"]
+      expect turned_rows(tab) == ["3 3 C2 Turned over 3r → 3v 3v → 3r"]
 
       desk = room.sara.open_tab("/")
       expect desk.texts(css(".ranges")) == ["3r, 4r–9r"]
@@ -147,7 +147,7 @@ test "a whole volume is turned, and a leaf that's then added isn't" with test_ta
     expect openings(tab) == "J2 I2 H2 G2 F2 E2 D2 C2 B2 A2 K1" and marked(tab) == ""
     tab.click("Numberings")
     tab.scroll_by(css(".concordance"), 0.0, 2000.0)
-    expect tab.texts(css(".concordance tr", showing: "11")) == ["— 11 Inserted"]
+    expect tab.texts(css(".concordance tr", showing: "11")) == ["— 11 K1 Inserted"]
     expect serial_of(room) == 2
   })
 }
@@ -221,7 +221,7 @@ test "a bad run is refused, and turning twice restores the pages" with test_tabs
 
     expect serial_of(room) == 3 and openings(tab) == as_bound
     tab.click("Numberings")
-    expect turned_rows(tab) == ["3 3 Turned over 3r → 3v 3v → 3r"]
+    expect turned_rows(tab) == ["3 3 C1 Turned over 3r → 3v 3v → 3r"]
     tab.type("Old numbers from", "Numbering 1, of Mar 1, 2027")
     expect turned_rows(tab) == [] and tab.count(css(".concordance .change")) == 10
   })
@@ -245,7 +245,7 @@ test "the largest volume is turned, and its table can be read on a small phone" 
     tab.click("Numberings")
     for phone in [tab, desk] { phone.resize(320, 700) }
     expect turned_rows(desk)[0] == "1001 1000 1000r, 1000v Turned over 1001r → 1000v 1001v → 1000r"
-    expect turned_rows(tab)[0] == "2000 1 Turned over 2000r → 1v 2000v → 1r"
+    expect turned_rows(tab)[0] == "2000 1 Blank Turned over 2000r → 1v 2000v → 1r"
     for phone in [tab, desk] {
       expect not phone.overflows_horizontally(css("html, .concordance, .concordance td"))
     }

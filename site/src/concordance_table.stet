@@ -3,8 +3,10 @@ import fields
 import locale
 import extra/data_table { column }
 import ../../share/concordance
-import ../../share/foliation { Folio, Range, Side }
+import ../../share/foliation { Folio, LeafId, Range, Side }
 import ../../share/numbering { Numbering }
+import ../../share/opening { Opening }
+import ./leaves_screen { OpeningWords }
 
 // `yours` has the sides of the leaf that the scholar may read. `pairs` says where each page of a
 // turned leaf has gone, and is empty for any other.
@@ -16,6 +18,7 @@ Row is fields.Fields
 pub view Concordance(
   past: List<Numbering>,
   current: Numbering,
+  openings: Map<LeafId, Opening> = Map(),
   ranges: List<Range> = [],
   since: Int? = none,
 ) {
@@ -42,6 +45,7 @@ pub view Concordance(
     <LinkTable
       rows={rows_for(earlier, current, ranges)
         .filter(row => @shows_all or ranges.is_empty() or not row.yours.is_empty())}
+      openings={openings}
       is_for_scholar={not ranges.is_empty()}
     />
   } else {
@@ -72,12 +76,12 @@ fn sides_within(ranges: [Range], number: Int) -> Text {
     .join(", ")
 }
 
-view LinkTable(rows: List<Row>, is_for_scholar: Bool) {
+view LinkTable(rows: List<Row>, openings: Map<LeafId, Opening>, is_for_scholar: Bool) {
+  // A fourth column would leave the words no room on a phone, or beside the page.
   live columns = [
-    column("was", "Old", width: 68),
-    column("now", "Now", width: 76),
-    column("change", "Change", sortable: false, hidden: is_for_scholar),
-    column("yours", "Yours", sortable: false, hidden: not is_for_scholar),
+    column("was", "Old", width: 52),
+    column("now", "Now", width: 58),
+    column("change", "Opening words · {if is_for_scholar { "Yours" } else { "Change" }}", sortable: false),
   ]
   live table =
     data_table.table(rows, row => "{row.leaf}", @columns, default_sort: "now", is_paged: false)
@@ -87,22 +91,22 @@ view LinkTable(rows: List<Row>, is_for_scholar: Bool) {
       match field {
         "was" => "{number_or_dash(row.was)}"
         "now" => <span class.renumbered={row.was != row.now}>{number_or_dash(row.now)}</span>
-        "change" => <Change row={row}/>
         else => {
-          <span class="yours">{row.yours}</span>
-
-          // A fourth column wouldn't fit on a phone, or beside the page.
-          if not row.pairs.is_empty() { <Change row={row}/> }
+          if openings.get(row.leaf) is some(words) { <OpeningWords of={words}/> }
+          <Change row={row} is_for_scholar={is_for_scholar}/>
         }
       }
     }
   </data_table.Table>
 }
 
-view Change(row: Row) {
+view Change(row: Row, is_for_scholar: Bool) {
   <div class="change">
-    <span class="muted">{row.change}</span>
-    for pair in row.pairs { <span>{pair}</span> }
+    if not row.yours.is_empty() { <span class="yours">{row.yours}</span> }
+    if not is_for_scholar or not row.pairs.is_empty() { <span class="muted">{row.change}</span> }
+    if not row.pairs.is_empty() {
+      <div>for pair in row.pairs { <span>{pair}</span> }</div>
+    }
   </div>
 }
 

@@ -7,7 +7,9 @@ view NumberingsScreen(id: Text) at "/volumes/{id}/numberings" in VolumeLayout {
   live history = await Server.binding.history(id)
 
   <div class="halves">
-    <div class="stack"><Concordance past={@history.past} current={@history.current}/></div>
+    <div class="stack">
+      <Concordance past={@history.past} current={@history.current} openings={@history.openings}/>
+    </div>
     <div class="stack"><NumberingHistory past={@history.past} current={@history.current}/></div>
   </div>
 }
