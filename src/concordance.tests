@@ -1,13 +1,18 @@
 // Opening words in the table of old and new numbers. Each scene starts with ten leaves, A to J,
-// whose pages read A1 (1r), A2 (1v), B1 (2r) and so on.
+// whose pages read A1 (1r), A2 (1v), B1 (2r) and so on. Sara has 3r–9v, or in some just 3v–9r.
+import random
 import test_tabs { BrowserTab, css }
 import server/scenarios { wait }
+import ../share/foliation { back, front, span }
 import ./granting { Room, stray_after_five }
 import ./leaves { write }
 import ./main { play }
-import ./turning { lettered_room }
+import ./turning { lettered_room, open_desk, open_order, save, turn }
+import ./volumes { catalogued }
 
 with scenarios
+
+fn room_of_whole_leaves() -> Room { lettered_room(saras: span(front(3), back(9))) }
 
 fn open_numberings(room: Room) -> BrowserTab {
   room.curator.open_tab("/volumes/{room.id}/numberings")
@@ -42,5 +47,173 @@ test "a leaf that's been taken out has no words, and isn't called blank" with te
     room.rebind([1, 2, 3, 4, 5, 6, 7, 8, 9, 10])
     tab = open_numberings(room)
     expect words(tab) == "A1 B1 C1 D1 E1 F1 G1 H1 I1 J1" and rows(tab)[10] == "11 — Taken out"
+  })
+}
+
+test "a scholar's words stay beside their numbers when the table is sorted" with test_tabs {
+  set_time_limit(2m)
+  play(() => {
+    room = room_of_whole_leaves()
+    room.rebind(stray_after_five)
+    desk = open_desk(room)
+    expect words(desk) == "C1 D1 E1 F1 G1 H1 I1" and rows(desk)[3] == "6 7 F1 7r, 7v"
+    for _ in 0..2 { desk.click("Old") }
+    expect words(desk) == "I1 H1 G1 F1 E1 D1 C1" and rows(desk)[3] == "6 7 F1 7r, 7v"
+  })
+}
+
+test "the words are those that lie in front now, whichever numbering is chosen" with test_tabs {
+  set_time_limit(2m)
+  play(() => {
+    room = room_of_whole_leaves()
+    (order, tab, desk) = (open_order(room), open_numberings(room), open_desk(room))
+    turn(order, "4", "6")
+    save(order)
+    wait(3s)
+    expect words(tab) == "A1 B1 C1 F2 E2 D2 G1 H1 I1 J1" and words(desk) == "C1 F2 E2 D2 G1 H1 I1"
+    expect rows(tab)[3] == "6 4 F2 Turned over 6r → 4v 6v → 4r"
+    expect rows(desk)[1] == "6 4 F2 4r, 4v Turned over 6r → 4v 6v → 4r"
+
+    room.rebind([6, 1, 2, 3, 5, 4, 7, 8, 9, 10])
+    wait(3s)
+    for it in [tab, desk] { it.type("Old numbers from", "Numbering 1, of Mar 1, 2027") }
+    expect rows(tab)[0] == "6 1 F2 Turned over 6r → 1v 6v → 1r"
+    expect rows(desk)[0] == "6 1 F2 1r, 1v Turned over 6r → 1v 6v → 1r"
+    for it in [tab, desk] { it.type("Old numbers from", "Numbering 2, of Mar 1, 2027") }
+    expect rows(tab)[0] == "4 1 F2 Renumbered" and rows(desk)[0] == "4 1 F2 1r, 1v"
+  })
+}
+
+test "an open desk takes in corrections" with test_tabs {
+  set_time_limit(2m)
+  play(() => {
+    room = room_of_whole_leaves()
+    room.rebind(stray_after_five)
+    desk = open_desk(room)
+    for (recto, verso, shown) in [
+      ("", "D2", "D2"), ("", "", "Blank"), ("D1 corrected", "", "D1 corrected"),
+    ] {
+      write(room.curator, room.id, 4, recto, verso)
+      wait(3s)
+      expect rows(desk)[1] == "4 4 {shown} 4r, 4v"
+    }
+  })
+}
+
+test "both tables shorten a first line, and run it the way that a page does" with test_tabs {
+  set_time_limit(2m)
+  play(() => {
+    room = room_of_whole_leaves()
+    room.rebind(stray_after_five)
+    (arabic, english) = ("[lacuna] في المقالة الأولى", "[كذا] On light")
+    write(room.curator, room.id, 3, english, "C2")
+    write(room.curator, room.id, 4, arabic, "D2")
+    write(room.curator, room.id, 5, "\n{"ض".repeat(60)}\nsecond", "E2")
+    for tab in [open_numberings(room), open_desk(room)] {
+      expect tab.texts(css(".concordance [dir=rtl]")) == [arabic, "{"ض".repeat(47)}…"]
+      expect tab.texts(css(".concordance [dir=ltr]")).has(english)
+    }
+  })
+}
+
+test "a scholar's rows say nothing of a page that's closed to them" with test_tabs {
+  set_time_limit(2m)
+  play(() => {
+    room = lettered_room()
+    brief = room.give(span(front(1), back(1)))
+    room.rebind(stray_after_five)
+    desk = open_desk(room)
+    desk.click("Include leaves that aren't mine")
+    expect words(desk) == "A1 C2 D1 E1 F1 G1 H1 I1"
+    expect rows(desk)[1..3] == ["2 2", "3 3 C2 3v"] and rows(desk)[5] == "— 6"
+
+    // Her sides of C and I are emptied, and she can't tell that only I has words on the other.
+    write(room.curator, room.id, 3, "", "")
+    write(room.curator, room.id, 9, "", "saffron")
+    room.curator.send(Server.granting.revoke(brief))
+    wait(3s)
+    expect words(desk) == "Back is blank D1 E1 F1 G1 H1 Front is blank" and rows(desk)[0] == "1 1"
+
+    write(room.curator, room.id, 3, "saffron", "")
+    room.rebind([1, 2, -3, 4, 5, 11, 6, 7, 8, -9, 10])
+    wait(3s)
+    expect words(desk) == "Front is blank D1 E1 F1 G1 H1 Back is blank"
+    expect not desk.received_text().contains("saffron")
+  })
+}
+
+// ## Against a model
+
+// A piece of paper, with its sides in the order that they now lie.
+data Sheet { id: Int, was: Int?, sides: List<SheetSide> }
+data SheetSide { text: Text, is_hers: Bool }
+
+// The old number, the new one and the words that a row should begin with.
+fn modeled_row(sheet: Sheet, now: Int, is_curator: Bool) -> Text {
+  seen = sheet.sides.filter(side => is_curator or side.is_hers)
+  blank = match seen.size {
+    0 => ""
+    1 => if sheet.sides[0].is_hers { "Front is blank" } else { "Back is blank" }
+    else => "Blank"
+  }
+
+  shown = seen.first_where(side => side.text != "")?.text else blank
+  "{sheet.was.map(n => "{n}") else "—"} {now} {shown}".trim()
+}
+
+fn random_sheet(edit rng: random.Rng, room: Room, id: Int) -> Sheet {
+  sides = ["a", "b"].map(name => SheetSide {
+    text: if rng.below(3) == 0 { "" } else { "{id}{name}" },
+    is_hers: false,
+  })
+
+  write(room.curator, room.id, id, sides[0].text, sides[1].text)
+  Sheet { id, was: if id <= 6 { some(id) } else { none }, sides }
+}
+
+test "through shuffles, turns, grants and sorts, each row has its own leaf's words" (seed: u32)
+    with test_tabs {
+  set_time_limit(5m)
+  play(() => {
+    small = Room()
+    room = Room { ..small, id: catalogued(small.curator, 6, shelfmark: "MS 2") }
+    var rng = random.new(seed)
+    var sheets = List.filled_by(6, at => random_sheet(edit rng, room, at + 1))
+    room.give(span(back(1), back(1)))
+    sheets[0].sides[1].is_hers = true
+    (tab, desk) = (open_numberings(room), open_desk(room))
+    for serial in 2..=4 {
+      rng.shuffle(edit sheets)
+      var order = List<Int>()
+      for edit sheet in sheets {
+        is_turned = rng.below(2) == 0
+        if is_turned { sheet.sides.reverse() }
+        order.push(if is_turned { -sheet.id } else { sheet.id })
+      }
+
+      place = rng.below(sheets.size + 1)
+      order.insert(place, 0)
+      room.rebind(order)
+      sheets.insert(place, random_sheet(edit rng, room, sheets.size + 1))
+      for _ in 0..3 {
+        (at, side) = (rng.below(sheets.size), rng.below(2))
+        folio = if side == 0 { front(at + 1) } else { back(at + 1) }
+        room.give(span(folio, folio), serial: serial)
+        sheets[at].sides[side].is_hers = true
+      }
+
+      wait(3s)
+      if serial == 2 { desk.click("Include leaves that aren't mine") }
+      for (it, is_curator) in [(tab, true), (desk, false)] {
+        it.type("Old numbers from", "Numbering 1, of Mar 1, 2027")
+        it.click(if rng.below(2) == 0 { "Old" } else { "Now" })
+        cells = it.texts(css(".concordance tr:has(.change) :is(td:not(:last-child), .opening)"))
+        modeled = List.filled_by(sheets.size, at => modeled_row(sheets[at], at + 1, is_curator))
+        numbers =
+          it.texts(css(".concordance td:nth-child(2)")).map(n => n.to_int() else panic("a number"))
+        expect numbers.size == sheets.size
+        expect cells.join(" ") == numbers.map(n => copy modeled[n - 1]).join(" ")
+      }
+    }
   })
 }

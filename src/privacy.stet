@@ -41,7 +41,7 @@ pub fn shelf_ignores_all_texts(
   proof_only(identical(before, after))
 }
 
-pub fn open_volume_ignores_all_texts(
+pub fn open_volume_ignores_closed_pages(
   edit db: State,
   others: Texts,
   user: User,
@@ -53,7 +53,7 @@ pub fn open_volume_ignores_all_texts(
   before = outcome(() => reading.open_volume(user, db, now, id))
   db.transcriptions = copy others
   after = outcome(() => reading.open_volume(user, db, now, id))
-  proof_only(identical(before, after))
+  proof_only(if agree_on_open_pages(old db, db, user, now, id) { identical(before, after) })
 }
 
 pub fn open_page_ignores_closed_pages(

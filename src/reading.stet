@@ -1,7 +1,8 @@
 // What a scholar sees: their volumes, their ranges, and the pages that they may read.
 import server/backend { Now, User }
-import ../share/foliation { Folio, Page, Range, Side, covers, page_at, ranges_of }
+import ../share/foliation { Folio, LeafId, Page, Range, Side, covers, page_at, ranges_of }
 import ../share/numbering { Numbering }
+import ../share/opening { Opening }
 import ./access { are_their_ranges, may_enter, may_read, text_on }
 import ./cairo
 import ./excerpts { Excerpt }
@@ -64,10 +65,12 @@ export query shelf(user: User, db: State, now: Now) -> Shelf {
 }
 
 // These come in one reply, so that the ranges are never shown beside another numbering's table.
+// `openings` has the words for that table, which there isn't until a renumbering.
 pub data OpenVolume {
   details: Details,
   numbering: Numbering,
   past_numberings: List<Numbering>,
+  openings: Map<LeafId, Opening>,
   ranges: List<Range>,
   grants: List<ShownGrant>,
 }
@@ -91,13 +94,29 @@ export query open_volume(user: User, db: State, now: Now, id: Text) -> OpenVolum
   today = cairo.date_at(now)
   pass = access.pass_for(db, user, id, today)
   mine = granting.reader(db, user.id, id, pass.volume.numbering, today)
+  past_numberings = db.past_numberings_of(id)
   OpenVolume {
     details: pass.volume.details,
     numbering: pass.volume.numbering,
-    past_numberings: db.past_numberings_of(id),
+    past_numberings,
+    openings: if past_numberings.is_empty() { Map() } else { openings_for(db, pass) },
     ranges: mine.ranges,
     grants: mine.grants,
   }
+}
+
+// A closed side counts as blank, and a leaf that's closed on both is left out.
+fn openings_for(db: State, pass: access.Pass) -> Map<LeafId, Opening> {
+  order = pass.volume.numbering.order()
+  var openings = Map<LeafId, Opening>()
+  for leaf in order.leaves {
+    front = pass.read(db, order.page_on(leaf, :front))
+    back = pass.read(db, order.page_on(leaf, :back))
+    if front is none and back is none { continue }
+    openings[leaf] = opening.of_leaf(opening.of_page(front else ""), opening.of_page(back else ""))
+  }
+
+  openings
 }
 
 pub data OpenPage { page: Page, text: Text }

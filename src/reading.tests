@@ -158,7 +158,8 @@ test "an open page stays open through a renumbering, beside the new ranges and t
     expect tab.texts(css(".range-summary *")) == ["1r, 6v, 8r–8v", "4 pages"]
     expect tab.texts(css("td:nth-child(1)")) == ["7", "5", "6"]
     expect tab.texts(css("td:nth-child(2)")) == ["1", "6", "8"]
-    expect tab.texts(css("td:nth-child(3)")) == ["1r", "6v", "8r, 8v"]
+    expect tab.texts(css("td:nth-child(3)"))
+      == ["front of G 1r", "back of E 6v", "front of F 8r, 8v"]
     tab.click("Include leaves that aren't mine")
     expect tab.texts(css("td:nth-child(1)")).join(" ") == "7 1 2 3 4 5 — 6 8 9 10"
   })

@@ -23,17 +23,17 @@ pub fn lettered_room(saras: Range = span(back(3), front(9))) -> Room {
   room
 }
 
-fn open_order(room: Room) -> BrowserTab { room.curator.open_tab("/volumes/{room.id}/order") }
+pub fn open_order(room: Room) -> BrowserTab { room.curator.open_tab("/volumes/{room.id}/order") }
 
-fn open_desk(room: Room) -> BrowserTab { room.sara.open_tab("/read/{room.id}") }
+pub fn open_desk(room: Room) -> BrowserTab { room.sara.open_tab("/read/{room.id}") }
 
-fn turn(tab: BrowserTab, first: Str, last: Str = "") {
+pub fn turn(tab: BrowserTab, first: Str, last: Str = "") {
   tab.type("Turn leaves", first)
   tab.type("Turn through", last)
   tab.click("Turn over")
 }
 
-fn save(tab: BrowserTab) {
+pub fn save(tab: BrowserTab) {
   tab.type("Reason, which scholars will see", "Bound back to front")
   tab.click("Save the new order")
 }
@@ -87,7 +87,7 @@ test "one leaf is turned by its row's button, and Sara keeps her side of it" wit
       desk.click(css(".shelf a"))
       expect desk.texts(css(".ranges")) == ["3r, 4r–9r"] and desk.is_visible(granted_as)
       expect shown_page(desk) == ["3r the front of leaf 3", "C2"] and desk.is_disabled("Page 3v")
-      expect turned_rows(desk) == ["3 3 3r Turned over 3r → 3v 3v → 3r"]
+      expect turned_rows(desk) == ["3 3 C2 3r Turned over 3r → 3v 3v → 3r"]
       desk.click("Next page")
       expect shown_page(desk) == ["4r the front of leaf 4", "D1"]
       desk.click("Previous page")
@@ -111,8 +111,8 @@ test "a run is turned as a block, and is read and searched in its new order" wit
     desk.click("Include leaves that aren't mine")
     expect turned_rows(desk) == [
       "10 8 Turned over 10r → 8v 10v → 8r",
-      "9 9 9v Turned over 9r → 9v 9v → 9r",
-      "8 10 10r, 10v Turned over 8r → 10v 8v → 10r",
+      "9 9 I1 9v Turned over 9r → 9v 9v → 9r",
+      "8 10 H2 10r, 10v Turned over 8r → 10v 8v → 10r",
     ]
 
     // The results that were showing have followed their pages, and a new search gives the same.
@@ -244,7 +244,8 @@ test "the largest volume is turned, and its table can be read on a small phone" 
     desk = open_desk(room)
     tab.click("Numberings")
     for phone in [tab, desk] { phone.resize(320, 700) }
-    expect turned_rows(desk)[0] == "1001 1000 1000r, 1000v Turned over 1001r → 1000v 1001v → 1000r"
+    expect turned_rows(desk)[0]
+      == "1001 1000 Blank 1000r, 1000v Turned over 1001r → 1000v 1001v → 1000r"
     expect turned_rows(tab)[0] == "2000 1 Blank Turned over 2000r → 1v 2000v → 1r"
     for phone in [tab, desk] {
       expect not phone.overflows_horizontally(css("html, .concordance, .concordance td"))

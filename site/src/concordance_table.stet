@@ -9,8 +9,16 @@ import ../../share/opening { Opening }
 import ./leaves_screen { OpeningWords }
 
 // `yours` has the sides of the leaf that the scholar may read. `pairs` says where each page of a
-// turned leaf has gone, and is empty for any other.
-data Row { leaf: Int, was: Int?, now: Int?, change: Text, pairs: List<Text>, yours: Text }
+// turned leaf has gone, and is empty for any other. `blank` is what to say if there are no words.
+data Row {
+  leaf: Int,
+  was: Int?,
+  now: Int?,
+  change: Text,
+  pairs: List<Text>,
+  yours: Text,
+  blank: Text,
+}
 
 Row is fields.Fields
 
@@ -18,7 +26,7 @@ Row is fields.Fields
 pub view Concordance(
   past: List<Numbering>,
   current: Numbering,
-  openings: Map<LeafId, Opening> = Map(),
+  openings: Map<LeafId, Opening>,
   ranges: List<Range> = [],
   since: Int? = none,
 ) {
@@ -54,26 +62,33 @@ pub view Concordance(
 }
 
 fn rows_for(earlier: Numbering, current: Numbering, ranges: [Range]) -> List<Row> {
-  concordance.links(earlier, current).map(link => Row {
-    leaf: link.leaf,
-    was: link.was,
-    now: link.now,
-    change: link.change(),
-    pairs: if link.is_turned {
-      link.pairs().map(((was, now)) => "{was.label()} → {now.label()}")
-    } else {
-      []
-    },
-    yours: link.now.map(number => sides_within(ranges, number)) else "",
+  concordance.links(earlier, current).map(link => {
+    yours = link.now.map(number => sides_within(ranges, number)) else []
+    Row {
+      leaf: link.leaf,
+      was: link.was,
+      now: link.now,
+      change: link.change(),
+      pairs: if link.is_turned {
+        link.pairs().map(((was, now)) => "{was.label()} → {now.label()}")
+      } else {
+        []
+      },
+      yours: yours.map(folio => folio.label()).join(", "),
+      blank: blank_label(yours),
+    }
   })
 }
 
-fn sides_within(ranges: [Range], number: Int) -> Text {
+fn sides_within(ranges: [Range], number: Int) -> List<Folio> {
   folios = Side.all.map(side => Folio { number, side })
-  folios
-    .filter(folio => ranges.any(range => range.has(folio)))
-    .map(folio => folio.label())
-    .join(", ")
+  folios.filter(folio => ranges.any(range => range.has(folio)))
+}
+
+// A scholar who has one side of a leaf isn't told whether the other is blank.
+fn blank_label(yours: [Folio]) -> Str {
+  [only] = yours else return "Blank"
+  if only.side is :front { "Front is blank" } else { "Back is blank" }
 }
 
 view LinkTable(rows: List<Row>, openings: Map<LeafId, Opening>, is_for_scholar: Bool) {
@@ -81,7 +96,11 @@ view LinkTable(rows: List<Row>, openings: Map<LeafId, Opening>, is_for_scholar: 
   live columns = [
     column("was", "Old", width: 52),
     column("now", "Now", width: 58),
-    column("change", "Opening words · {if is_for_scholar { "Yours" } else { "Change" }}", sortable: false),
+    column(
+      "change",
+      "Opening words · {if is_for_scholar { "Yours" } else { "Change" }}",
+      sortable: false,
+    ),
   ]
   live table =
     data_table.table(rows, row => "{row.leaf}", @columns, default_sort: "now", is_paged: false)
@@ -92,7 +111,7 @@ view LinkTable(rows: List<Row>, openings: Map<LeafId, Opening>, is_for_scholar: 
         "was" => "{number_or_dash(row.was)}"
         "now" => <span class.renumbered={row.was != row.now}>{number_or_dash(row.now)}</span>
         else => {
-          if openings.get(row.leaf) is some(words) { <OpeningWords of={words}/> }
+          if openings.get(row.leaf) is some(words) { <OpeningWords of={words} blank={row.blank}/> }
           <Change row={row} is_for_scholar={is_for_scholar}/>
         }
       }
@@ -105,7 +124,9 @@ view Change(row: Row, is_for_scholar: Bool) {
     if not row.yours.is_empty() { <span class="yours">{row.yours}</span> }
     if not is_for_scholar or not row.pairs.is_empty() { <span class="muted">{row.change}</span> }
     if not row.pairs.is_empty() {
-      <div>for pair in row.pairs { <span>{pair}</span> }</div>
+      <div>
+        for pair in row.pairs { <span>{pair}</span> }
+      </div>
     }
   </div>
 }
