@@ -171,9 +171,9 @@ fn random_sheet(edit rng: random.Rng, room: Room, id: Int) -> Sheet {
   Sheet { id, was: if id <= 6 { some(id) } else { none }, sides }
 }
 
-test "through shuffles, turns, grants and sorts, each row has its own leaf's words" (seed: u32)
-    with test_tabs {
+test "through shuffles, turns, grants and sorts, each row has its own leaf's words" with test_tabs {
   set_time_limit(5m)
+  seed = each(0..6)  // Each is a slow run in Chromium.
   play(() => {
     small = Room()
     room = Room { ..small, id: catalogued(small.curator, 6, shelfmark: "MS 2") }
@@ -214,6 +214,50 @@ test "through shuffles, turns, grants and sorts, each row has its own leaf's wor
         expect numbers.size == sheets.size
         expect cells.join(" ") == numbers.map(n => copy modeled[n - 1]).join(" ")
       }
+    }
+  })
+}
+
+// ## Fitting
+
+// A turned leaf's row at the desk was this tall before it had words.
+const tallest_row = 89.1
+
+// Words may be cut short, but nothing else in the table may.
+pub fn expect_to_fit(tab: BrowserTab) {
+  expect not tab.overflows_horizontally(
+    css("html, .concordance, .concordance :is(th, td, .change, .change *)")
+  )
+  expect tab.bounding_boxes(css(".concordance tr:has(.change)"))
+    .all(row => row.height <= tallest_row)
+}
+
+test "the largest volume's words, numbers and pairs fit beside the page and on a small phone"
+    with test_tabs {
+  set_time_limit(5m)
+  play(() => {
+    small = Room()
+    room = Room { ..small, id: catalogued(small.curator, 2_000, shelfmark: "MS 2") }
+    write(room.curator, room.id, 1, "On light", "")
+    write(room.curator, room.id, 2, "ض".repeat(60), "")
+    write(room.curator, room.id, 1_999, "W".repeat(60), "")
+    write(room.curator, room.id, 2_000, "The end", "")
+    room.give(span(front(1), back(2_000)))
+    room.rebind(List.filled_by(2_000, at => at - 2_000))
+    for (tab, first, last) in [
+      (open_numberings(room), "", ""),
+      (open_desk(room), " 1r, 1v", " 2000r, 2000v"),
+    ] {
+      expect_to_fit(tab)
+      tab.resize(320, 700)
+      expect rows(tab)[0] == "2000 1 The end{first} Turned over 2000r → 1v 2000v → 1r"
+      expect not tab.overflows_horizontally(css(".concordance .opening", text: "The end"))
+      expect_to_fit(tab)
+      tab.scroll_by(css(".concordance"), 0.0, 200_000.0)
+      wait(1s)
+      expect rows(tab).last() == "1 2000 On light{last} Turned over 1r → 2000v 1v → 2000r"
+      expect not tab.overflows_horizontally(css(".concordance .opening", text: "On light"))
+      expect_to_fit(tab)
     }
   })
 }

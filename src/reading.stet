@@ -105,15 +105,17 @@ export query open_volume(user: User, db: State, now: Now, id: Text) -> OpenVolum
   }
 }
 
-// A closed side counts as blank, and a leaf that's closed on both is left out.
 fn openings_for(db: State, pass: access.Pass) -> Map<LeafId, Opening> {
   order = pass.volume.numbering.order()
   var openings = Map<LeafId, Opening>()
   for leaf in order.leaves {
-    front = pass.read(db, order.page_on(leaf, :front))
-    back = pass.read(db, order.page_on(leaf, :back))
-    if front is none and back is none { continue }
-    openings[leaf] = opening.of_leaf(opening.of_page(front else ""), opening.of_page(back else ""))
+    // A closed side is passed over. An open desk asks every few seconds, so the back is only read
+    // if it's needed.
+    for side in Side.all {
+      words = opening.of_page(pass.read(db, order.page_on(leaf, side)) else continue)
+      openings[leaf] = words
+      if not words.is_blank() { break }
+    }
   }
 
   openings

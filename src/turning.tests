@@ -4,6 +4,7 @@ import test_tabs { BrowserTab, css }
 import server/scenarios { kill, start, wait }
 import ../share/foliation { Range, back, front, span }
 import ./account { signed_in }
+import ./concordance { expect_to_fit }
 import ./granting { Room, third_turned }
 import ./leaves { write }
 import ./main { play }
@@ -247,9 +248,7 @@ test "the largest volume is turned, and its table can be read on a small phone" 
     expect turned_rows(desk)[0]
       == "1001 1000 Blank 1000r, 1000v Turned over 1001r → 1000v 1001v → 1000r"
     expect turned_rows(tab)[0] == "2000 1 Blank Turned over 2000r → 1v 2000v → 1r"
-    for phone in [tab, desk] {
-      expect not phone.overflows_horizontally(css("html, .concordance, .concordance td"))
-    }
+    for phone in [tab, desk] { expect_to_fit(phone) }
   })
 }
 

@@ -41,7 +41,13 @@ def fill_grant_and_shuffle():
     proposal = {"serial": 1, "leaf_count": LEAF_COUNT, "slots": slots}
     curator.call("binding/rearrange", id=volume, proposal=proposal, reason="Shuffled")
     assert [leaf["id"] for leaf in curator.call("leaves/outline", id=volume)["leaves"]] == order
+    fronts = {leaf: f"[{'back' if is_turned(leaf) else 'front'} {leaf}]" for leaf in order}
+    assert words_in(curator.call("binding/history", id=volume)) == fronts
     return volume
+
+
+def words_in(reply):
+    return {leaf: it["words"] for leaf, it in reply["openings"]}
 
 
 def place(folio):
@@ -52,9 +58,12 @@ def check_reading(volume):
     sides = {False: ("front", "back"), True: ("back", "front")}
     pages = [(leaf, side) for leaf in order for side in sides[is_turned(leaf)]]
     granted = [page for page in pages if 3 < page[0] < 1900 or page in [(3, "back"), (1900, "front")]]
-    ranges = scholar.call("reading/open_volume", id=volume)["ranges"]
+    desk = scholar.call("reading/open_volume", id=volume)
+    ranges = desk["ranges"]
     shown = [page for it in ranges for page in pages[place(it["first"]) : place(it["last"]) + 1]]
     assert shown == granted
+    # Going backward leaves each leaf with the first of its granted sides.
+    assert words_in(desk) == {leaf: f"[{side} {leaf}]" for leaf, side in reversed(granted)}
 
     hits = scholar.call("reading/search", id=volume, words="احساس البصر")
     assert [(hit["page"]["leaf"], hit["page"]["side"]) for hit in hits] == granted
