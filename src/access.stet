@@ -5,6 +5,7 @@ import time
 import server/backend { Staff, User }
 import server/private_rows
 import ../share/foliation { Folio, LeafId, Order, Page, Range, covers, page_at, ranges_of, reaches }
+import ../share/opening { Opening }
 import ./grant { Grant }
 import ./state { State, Transcription, Volume }
 
@@ -13,6 +14,10 @@ pub spec fn text_on(db: State, volume_id: Str, page: Page) -> Text {
   stored = db.transcriptions.row((volume_id, page.leaf)) else return ""
   leaf = stored.read(private_rows.read_as(volume_id)) else return ""
   if page.side is :front { leaf.front } else { leaf.back }
+}
+
+pub spec fn opening_on(db: State, volume_id: Str, page: Page) -> Opening {
+  opening.of_page(text_on(db, volume_id, page))
 }
 
 // ## Curators

@@ -6,7 +6,7 @@ import server/private_rows { Private }
 import ../share/foliation { LeafId, Page }
 import ../share/numbering { max_leaves }
 import ../share/opening { Opening }
-import ./access { text_on }
+import ./access { opening_on, text_on }
 import ./state { PageText, State, Transcription, Volume }
 
 // These are a Page's sides, so they don't change places when the leaf is turned over.
@@ -35,6 +35,13 @@ export query outline(staff: Staff, db: State, id: Text) -> Outline {
       and result.serial == order.serial
       and result.leaves.map(leaf => leaf.id) == order.leaves
       and result.turned == order.turned
+  }
+
+  claim if succeeds and db.volumes.row(id)?.numbering is some(numbering) {
+    every leaf in result.leaves {
+      leaf.front == opening_on(db, id, numbering.order().page_on(leaf.id, :front))
+        and leaf.back == opening_on(db, id, numbering.order().page_on(leaf.id, :back))
+    }
   }
 
   current = access.volume(db, staff, id).numbering

@@ -6,7 +6,7 @@ import server/store
 import ../share/foliation { LeafId, Page }
 import ./access { may_read, text_on }
 import ./cairo
-import ./reading { SearchWords }
+import ./reading { SearchWords, their_opening }
 import ./state { State, Transcription }
 
 // Each proof swaps all of the library's transcriptions for any others.
@@ -53,6 +53,19 @@ pub fn open_volume_ignores_closed_pages(
   before = outcome(() => reading.open_volume(user, db, now, id))
   db.transcriptions = copy others
   after = outcome(() => reading.open_volume(user, db, now, id))
+
+  // The table's words are the only part of the reply that comes from a page.
+  prove if agree_on_open_pages(old db, db, user, now, id) and db.volumes.row(id) is some(volume) {
+    order = volume.numbering.order()
+    volume.numbering.leaves.flat_map(
+      leaf => their_opening(old db, user, now, id, order, leaf).map(words => [(leaf, words)])
+        else []
+    )
+      == volume.numbering.leaves.flat_map(
+        leaf => their_opening(db, user, now, id, order, leaf).map(words => [(leaf, words)]) else []
+      )
+  }
+
   proof_only(if agree_on_open_pages(old db, db, user, now, id) { identical(before, after) })
 }
 

@@ -1,9 +1,9 @@
 // What a scholar sees: their volumes, their ranges, and the pages that they may read.
 import server/backend { Now, User }
-import ../share/foliation { Folio, LeafId, Page, Range, Side, covers, page_at, ranges_of }
+import ../share/foliation { Folio, LeafId, Order, Page, Range, Side, covers, page_at, ranges_of }
 import ../share/numbering { Numbering }
 import ../share/opening { Opening }
-import ./access { are_their_ranges, may_enter, may_read, text_on }
+import ./access { are_their_ranges, may_enter, may_read, opening_on, text_on }
 import ./cairo
 import ./excerpts { Excerpt }
 import ./granting { ShownGrant, are_their_grants }
@@ -70,7 +70,7 @@ pub data OpenVolume {
   details: Details,
   numbering: Numbering,
   past_numberings: List<Numbering>,
-  openings: Map<LeafId, Opening>,
+  openings: List<(LeafId, Opening)>,
   ranges: List<Range>,
   grants: List<ShownGrant>,
 }
@@ -91,34 +91,80 @@ export query open_volume(user: User, db: State, now: Now, id: Text) -> OpenVolum
     are_their_grants(result.grants, db, user.id, id, cairo.date_at(now))
   }
 
+  claim if succeeds {
+    if result.past_numberings.is_empty() {
+      result.openings == []
+    } else {
+      result.openings == result.numbering.leaves.flat_map(
+        leaf => their_opening(db, user, now, id, result.numbering.order(), leaf)
+            .map(words => [(leaf, words)])
+          else []
+      )
+    }
+  }
+
+  // No leaf is given another's words, or a closed page's.
+  claim if succeeds {
+    every (leaf, words) in result.openings {
+      any side: Side {
+        may_read(db, user.id, id, Page { leaf, side }, cairo.date_at(now))
+          and words == opening_on(db, id, Page { leaf, side })
+      }
+    }
+  }
+
   today = cairo.date_at(now)
   pass = access.pass_for(db, user, id, today)
+  prove may_enter(db, user.id, id, today)
   mine = granting.reader(db, user.id, id, pass.volume.numbering, today)
   past_numberings = db.past_numberings_of(id)
   OpenVolume {
     details: pass.volume.details,
     numbering: pass.volume.numbering,
     past_numberings,
-    openings: if past_numberings.is_empty() { Map() } else { openings_for(db, pass) },
+    openings: if past_numberings.is_empty() { [] } else { openings_for(db, pass) },
     ranges: mine.ranges,
     grants: mine.grants,
   }
 }
 
-fn openings_for(db: State, pass: access.Pass) -> Map<LeafId, Opening> {
-  order = pass.volume.numbering.order()
-  var openings = Map<LeafId, Opening>()
-  for leaf in order.leaves {
-    // A closed side is passed over. An open desk asks every few seconds, so the back is only read
-    // if it's needed.
-    for side in Side.all {
-      words = opening.of_page(pass.read(db, order.page_on(leaf, side)) else continue)
-      openings[leaf] = words
-      if not words.is_blank() { break }
-    }
+// The words that a scholar's table has for a leaf.
+pub spec fn their_opening(
+  db: State,
+  user: User,
+  now: Now,
+  id: Str,
+  order: Order,
+  leaf: LeafId,
+) -> Opening? {
+  (front, back) = (order.page_on(leaf, :front), order.page_on(leaf, :back))
+  today = cairo.date_at(now)
+  match (may_read(db, user.id, id, front, today), may_read(db, user.id, id, back, today)) {
+    (false, false) => none
+    (true, false) => opening_on(db, id, front)
+    (false, true) => opening_on(db, id, back)
+    (true, true) =>
+      opening_on(db, id, if opening_on(db, id, front).words == "" { back } else { front })
+  }
+}
+
+fn openings_for(db: State, pass: access.Pass) -> List<(LeafId, Opening)> {
+  var openings = List<(LeafId, Opening)>()
+  for leaf in pass.volume.numbering.leaves {
+    if opening_for(db, pass, leaf) is some(words) { openings.push((leaf, words)) }
   }
 
   openings
+}
+
+// A closed side is passed over. An open desk asks every few seconds, so the back is only read if
+// it's needed.
+fn opening_for(db: State, pass: access.Pass, leaf: LeafId) -> Opening? {
+  order = pass.volume.numbering.order()
+  front = pass.read(db, order.page_on(leaf, :front)).map(text => opening.of_page(text))
+  if front is some(words) and not words.is_blank() { return front }
+  back = pass.read(db, order.page_on(leaf, :back)) else return front
+  opening.of_page(back)
 }
 
 pub data OpenPage { page: Page, text: Text }
