@@ -2,7 +2,7 @@
 
 A manuscript reading room, where a scholar's permission stays with the same physical leaves however the volume is reordered.
 
-Curators transcribe the front and back of each leaf, and grant ranges such as 3v–9r. They can move leaves, turn them over or insert a stray, and see what that does to everyone's ranges before they save. Scholars read and search their pages, beside their ranges in today's numbers (now 3v–5v, 7r–10r) and a table of old and new ones. Transcriptions can be in any script, including Arabic. The app's own words are in English.
+Curators transcribe the front and back of each leaf, and grant ranges such as 3v–9r. They can move leaves, turn them over or insert a stray, and see what that does to everyone's ranges before they save. Scholars read and search their pages, beside their ranges in today's numbers (now 3v–5v, 7r–10r) and a table of old and new ones, which has the opening words of their leaves. Transcriptions can be in any script, including Arabic. The app's own words are in English.
 
     ADMIN_EMAIL=you@example.com ADMIN_PASSWORD=a-long-password stet run --watch
 
@@ -11,7 +11,7 @@ Then open http://127.0.0.1:8081 and sign in. Add a volume, and invite curators a
 ## How it works
 A grant is saved as a list of physical pages, and numbers are only worked out to be shown. A page's saved side is the one that it had when its leaf joined the volume, and each numbering lists the leaves that lie the other way round. So turning a leaf touches no grant, transcription or link. Start with [share/foliation.stet](share/foliation.stet), which works out numbers and sides from pages. [src/state.stet](src/state.stet) has the data and its rules, and [src/access.stet](src/access.stet) says who may read what. The screens are in site/src/, and [NOTES.md](NOTES.md) has the rules in words.
 
-On a scholar's open page, a line's direction is that of its first letter outside square brackets, so "[lacuna] في المقالة" runs right to left. The page's direction, which places the line numbers, is found in the same way. A "[" that isn't closed on its line brackets nothing. A line or a page with no such letter is left to the browser, which goes by its first letter, even in brackets. The saved text doesn't change.
+On a scholar's open page, a line's direction is that of its first letter outside square brackets, so "[lacuna] في المقالة" runs right to left. The page's direction, which places the line numbers, is found in the same way. A "[" that isn't closed on its line brackets nothing. A line or a page with no such letter is left to the browser, which goes by its first letter, even in brackets. Opening words run the way of their line on every screen. The saved text doesn't change.
 
 ## What's proved
 `stet prove --thorough` proves these, taking Stet's store, sign-in and page runtime on trust.
@@ -41,6 +41,11 @@ On a scholar's open page, a line's direction is that of its first letter outside
 - The function that previews a rearrangement gives the ranges that each scholar has once it's saved, and gives none if the order would lose one of their pages.
 - The table of old and new numbers is sent all of its volume's numberings, and no other's. Given two of them, the function behind it gives every leaf its right number in both. For a leaf that's in both, it pairs each old side with the one where that page now lies.
 
+**Of the opening words in that table**
+- Once a volume has been renumbered, a curator is sent words for each leaf that's in it, and for no other. They're from that leaf's own front as it now lies, or from its back if the front gives none.
+- A scholar is sent them by the same rule, from just the sides that they may read, and none for a leaf that's closed on both.
+- Finding a page's first line, shortening it and finding its direction are only tested. So is drawing the words in their leaf's row, however the table is sorted.
+
 **Of the grant form**
 - The page has one way to grant, which sends the range with the numbering that the form holds, for the scholar and the last day that it's given. News from the server never changes that numbering, and looking again clears the choice. The function that says where a choice has gone gives exactly those of its pages that are still in the volume.
 - The function that lists scholars begins each entry with their own address, whatever name they gave. Given a scholar's whole address, it offers only them.
@@ -55,6 +60,7 @@ On a scholar's open page, a line's direction is that of its first letter outside
 - A search is tested with every capital letter in Unicode, with its combining accents, Coptic strokes, Arabic marks and Syriac points, and with the letters that have several forms, such as ة and ϲ.
 - The grant form is tested against a model, through random entries, renumberings and presses: each grant is what the form showed, and just the right fields are cleared.
 - The directions of lines and pages are tested against a model, on random mixes of scripts and brackets.
+- Both tables of numbers are tested against a model, through random shuffles, turns, strays, grants of single sides and sorts: each row has its own leaf's words. At 2,000 leaves and 320 px, a test checks that no number or pair is cut off, nothing scrolls sideways and no row is taller than a turned leaf's was before it had words.
 - Scenes test a stranger who poses as a scholar, outdated forms, leaves that are added while a form is open, curators who act at once, a leaf that's turned while it's read or typed, a closed page at the desk, a lost reply and a restart. Scripts run the largest volume through the built server, and data that was saved before leaves could be turned.
 
 `stet test --thorough --scripts` runs all of those.
