@@ -14,7 +14,9 @@ A grant is saved as a list of physical pages, and numbers are only worked out to
 On a scholar's open page, a line's direction is that of its first letter outside square brackets, so "[lacuna] في المقالة" runs right to left. The page's direction, which places the line numbers, is found in the same way. A "[" that isn't closed on its line brackets nothing. A line or a page with no such letter is left to the browser, which goes by its first letter, even in brackets. Opening words run the way of their line on every screen. The saved text doesn't change.
 
 ## What's proved
-`stet prove --thorough` proves these, taking Stet's store, sign-in and page runtime on trust.
+`stet prove --thorough` proves these, taking Stet's store, sign-in and page runtime on trust. They're about what's saved, sent and worked out. What a screen then draws is only tested.
+
+A *page* is one side of a physical leaf, and a *numbering* is one order of a volume's leaves. A scholar has a *shelf* of volumes, and reads each at a *desk*. The curators' *register* lists a volume's grants.
 
 **Of every change, including any route that's added later**
 - Reordering, inserting or turning leaves gives nobody a page and takes none away, and changes no transcription.
@@ -26,29 +28,32 @@ On a scholar's open page, a line's direction is that of its first letter outside
 **Of what curators do**
 - A grant is accepted exactly when it names the current numbering, a range inside the volume, a scholar whose account is open, and no day that has passed. That scholar gains those pages until that day, and nobody gains or loses any other.
 - Revoking ends the grant that was named, and no other. Withdrawing an invitation ends nobody else's.
-- A rearrangement is accepted exactly when it was begun from the volume as it is, has 1 to 2,000 leaves, moves or turns something, repeats and invents none, and keeps each that's in use. What's saved is that order, in which each leaf lies as it did unless the order turns it. A stray comes in blank, unturned and in nobody's grant.
-- The function that turns a run refuses just one that's backward or outside the volume. It puts the run's pages in exactly the reverse order and moves no other page, and turning it again restores them.
+- A rearrangement is accepted exactly when it was begun from the volume as it is, changes something, and has 1 to 2,000 leaves, with none repeated or unknown. It must also keep each leaf that's transcribed or has ever been granted.
+- The order that's saved is the one that was sent, and each leaf lies as it did unless that order turns it. A stray comes in blank, unturned and in nobody's grant.
+- Turning a run of leaves puts its pages in exactly the reverse order and moves no other page, and turning it again restores them. It's refused only if the run is backward or outside the volume.
 - Transcribing saves each physical side as it was typed, unless both are blank, and changes no other leaf.
 
 **Of what scholars read**
 - A scholar can open a page exactly when a grant in force gives it to them, and the text that's sent is that page's own. While they may read something in a volume, asking for a closed page of it gets an empty reply, and not a refusal.
 - A search lists just those of their pages that match, in reading order as the leaves now lie, each with an excerpt of its own text. Matching the words and cutting the excerpt are only tested.
-- The shelf, an open volume, an open page and a search give the same reply or refusal whatever is written on the pages that are closed to the scholar ([src/privacy.stet](src/privacy.stet)). That says nothing of how long a reply takes.
+- The shelf, the desk, an open page and a search give the same reply or refusal whatever is written on the pages that are closed to the scholar ([src/privacy.stet](src/privacy.stet)). That says nothing of how long a reply takes.
 
 **Of the ranges that are shown**
-- The ranges that are sent for the shelf, an open volume and the curators' register cover exactly the pages that the scholar may read, in the current numbering, and no page goes by two numbers. Each grant is sent with ranges that cover exactly its pages, and with its own last day and the range that it was granted as. The function that writes ranges puts them in order, and joins any that touch.
-- The shelf has every volume in which the scholar may read something. The register has every grant in its volume, and an open volume has just the scholar's own.
-- The function that previews a rearrangement gives the ranges that each scholar has once it's saved, and gives none if the order would lose one of their pages.
-- The table of old and new numbers is sent all of its volume's numberings, and no other's. Given two of them, the function behind it gives every leaf its right number in both. For a leaf that's in both, it pairs each old side with the one where that page now lies.
+- The ranges that are sent for the shelf, the desk and the register cover exactly the pages that the scholar may read, in the current numbering, and no page goes by two numbers. Ranges are worked out in order, and any that touch are joined.
+- Each grant is sent with ranges that cover exactly its pages, and with its own last day and the range that it was granted as.
+- The shelf has every volume in which the scholar may read something. The register has every grant in its volume, and the desk has just the scholar's own.
+- The preview of a rearrangement works out the ranges that each scholar will have once it's saved. It gives none if the order would lose one of their pages.
+- The table of old and new numbers is sent all of its volume's numberings, and no other's. For any two of them, it works out each leaf's right number in both, and which side each old front and back has become.
 
 **Of the opening words in that table**
-- Once a volume has been renumbered, a curator is sent words for each leaf that's in it, and for no other. They're from that leaf's own front as it now lies, or from its back if the front gives none.
+- Once a volume has been renumbered, a curator is sent words for each leaf that's in it, and for no other. They're from that leaf's own front as it now lies, or from its back if no words are found on the front.
 - A scholar is sent them by the same rule, from just the sides that they may read, and none for a leaf that's closed on both.
-- Finding a page's first line, shortening it and finding its direction are only tested. So is drawing the words in their leaf's row, however the table is sorted.
+- That proves which page the words come from, and not that a page with writing gives any. Telling whether a line or a side is blank, choosing the line, shortening it and finding its direction are only tested.
 
 **Of the grant form**
-- The page has one way to grant, which sends the range with the numbering that the form holds, for the scholar and the last day that it's given. News from the server never changes that numbering, and looking again clears the choice. The function that says where a choice has gone gives exactly those of its pages that are still in the volume.
-- The function that lists scholars begins each entry with their own address, whatever name they gave. Given a scholar's whole address, it offers only them.
+- The form has one way to grant, which sends the chosen range with the numbering that the form holds. A colleague's renumbering doesn't change that numbering. "Look again" does, and clears the range. That nothing else resets the form, and that the scholar and the last day are the ones on the screen, is only tested.
+- "Look again" works out where the chosen pages have gone, and gives exactly those that are still in the volume.
+- Each entry in the list of scholars begins with their own address, whatever their name is. Typing a scholar's whole address offers only them.
 
 ## What's only checked or tested
 - **Checked at run time.** When a new release starts, it checks the saved volumes for a leaf that's repeated, or in use and missing, and doesn't start if it finds one. Each change is checked for a repeated shelfmark, and for a scholar setting someone else's name.
