@@ -24,6 +24,13 @@ pub fn lettered_room(saras: Range = span(back(3), front(9))) -> Room {
   room
 }
 
+// Sara has 3r–9v, and the first two leaves have been swapped, so there's a table of numbers.
+pub fn swapped_room() -> Room {
+  room = lettered_room(saras: span(front(3), back(9)))
+  room.rebind([2, 1, 3, 4, 5, 6, 7, 8, 9, 10])
+  room
+}
+
 pub fn open_order(room: Room) -> BrowserTab { room.curator.open_tab("/volumes/{room.id}/order") }
 
 pub fn open_desk(room: Room) -> BrowserTab { room.sara.open_tab("/read/{room.id}") }
