@@ -1,4 +1,5 @@
 // Typing that a curator hasn't saved. The pages read A1, A2, B1 and so on to J2.
+import random
 import test_tabs { BrowserTab, TabStorageArea, css }
 import server/scenarios
 import ./account { sign_in_by_form }
@@ -8,7 +9,9 @@ import ./turning { swapped_room }
 
 with scenarios, test_tabs
 
-const leaving = "Leave without saving what you've typed?"
+const leaving =
+  "Leave without saving what you've typed? Signing out erases all unsaved text, on any leaf."
+
 const erasing = "Sign out, and erase your unsaved text?"
 
 fn open_leaf(room: Room, number: Int) -> BrowserTab {
@@ -69,5 +72,128 @@ test "signing out asks about unsaved typing on another leaf, and then erases it"
 
     tab.click("Sign out")
     expect not is_signed_in(tab) and tab.browser_messages() == [leaving, leaving]
+  })
+}
+
+// ## Against a model
+
+// What a curator believes of one leaf's front.
+data Believed { saved: Text, typed: Text }
+
+fn Believed.is_unsaved(self) -> Bool { @typed != @saved }
+
+// Takes any link that the screen has, or Back. Returns whether the browser asked.
+fn take_a_way_out(edit rng: random.Rng, tab: BrowserTab) -> Bool {
+  (links, asked) = (tab.texts(css(".shell a")), tab.browser_messages().size)
+  if links.get(rng.below(links.size + 1)) is some(link) {
+    tab.click(css(".shell a", text: link))
+  } else {
+    tab.back()
+  }
+
+  tab.browser_messages()[asked..] == [leaving]
+}
+
+fn questions_at_sign_out(tab: BrowserTab, agrees: Bool) -> Int {
+  asked = tab.browser_messages().size
+  tab.click("Sign out")
+  has_dialog = tab.is_visible(erasing)
+  if has_dialog {
+    tab.click(if agrees { "Erase and sign out" } else { "Cancel" })
+  }
+
+  tab.browser_messages().size - asked + (if has_dialog { 1 } else { 0 })
+}
+
+test "whatever a curator does, unsaved typing is asked about, and kept just until they sign out" {
+  set_time_limit(5m)
+  seed = each(0..4)  // Each is a slow run in Chromium.
+  play(() => {
+    room = swapped_room()
+    var rng = random.new(seed), number = 3
+    var leaves = ["C1", "D1", "E1"].map(text => Believed { saved: text, typed: text })
+    tab = open_leaf(room, number)
+    for step in 0..25 {
+      (box, agrees) = ("Front ({number}r)", rng.below(2) == 0)
+      tab.set_allowed(:dialogs, agrees)
+      expect tab.value(box) == leaves[number - 3].typed
+      match rng.below(9) {
+        0..=2 => {
+          edit leaf = leaves[number - 3]
+          leaf.typed = if rng.below(5) == 0 { leaf.saved } else { "saffron {step}" }
+          tab.type(box, leaf.typed)
+        }
+        3 => {
+          tab.click("Save")
+          leaves[number - 3].saved = leaves[number - 3].typed
+        }
+        4 => tab.reload()
+        5..=7 => {
+          is_unsaved = leaves[number - 3].is_unsaved()
+          expect take_a_way_out(edit rng, tab) == is_unsaved
+          if is_unsaved and not agrees { continue }
+          number = 3 + rng.below(3)
+          tab.visit("/volumes/{room.id}")
+          tab.click("Leaf {number}")
+        }
+        else => {
+          is_unsaved = leaves.any(leaf => leaf.is_unsaved())
+          expect questions_at_sign_out(tab, agrees) == (if is_unsaved { 1 } else { 0 })
+          if is_unsaved and not agrees { continue }
+          expect not is_signed_in(tab) and not has_stored(tab, "saffron")
+          for edit leaf in leaves { leaf.typed = leaf.saved }
+          sign_in_by_form(tab, "admin", "a-password")
+          tab.visit("/volumes/{room.id}")
+          tab.click("Leaf {number}")
+        }
+      }
+    }
+  })
+}
+
+test "signing out erases another tab's typing, and asks about it first" {
+  set_time_limit(2m)
+  play(() => {
+    room = swapped_room()
+    (typing, other) = (open_leaf(room, 4), room.curator.open_tab("/people"))
+    typing.type("Back (4v)", "saffron")
+    other.click("Sign out")
+    expect other.is_visible(erasing)
+    other.click("Erase and sign out")
+    for tab in [typing, other] {
+      expect not is_signed_in(tab) and not has_stored(tab, "saffron")
+    }
+  })
+}
+
+test "signing out from the unsaved leaf itself asks once" {
+  set_time_limit(2m)
+  play(() => {
+    tab = open_leaf(swapped_room(), 4)
+    tab.type("Front (4r)", "saffron")
+    expect questions_at_sign_out(tab, false) == 1 and tab.value("Front (4r)") == "saffron"
+    tab.set_allowed(:dialogs, true)
+    expect questions_at_sign_out(tab, true) == 1
+    expect not is_signed_in(tab) and not has_stored(tab, "saffron")
+  })
+}
+
+test "a sign-out that an unsaved order stops erases nothing, and typing is still asked about" {
+  set_time_limit(2m)
+  play(() => {
+    room = swapped_room()
+    tab = open_leaf(room, 4)
+    tab.type("Front (4r)", "saffron")
+    tab.visit("/volumes/{room.id}/order")
+    tab.click("Turn over leaf 1")
+    tab.click("Sign out")
+    expect tab.is_visible(erasing)
+    tab.click("Erase and sign out")
+    expect tab.browser_messages().last() == "Leave without saving the new order?"
+    tab.click("Discard")
+    tab.click("Leaves")
+    tab.click("Leaf 4")
+    tab.click("Next leaf")
+    expect tab.browser_messages().last() == leaving and tab.value("Front (4r)") == "saffron"
   })
 }
