@@ -18,6 +18,7 @@ A *page* is one side of one physical leaf. A *numbering* is one order of a volum
 10. A grant has the scholar, the range and the last day that its form showed. After "Look again", nothing is granted until a range is chosen afresh.
 11. Turning a run of leaves puts its pages in exactly the reverse order, and moves no other page. Turning it again restores them.
 12. The words in a row of the table of numbers are from that row's own leaf, however the volume has been moved or turned, and however the table is sorted.
+13. A curator is asked before leaving unsaved typing, and signing out leaves none of it in the browser.
 
 | Who | May see | May do |
 |-|-|-|
@@ -40,6 +41,7 @@ A *page* is one side of one physical leaf. A *numbering* is one order of a volum
 - A volume has 1 to 2,000 leaves, and a page up to 20,000 characters.
 - A rearrangement needs a reason, even if it only turns a leaf. It's refused if the volume's leaves have changed since it was begun, or if it leaves every page where it was.
 - An unsaved order isn't stored, so the curator is asked before they leave its screen.
+- A leaf's unsaved typing is kept in that browser, and comes back when the leaf is next opened. Signing out asks first if there's any, on whichever leaf or tab, and erases it. It's also erased, unasked, if another account signs in there, and may be once the session has ended, as it does after 30 days.
 - An unsaved order has to be begun again after a colleague's work that affects it: rearranging the volume, adding a leaf at the end, or transcribing or granting one that the order leaves out.
 - If a leaf that an unsaved order leaves out is granted meanwhile, a warning takes the place of the preview.
 - A leaf that's added at the end doesn't outdate a grant form, which takes it in. Once a form is outdated, it keeps showing the volume as it last did.

@@ -24,14 +24,14 @@ claim never uses granting.give except [selection.Selection.grant]
 
 // A screen can ask about unsaved work when it's left by a link, but not when code makes the move.
 // So only these views may make one. SignInAgain just reloads, which the browser asks about, and
-// the rest are never drawn beside an unsaved order.
+// TranscribeScreen only moves on once it has saved. The rest are never drawn beside unsaved work.
 claim never uses Nav except [
   catalogue.NewVolumeDialog, leaves_screen.LeavesScreen, reading_screen.ReadingScreen,
   reset_screens.ChoosePassword, sign_in.SignInAgain, transcribe_screen.TranscribeScreen,
 ]
 
-// The page's settings, which an ordinary app leaves as they are.
-const config = site.Config {}
+// A scholar may use a curator's browser next.
+const config = site.Config { erase_unsent_at_sign_out: true }
 
 // This takes a screen's place if there's no such address, or if a query that the screen awaits is
 // refused.

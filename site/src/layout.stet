@@ -1,6 +1,7 @@
 // What the screens share.
 import avatar { Avatar }
 import drafts
+import form_state
 import icons { Icon }
 import router
 import widgets/dialog
@@ -53,11 +54,27 @@ pub view Shell(children: view()) in Layout {
         <a class="row account" href="/account" aria-label="Your account">
           <Avatar name={@name}/><bdi class="wide-only">{@name}</bdi>
         </a>
-        <button class="ghost" on.click={Server.sign_out("/")}>"Sign out"</button>
+        <button class="ghost" on.click={await sign_out()}>"Sign out"</button>
       </div>
     </header>
     <main class="flow">children() <drafts.UnsavedDrafts/></main>
   </div>
+}
+
+// This erases the account's drafts, from every leaf and tab. If the leaf on the screen is unsaved,
+// its own question covers that.
+fn sign_out() {
+  if not drafts.all.is_empty() and not form_state.is_dirty("transcription") {
+    is_sure = await dialog.confirm(
+      "Sign out, and erase your unsaved text?",
+      detail: "You've typed on a leaf and haven't saved it. That text is only in this browser.",
+      accept: "Erase and sign out",
+      is_destructive: true,
+    )
+    if not is_sure { return }
+  }
+
+  Server.sign_out("/")
 }
 
 // An input and its label. If what's typed is refused, Stet puts the reason after the label, inside

@@ -1,6 +1,7 @@
 // Typing in the two sides of one leaf. The address has the leaf's id, and not its number.
 import drafts
 import editing { Draft }
+import form_state
 import icons { Icon }
 import router
 import widgets/toasts
@@ -18,6 +19,13 @@ view TranscribeScreen(id: Text, leaf: Int) at "/volumes/{id}/leaves/{leaf}" in V
   // labels, so the text and the cursor stay where the curator has them.
   var was_turned = @opened.is_turned
   var has_been_turned = false
+
+  // A sign-out asks this too.
+  task guard_the_typing {
+    run while form_state.is_dirty("transcription")
+
+    await router.ask_before_leaving("Leave without saving what you've typed? Signing out erases all unsaved text, on any leaf.")
+  }
 
   task notice_a_turn {
     run while @opened.is_turned != @was_turned
@@ -42,6 +50,7 @@ view TranscribeScreen(id: Text, leaf: Int) at "/volumes/{id}/leaves/{leaf}" in V
     </nav>
   </div>
   <form
+    id="transcription"
     edits={edit @draft}
     key={leaf}
     on.submit={
