@@ -26,6 +26,12 @@ pub fn Room.give(self, range: Range, serial: Int = 1, last_day: Str = "") -> ign
 
 pub fn Room.rebind(self, order: [LeafId]) { rebind(@curator, @id, order) }
 
+pub fn Room.write_fronts(self, fronts: [(LeafId, Str)]) {
+  for (leaf, text) in fronts {
+    write(@curator, @id, leaf, text, @curator.send(Server.leaves.open(@id, leaf)).sides.back)
+  }
+}
+
 pub fn Room.readers(self) -> List<Reader> { @curator.send(Server.granting.register(@id)).readers }
 
 pub fn Room.saras_ranges(self) -> Text { label_all(@readers().flat_map(it => it.ranges)) }

@@ -7,6 +7,7 @@ import ./granting { Room, stray_after_five, third_turned }
 import ./leaves { transcribed, write }
 import ./main { play }
 import ./people { invited }
+import ./turning { open_desk, swapped_room }
 
 with scenarios
 
@@ -387,5 +388,55 @@ test "each volume shows its own ranges and grants, with any that has ended" with
     tab.visit("/read/{room.id}?leaf_id=1&side=front")
     expect tab.is_visible("This page isn't open to you.") and not tab.is_visible("front of A")
     expect tab.is_visible("Go to your first page, 6r")
+  })
+}
+
+// ## Pasted text. These pages read A1, A2, B1 and so on, and Sara has 3r–9v.
+
+fn pages_found(tab: BrowserTab, words: Str) -> Text {
+  _ = search_for(tab, words)
+  tab.texts(css(".hits a")).join(" ")
+}
+
+test "unseen characters and a verse's end hide no phrase, but a note interrupts one"
+    with test_tabs {
+  set_time_limit(2m)
+  play(() => {
+    room = swapped_room()
+    room.write_fronts([
+      (3, "قال \u{200f}\nالحسن بن الهيثم"),
+      (4, "قال\u{200c} الحسن"),
+      (5, "قال ۝ الحسن"),
+      (6, "قال [sic] الحسن"),
+      (10, "قال الحسن"),
+    ])
+
+    desk = open_desk(room)
+    expect pages_found(desk, "قال الحسن") == "3r 4r 5r"
+    expect pages_found(desk, "الحسن\u{200b}") == "3r 4r 5r 6r"
+  })
+}
+
+test "a search sees through brackets and presentation forms, and quotes the page" with test_tabs {
+  set_time_limit(2m)
+  play(() => {
+    room = swapped_room()
+    shaped = "\u{fe8d}\u{fedf}\u{fee4}\u{fee8}\u{fe8e}\u{fec7}\u{feae}"
+    room.write_fronts([
+      (3, "كتاب الم[نا]ظر"),
+      (4, "كتاب [المناظر]"),
+      (5, shaped),
+      (6, "بسم \u{fdf2} \u{fefb}"),
+    ])
+
+    desk = open_desk(room)
+    for words in ["المناظر", "الم[نا]ظر", shaped] {
+      expect search_for(desk, words) == ["3r", "الم[نا]ظر", "4r", "المناظر", "5r", shaped]
+    }
+
+    expect pages_found(desk, "كتاب المناظر") == "3r 4r"
+    expect search_for(desk, "الله") == ["6r", "\u{fdf2}"]
+    expect search_for(desk, "لا") == ["6r", "\u{fefb}"]
+    expect pages_found(desk, "[]") == ""
   })
 }
