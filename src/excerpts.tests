@@ -1,3 +1,5 @@
+import random
+
 test "Coptic is found whatever its case, and under its strokes" {
   expect around("ⲠⲚⲞⲨⲦⲈ ⲠⲈ", "ⲡⲛⲟⲩⲧⲉ")?.found == "ⲠⲚⲞⲨⲦⲈ"
   expect around("Ϧⲉⲛ ⲫⲣⲁⲛ", "ϧⲉⲛ")?.found == "Ϧⲉⲛ"
@@ -77,6 +79,83 @@ test "a mark that's part of the spelling still has to match" {
   expect around("कुल", "कल") is none
   expect around("か\u{3099}き", "かき") is none
   expect around("мои\u{306}", "мой")?.found == "мои\u{306}"
+}
+
+// ## What a search passes over
+
+fn ignored_characters() -> List<Char> {
+  everything = List.filled_by(0x110000, code => code).filter_map(code => Char.of(code))
+  everything.filter(c => unicode.is_default_ignorable(c) or "[]۝۞ـ".contains("{c}"))
+}
+
+test "each ignored character is passed over in a word and among spaces, and finds nothing alone" {
+  for c in ignored_characters() {
+    expect_to_match("قا{c}ل {c} الحسن{c} بن", "قال الحسن بن")
+    expect around("قال {c}\n{c} الحسن", "{c} قال الحسن {c}") is not none
+    expect around("قا{c}ل", "قا ل") is none
+    expect around("a {c} b", "{c}") is none and around("a {c} b", "{c} {c}") is none
+  }
+
+  // These are a Latin accent and a Hebrew vowel.
+  expect around("a b", each("\u{301} \u{301}", "\u{5b0} \u{5b0}")) is none
+}
+
+// Few enough that a phrase is often on a page. The first six are plain text.
+const pieces: List<Text> = [
+  "ا", "ل", "b", "3", " ", "\n", "\u{a0}", "\u{fefb}", "\u{fedf}", "\u{fe8e}", "[", "]", "۝", "۞",
+  "ـ", "\u{200b}", "\u{200d}", "\u{200f}", "\u{feff}", "\u{34f}", "\u{3164}", "\u{e0001}",
+]
+
+fn random_text(edit rng: random.Rng, most: Int) -> Text {
+  var text = ""
+  for _ in 0..=rng.below(most) {
+    text.add(pieces[rng.below(if rng.below(2) == 0 { 6 } else { pieces.size })])
+  }
+
+  text
+}
+
+// A slow model of what a reader takes those pieces for.
+fn as_read(text: Str) -> Text {
+  seen = text.chars.list().filter(c => not unicode.is_default_ignorable(c))
+  letters = seen.map(c => "{c}").filter(c => not "[]۝۞ـ".contains(c)).join("")
+  unicode.words(unicode.nfkc(letters)).join(" ")
+}
+
+test "a phrase is found exactly where a reader would see it, and is quoted as it's spelled" (
+  seed: u32,
+) {
+  var rng = random.new(seed)
+  for _ in 0..50 {
+    (page, typed) = (random_text(edit rng, 20), random_text(edit rng, 4))
+    phrase = as_read(typed)
+    expect (around(page, typed) is not none) == (phrase != "" and as_read(page).contains(phrase))
+    Excerpt { before, found, after, .. } = around(page, typed) else continue
+    expect as_read(found).contains(phrase)
+    expect unicode.words(before + found + after) == unicode.words(page)
+  }
+}
+
+test "each Arabic presentation form finds its letters, and they find it" {
+  for c in characters_where(c => Int(c) is 0xfb50..=0xfdff | 0xfe70..=0xfefe) {
+    letters = unicode.nfkc("{c}")
+    if letters == "{c}" { continue }
+
+    // Unicode sets a lone vowel on a space, which the page doesn't have.
+    expect_to_match("1{c}2", "1{letters.trim()}2")
+  }
+}
+
+test "a ligature is marked whole, even if only part of it matches" {
+  expect around("محمد \u{fdfa} قال", "الله")?.found == "\u{fdfa}"
+  expect around("محمد \u{fdfa} قال", "وسلم قال")?.found == "\u{fdfa} قال"
+  expect around("\u{fefb}\u{fefb}\u{fefb}", "ال")?.found == "\u{fefb}\u{fefb}"
+}
+
+test "the basmala and the blessings are found by their words, though Unicode doesn't spell them" {
+  expect_to_match("\u{fdfd}", "بسم الله الرحمن الرحيم")
+  expect_to_match("\u{fd41}", "رضي الله عنه")
+  expect_to_match("\u{fdff}", "عز وجل")
 }
 
 test "a text that has any letters finds itself, and no words make a search panic" (
