@@ -4,7 +4,7 @@
 - **Is it right that a scholar's table has words only from their own pages?** The ticket takes a row's words from the front, or the back if that's blank, and doesn't mention closed pages. Rule 5 forbids sending a word of those, or whether they're blank, so it's kept. With 3v–9r, leaf 3's row has the words of 3v, where a curator's has those of 3r, and a leaf that isn't theirs has none.
 
 ## Rules that must always hold
-A *page* is one side of one physical leaf. A *numbering* is one order of a volume's leaves, counted from 1, and says which way round each one lies.
+A *page* is one side of one physical leaf. A *numbering* is one order of a volume's leaves, counted from 1, and says which way round each one lies. *Unseen characters* are Unicode's default ignorable ones, such as direction marks and zero-width spaces.
 
 1. Reordering, inserting or turning leaves never changes which pages a scholar may read, or what's written on them.
 2. The ranges that are shown cover exactly those pages, in the current numbering.
@@ -19,6 +19,7 @@ A *page* is one side of one physical leaf. A *numbering* is one order of a volum
 11. Turning a run of leaves puts its pages in exactly the reverse order, and moves no other page. Turning it again restores them.
 12. The words in a row of the table of numbers are from that row's own leaf, however the volume has been moved or turned, and however the table is sorted.
 13. A curator is asked before leaving unsaved typing, and signing out leaves none of it in the browser.
+14. Unseen characters never change which pages a search finds.
 
 | Who | May see | May do |
 |-|-|-|
@@ -64,5 +65,7 @@ A *page* is one side of one physical leaf. A *numbering* is one order of a volum
 - If a link names a page that's closed to a scholar, or the open page's grant ends, the desk stays for as long as they may read something in that volume. In the page's place it says that the page isn't open to them, and offers their first page. A link to a leaf that isn't in the volume gets the same.
 - In finding a line's direction (README.md), brackets may nest: a "]" closes the nearest "[" that's open. Digits and marks aren't letters.
 - A search ignores case in every alphabet, accents, Coptic strokes, Syriac vowels and other points, and Arabic vowel and pause marks, including a Qur'an's. It takes ة and ه as one letter, and the lunate sigma (ϲ, Ϲ) for σ. All of that holds on the page and in what's typed, and an excerpt shows the page's own spelling.
+- On the page and in what's typed, a search also ignores unseen characters, square brackets, ۝, ۞ and tatweels, and takes the spaces around them as one. Typing only what's ignored finds nothing, or is refused. The limit of 100 characters counts them all.
+- A search takes Arabic presentation forms and ligatures, including ﷽, for their ordinary letters. If part of a ligature matches, the excerpt marks all of it.
 - A search takes a line break for a space, and lists each page once. It doesn't join a word that's split over two lines, and says so when it finds nothing.
 - A search's results are renumbered, and lose any page that's closed. They take in new grants and corrections only at the next search.

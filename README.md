@@ -13,6 +13,8 @@ A grant is saved as a list of physical pages, and numbers are only worked out to
 
 On a scholar's open page, a line's direction is that of its first letter outside square brackets, so "[lacuna] في المقالة" runs right to left. The page's direction, which places the line numbers, is found in the same way. A "[" that isn't closed on its line brackets nothing. A line or a page with no such letter is left to the browser, which goes by its first letter, even in brackets. Opening words run the way of their line on every screen. The saved text doesn't change.
 
+A search ignores square brackets, but what's inside them still counts. So المناظر finds الم[نا]ظر, while a [note] interrupts a phrase, as a verse's number does. The signs for blessings that Unicode added in 2025 (U+FBC3 to U+FBD2, U+FD90, U+FD91 and U+FDC8 to U+FDCE) only match themselves.
+
 ## What's proved
 `stet prove --thorough` proves these, taking Stet's store, sign-in and page runtime on trust. They're about what's saved, sent and worked out. What a screen then draws is only tested.
 
@@ -62,7 +64,7 @@ A *page* is one side of a physical leaf, and a *numbering* is one order of a vol
 - **The proofs leave out a call that panics,** so "accepted" means that nothing refuses it. A search through generated requests tests for panics.
 - Working out today's date in Cairo is only tested. So is that withdrawing an invitation ends that person's own grants.
 - That no other route gives away a closed page, and that nothing gives away another scholar's grants, is tested by comparing replies with the secret and without it.
-- A search is tested with every capital letter in Unicode, with its combining accents, Coptic strokes, Arabic marks and Syriac points, and with the letters that have several forms, such as ة and ϲ.
+- A search is tested with every capital letter in Unicode, with its combining accents, Coptic strokes, Arabic marks and Syriac points, and with the letters that have several forms, such as ة and ϲ. It's also tested with every unseen character and every Arabic presentation form that Unicode spells out, and against a model on random pasted text.
 - The grant form is tested against a model, through random entries, renumberings and presses: each grant is what the form showed, and just the right fields are cleared.
 - The directions of lines and pages are tested against a model, on random mixes of scripts and brackets.
 - Both tables of numbers are tested against a model, through random shuffles, turns, strays, grants of single sides and sorts: each row has its own leaf's words. At 2,000 leaves and 320 px, a test checks that no number or pair is cut off, nothing scrolls sideways and no row is taller than a turned leaf's was before it had words.

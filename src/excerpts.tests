@@ -81,6 +81,20 @@ test "a mark that's part of the spelling still has to match" {
   expect around("мои\u{306}", "мой")?.found == "мои\u{306}"
 }
 
+test "the tables leave out nothing that text_search folds" {
+  for c in characters_where(c => text_search.fold("{c}") != "{c}") {
+    expect simplified("{c}") == simplified(text_search.fold("{c}"))
+  }
+}
+
+test "a text that has any letters finds itself, and no words make a search panic" (
+  a: Text,
+  b: Text,
+) {
+  expect around("{a} x{b}", "x{b}") is not none
+  _ = around(a, b)
+}
+
 // ## What a search passes over
 
 fn ignored_characters() -> List<Char> {
@@ -156,12 +170,4 @@ test "the basmala and the blessings are found by their words, though Unicode doe
   expect_to_match("\u{fdfd}", "بسم الله الرحمن الرحيم")
   expect_to_match("\u{fd41}", "رضي الله عنه")
   expect_to_match("\u{fdff}", "عز وجل")
-}
-
-test "a text that has any letters finds itself, and no words make a search panic" (
-  a: Text,
-  b: Text,
-) {
-  expect around("{a} x{b}", "x{b}") is not none
-  _ = around(a, b)
 }

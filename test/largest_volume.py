@@ -67,7 +67,7 @@ def check_reading(volume):
 
     hits = scholar.call("reading/search", id=volume, words="احساس البصر")
     assert [(hit["page"]["leaf"], hit["page"]["side"]) for hit in hits] == granted
-    assert scholar.call("reading/search", id=volume, words="[front 3]") == []
+    assert scholar.call("reading/search", id=volume, words="[front 3] إن") == []
     opened = scholar.call("reading/open_page", id=volume, wanted={"leaf": 3, "side": "back"})
     assert opened["text"] == text_of(3, "back")
 
