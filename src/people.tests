@@ -6,8 +6,10 @@ import ./granting
 import ./leaves { transcribed }
 import ./main { play }
 import ./people
+import ./reading { readable }
 import ./reset
 import ./roles { Role }
+import ./turning { swapped_room }
 
 // Returns someone whom the admin has invited, and their account's id. `name` is their mailbox at
 // example.com, and they also go by it unless they have an alias.
@@ -21,6 +23,10 @@ pub fn invited(name: Str, role: Role = :scholar, alias: Str? = none) -> (TestCli
 pub fn id_of(staff: TestClient, name: Str) -> Text {
   everyone = staff.send(Server.people.list())
   copy (everyone.first_where(it => it.email == "{name}@example.com") else panic("not listed")).id
+}
+
+fn role_of(staff: TestClient, name: Str) -> Role? {
+  staff.send(Server.people.list()).first_where(it => it.email == "{name}@example.com")?.role
 }
 
 test "a scholar whom a curator invites chooses a password, signs in, and reads their pages"
@@ -94,5 +100,34 @@ test "a curator withdraws an invitation" with scenarios, test_tabs {
     tab.click("Withdraw the invitation")
     tab.click("Withdraw")
     expect not tab.is_visible("omar@example.com") and mona.send(Server.people.list()).size == 2
+  })
+}
+
+test "making a scholar an admin or a curator asks first, and making her a scholar doesn't"
+    with scenarios, test_tabs {
+  set_time_limit(2m)
+  play(() => {
+    room = swapped_room()
+    her_pages = readable(room.sara, room.id)
+    office = room.curator.open_tab("/people")
+    office.click("Change sara@example.com")
+    office.click("Make admin")
+    expect role_of(room.curator, "sara") is :scholar
+    expect office.has_text(css("dialog"), "sara@example.com")
+    expect office.has_text(css("dialog"), "read and change every page, and give out roles")
+    office.click("Cancel")
+    expect role_of(room.curator, "sara") is :scholar and readable(room.sara, room.id) == her_pages
+    expect room.sara.send(Server.leaves.open(room.id, 10)) fails e and e.kind is :forbidden
+
+    office.click("Change sara@example.com")
+    office.click("Make curator")
+    office.click(css("dialog button", text: "Make curator"))
+    expect room.sara.send(Server.leaves.open(room.id, 10)).sides.front == "J1"
+
+    office.click("Change sara@example.com")
+    office.click("Make scholar")
+    expect office.count(css("dialog")) == 0 and room.saras_ranges() == "3r–9v"
+    expect room.sara.send(Server.leaves.open(room.id, 10)) fails e and e.kind is :forbidden
+    expect readable(room.sara, room.id) == her_pages
   })
 }
