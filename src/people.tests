@@ -1,5 +1,5 @@
 import test_tabs { css, open_tab }
-import server/scenarios { TestClient, anonymous, checkpoint }
+import server/scenarios { TestClient, anonymous, checkpoint, wait }
 import ../share/foliation { back, front, span }
 import ./account { mailed_code, sign_in_by_form, signed_in }
 import ./granting
@@ -129,5 +129,70 @@ test "making a scholar an admin or a curator asks first, and making her a schola
     expect office.count(css("dialog")) == 0 and room.saras_ranges() == "3r–9v"
     expect room.sara.send(Server.leaves.open(room.id, 10)) fails e and e.kind is :forbidden
     expect readable(room.sara, room.id) == her_pages
+  })
+}
+
+// What the question has to say that each role allows.
+table powers_of(role: Role) -> Str {
+  :scholar => "nothing"
+  :curator => "read and change every page"
+  :admin   => "read and change every page, and give out roles"
+}
+
+test "by the menu or a second invitation, a role rises only if the admin is asked and agrees"
+    with scenarios, test_tabs {
+  set_time_limit(5m)
+  is_by_menu = each(true, false)
+  play(() => {
+    admin = signed_in("admin")
+    admin.send(Server.people.invite("Omar", "omar@example.com", :scholar))
+    (id, office) = (id_of(admin, "omar"), admin.open_tab("/people"))
+    for from_at, was in Role.all {
+      for to_at, wanted in Role.all {
+        if wanted == was { continue }
+        for agrees in [false, true] {
+          admin.send(Server.people.set_role(id, was))
+          office.reload()
+          if is_by_menu {
+            office.click("Change omar@example.com")
+            office.click("Make {wanted.name}")
+          } else {
+            office.click("Invite someone")
+            office.type("Their name", "Omar")
+            office.type("Their email", "Omar@example.com")
+            office.type("Their role", wanted.name)
+            office.click("Invite")
+          }
+
+          (question, is_raised) = (css("[role=alertdialog]"), to_at > from_at)
+          expect office.count(question) == (if is_raised { 1 } else { 0 })
+          if is_raised {
+            expect role_of(admin, "omar") == was and office.has_text(question, "omar@example.com")
+            expect office.has_text(question, powers_of(wanted))
+            expect office.has_text(question, "give out roles") == (wanted is :admin)
+            answer = if agrees { "Make {wanted.name}" } else { "Cancel" }
+            office.click(css("[role=alertdialog] button", text: answer))
+          }
+
+          expect role_of(admin, "omar") == (if is_raised and not agrees { was } else { wanted })
+        }
+      }
+    }
+  })
+}
+
+test "what an outdated screen takes for lowering a role never raises one"
+    with scenarios, test_tabs {
+  set_time_limit(2m)
+  play(() => {
+    (admin, (_, id)) = (signed_in("admin"), invited("ann", :admin))
+    office = admin.open_tab("/people")
+    office.click("Change ann@example.com")
+    office.set_network(:late_request(2s))
+    office.click("Make curator")
+    admin.send(Server.people.set_role(id, :scholar))
+    wait(10s)
+    expect role_of(admin, "ann") is :scholar
+    expect office.has_text(css("body"), "Their role has changed")
   })
 }

@@ -2,7 +2,9 @@
 // import that file here.
 import calls { CallError }
 import site
+import widgets/dialog
 import ../../src/granting
+import ../../src/people
 import ./layout { Layout }
 import ./access_screen
 import ./account_screen
@@ -21,6 +23,9 @@ import ./welcome { Welcome }
 
 // Every grant is sent with the numbering in which its range was chosen.
 claim never uses granting.give except [selection.Selection.grant]
+
+// No screen raises a role unless the admin has just agreed to. Lowering one is another call.
+claim before Server.people.set_role(_, _) { dialog.confirm returned true }
 
 // A screen can ask about unsaved work when it's left by a link, but not when code makes the move.
 // So only these views may make one. SignInAgain just reloads, which the browser asks about, and
