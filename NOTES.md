@@ -36,6 +36,7 @@ A *page* is one side of one physical leaf. A *numbering* is one order of a volum
 - A grant may have a last day, which can't be in the past. It lasts until the end of that day in Cairo.
 - Pages are granted only to scholars whose accounts aren't disabled. Withdrawing an invitation revokes that person's grants.
 - The register marks a disabled scholar "Disabled". If they have pages in force, it says that those will be open again if they're enabled. Their grants are unchanged, and can still be revoked.
+- Raising a role asks first, with the person's address and what they'll be able to do. So does inviting someone again at a higher role. Lowering a role doesn't ask, and is refused if an outdated screen would make it a rise.
 - A request to join is refused, in the same words for any address, and nothing is mailed. Accounts that people once made for themselves stay, with their grants.
 - The grant form lists a scholar by their address and then their name, since an account can have any name. Typing a whole address offers only its owner, and Enter picks them. After anything else, the curator has to choose from the list.
 - No two volumes have the same shelfmark, ignoring case. A volume is never deleted.

@@ -4,6 +4,7 @@
 //
 // Nothing here sets a password or an address, since whoever can do that can sign in as anyone, and
 // read what's private to them. People choose their own passwords, by a link that's mailed to them.
+import calls
 import fields
 import server/backend { After, Staff, Tx }
 import server/members
@@ -91,6 +92,17 @@ export mutation withdraw(staff: Staff, edit db: State, edit tx: Tx, id: Text) {
 
 export mutation set_role(staff: Staff, edit _db: State, edit tx: Tx, id: Text, role: Role) {
   roles.check_at_least(staff.role, :admin)
+  members.set_role(edit tx, id, role.rank(), members.as_staff(staff), database)
+}
+
+// The page doesn't ask before this, so it's refused if another admin has got there first and it
+// would raise the role.
+export mutation lower_role(staff: Staff, edit _db: State, edit tx: Tx, id: Text, role: Role) {
+  roles.check_at_least(staff.role, :admin)
+  if tx.members.get(id) is some(member) and member.role < role.rank() {
+    fail calls.invalid("Their role has changed since this screen showed it. Nothing was saved.")
+  }
+
   members.set_role(edit tx, id, role.rank(), members.as_staff(staff), database)
 }
 

@@ -15,6 +15,9 @@ pub table Role.rank(self) -> Int {
 // A new account starts at the rank 0.
 claim Role.scholar.rank() == 0 and 0 < Role.curator.rank() < Role.admin.rank()
 
+// The page has no ranks, so it tells a rise by the order of the cases.
+claim every a: Role, b: Role { (Int(a) < Int(b)) == (a.rank() < b.rank()) }
+
 pub fn with_rank(rank: Int) -> Role {
   Role.all.filter(role => role.rank() <= rank).max_by(role => role.rank()) else :scholar
 }

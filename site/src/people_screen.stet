@@ -1,10 +1,11 @@
 // The curators' list of accounts. For anyone else the query is refused, and they get the error
 // page.
 import icons { Icon }
+import unicode
 import extra/data_table { DataTable, column }
 import widgets/dialog
 import widgets/menus
-import ../../src/account
+import ../../src/account { UserName }
 import ../../src/people { Person }
 import ../../src/roles { Role }
 import ./layout { Field, Shell }
@@ -41,7 +42,7 @@ view PeopleScreen() at "/people" in Shell {
     }
   </DataTable>
   if @is_inviting {
-    <InviteDialog is_admin={@is_admin} on.close={@is_inviting = false}/>
+    <InviteDialog everyone={@everyone} is_admin={@is_admin} on.close={@is_inviting = false}/>
   }
 }
 
@@ -57,7 +58,7 @@ view ChangeMenu(person: Person, is_admin: Bool) {
   <menus.Menu class="ghost icon" aria-label="Change {person.email}">
     view label() { <Icon name={icons.ellipsis}/> }
     for role in Role.all.filter(it => is_admin and it != person.role) key role {
-      <menus.MenuItem on.click={await Server.people.set_role(person.id, role)}>
+      <menus.MenuItem on.click={await change_role(person, role)}>
         "Make {role.name}"
       </menus.MenuItem>
     }
@@ -70,6 +71,29 @@ view ChangeMenu(person: Person, is_admin: Bool) {
   </menus.Menu>
 }
 
+fn change_role(person: Person, role: Role) {
+  if Int(role) < Int(person.role) {
+    await Server.people.lower_role(person.id, role)
+  } else if await agrees_to_raise(person, role) {
+    await Server.people.set_role(person.id, role)
+  }
+}
+
+fn agrees_to_raise(person: Person, role: Role) -> Bool {
+  await dialog.confirm(
+    "Make {person.email} {if role is :admin { "an" } else { "a" }} {role.name}?",
+    detail: "They'll be able to {powers_of(role)}.",
+    accept: "Make {role.name}",
+    is_destructive: true,
+  )
+}
+
+table powers_of(role: Role) -> Str {
+  :scholar => "read the pages that they're granted"
+  :curator => "read and change every page, rearrange volumes, and invite scholars and grant them pages"
+  :admin => "read and change every page, and give out roles. That includes demoting or disabling you"
+}
+
 fn withdraw(person: Person) {
   is_sure = await dialog.confirm(
     "Withdraw the invitation to {person.email}?",
@@ -80,14 +104,21 @@ fn withdraw(person: Person) {
   if is_sure { await Server.people.withdraw(person.id) }
 }
 
-view InviteDialog(is_admin: Bool, on.close) {
+view InviteDialog(everyone: List<Person>, is_admin: Bool, on.close) {
+  // A second invitation sets their role afresh, so it can raise it.
+  fn invite(name: UserName, email: Text, role: Role) {
+    if everyone.first_where(it => unicode.equals_no_case(it.email, email.trim())) is some(person)
+        and person.is_invited
+        and Int(person.role) < Int(role) {
+      if not await agrees_to_raise(person, role) { return }
+    }
+
+    await Server.people.invite(name, email, role)
+    await on.close()
+  }
+
   <dialog.Dialog aria-label="An invitation" on.close={on.close()}>
-    <form
-      on.submit={
-        await Server.people.invite(form)
-        on.close()
-      }
-    >
+    <form on.submit={await invite(form)}>
       <h2>"An invitation"</h2>
       <Field label="Their name" name="name" dir="auto" required autocomplete="off"/>
       <Field label="Their email" name="email" type="email" required autocomplete="off"/>
