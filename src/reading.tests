@@ -440,3 +440,41 @@ test "a search sees through brackets and presentation forms, and quotes the page
     expect pages_found(desk, "[]") == ""
   })
 }
+
+const noted_line = "[lacuna] قال الحسن [sic] في المقالة الأولى"
+
+fn excerpt_direction(desk: BrowserTab, words: Str) -> Text? {
+  _ = search_for(desk, words)
+  desk.attribute(css(".hits p"), "dir")
+}
+
+test "an excerpt runs the way of the line where its match begins" with test_tabs {
+  set_time_limit(2m)
+  play(() => {
+    room = swapped_room()
+    room.write_fronts([(7, "On light\n[lacuna] في البصر"), (8, noted_line)])
+    desk = open_desk(room)
+    expect excerpt_direction(desk, "الحسن") == "rtl"
+    expect excerpt_direction(desk, "البصر") == "rtl" and excerpt_direction(desk, "light") == "ltr"
+
+    // Read from the right, the note comes before the phrase that follows it.
+    _ = search_for(desk, "lacuna قال")
+    note = desk.bounding_box(css(".hits mark"))
+    _ = search_for(desk, "الأولى")
+    expect desk.bounding_box(css(".hits mark")).x < note.x
+  })
+}
+
+test "a typing box runs the way of its lines, if they agree" with test_tabs {
+  set_time_limit(2m)
+  play(() => {
+    room = swapped_room()
+    room.write_fronts([(7, "On light\n[lacuna] في البصر"), (8, noted_line)])
+    tab = room.curator.open_tab("/volumes/{room.id}/leaves/8")
+    expect tab.attribute("Front (8r)", "dir") == "rtl"
+    tab.click("Previous leaf")
+    expect tab.attribute("Front (7r)", "dir") == "auto"
+    tab.type("Front (7r)", "[كذا] On light")
+    expect tab.attribute("Front (7r)", "dir") == "ltr"
+  })
+}
