@@ -478,3 +478,40 @@ test "a typing box runs the way of its lines, if they agree" with test_tabs {
     expect tab.attribute("Front (7r)", "dir") == "ltr"
   })
 }
+
+test "every excerpt and typing box runs as the scholar's page says its lines do" (seed: u32)
+    with test_tabs {
+  set_time_limit(5m)
+  play(() => {
+    room = Room()
+    var rng = random.new(seed)
+    room.give(span(front(1), back(10)))
+    tab = room.curator.open_tab("/volumes/{room.id}/leaves/1")
+    var wanted = List<Text>()
+    for leaf in 1..=8 {
+      // The match is a number, which has no direction. It may run on to the next line.
+      var lines = List.filled_by(1 + rng.below(3), _ => random_line(edit rng))
+      at = rng.below(lines.size)
+      lines[at].add(" 77")
+      if rng.below(2) == 0 {
+        lines[at].add(" 88")
+      } else {
+        lines.insert(at + 1, "88{random_line(edit rng)}")
+      }
+
+      ways = lines.filter_map(it => modeled_direction(it))
+      wanted.push(modeled_direction(lines[at]) else ways.first() else "auto")
+
+      tab.type("Front ({leaf}r)", lines.join("\n"))
+      expect tab.attribute("Front ({leaf}r)", "dir")
+        == (if Set.of(ways).size == 1 { ways[0] } else { "auto" })
+      tab.click("Save and go to the next leaf")
+    }
+
+    desk = open_desk(room)
+    expect pages_found(desk, "77 88") == "1r 2r 3r 4r 5r 6r 7r 8r"
+    for at, way in wanted {
+      expect desk.attribute(css(".hits li:nth-child({at + 1}) p"), "dir") == way
+    }
+  })
+}
