@@ -11,7 +11,9 @@ Then open http://127.0.0.1:8081 and sign in. Add a volume, and invite curators a
 ## How it works
 A grant is saved as a list of physical pages, and numbers are only worked out to be shown. A page's saved side is the one that it had when its leaf joined the volume, and each numbering lists the leaves that lie the other way round. So turning a leaf touches no grant, transcription or link. Start with [share/foliation.stet](share/foliation.stet), which works out numbers and sides from pages. [src/state.stet](src/state.stet) has the data and its rules, and [src/access.stet](src/access.stet) says who may read what. The screens are in site/src/, and [NOTES.md](NOTES.md) has the rules in words.
 
-On a scholar's open page, a line's direction is that of its first letter outside square brackets, so "[lacuna] في المقالة" runs right to left. The page's direction, which places the line numbers, is found in the same way. A "[" that isn't closed on its line brackets nothing. A line or a page with no such letter is left to the browser, which goes by its first letter, even in brackets. Opening words run the way of their line on every screen. The saved text doesn't change.
+On a scholar's open page, a line's direction is that of its first letter outside square brackets, so "[lacuna] في المقالة" runs right to left. The page's direction, which places the line numbers, is found in the same way. A "[" that isn't closed on its line brackets nothing. A line or a page with no such letter is left to the browser, which goes by its first letter, even in brackets. Opening words run the way of their line on every screen. An excerpt runs the way of the line where its match begins, or the page's if that line has none. The saved text doesn't change.
+
+A typing box can only be given one direction. It has that of its lines, even while they're being typed, if all that have one agree. Any other box is left to the browser, so on a page that mixes directions, an Arabic line that begins with a Latin [note] still runs left to right in its box.
 
 A search ignores square brackets, but what's inside them still counts. So المناظر finds الم[نا]ظر, while a [note] interrupts a phrase, as a verse's number does. The signs for blessings that Unicode added in 2025 (U+FBC3 to U+FBD2, U+FD90, U+FD91 and U+FDC8 to U+FDCE) only match themselves.
 
@@ -66,7 +68,7 @@ A *page* is one side of a physical leaf, and a *numbering* is one order of a vol
 - That no other route gives away a closed page, and that nothing gives away another scholar's grants, is tested by comparing replies with the secret and without it.
 - A search is tested with every capital letter in Unicode, with its combining accents, Coptic strokes, Arabic marks and Syriac points, and with the letters that have several forms, such as ة and ϲ. It's also tested with every unseen character and every Arabic presentation form that Unicode spells out, and against a model on random pasted text.
 - The grant form is tested against a model, through random entries, renumberings and presses: each grant is what the form showed, and just the right fields are cleared.
-- The directions of lines and pages are tested against a model, on random mixes of scripts and brackets.
+- The directions of lines, pages, excerpts and typing boxes are tested against a model, on random mixes of scripts and brackets.
 - Both tables of numbers are tested against a model, through random shuffles, turns, strays, grants of single sides and sorts: each row has its own leaf's words. At 2,000 leaves and 320 px, a test checks that no number or pair is cut off, nothing scrolls sideways and no row is taller than a turned leaf's was before it had words.
 - Scenes test a stranger who poses as a scholar, outdated forms, leaves that are added while a form is open, curators who act at once, a leaf that's turned while it's read or typed, a closed page at the desk, a lost reply and a restart. Scripts run the largest volume through the built server, and data that was saved before leaves could be turned.
 

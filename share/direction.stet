@@ -6,6 +6,19 @@ pub type Direction = ltr | rtl
 
 pub fn of_page(text: Str) -> Direction? { text.lines().filter_map(line => of_line(line)).first() }
 
+// The direction of the line that has the byte at `at`, or else the page's.
+pub fn at_place(text: Str, at: Int) -> Direction? {
+  start = text[..at].find_last('\n').map(end => end + 1) else 0
+  of_line(text[start..].cut('\n').0) else of_page(text)
+}
+
+// The one direction of all the lines that have any.
+pub fn agreed(text: Str) -> Direction? {
+  ways = text.lines().filter_map(line => of_line(line))
+  first = try ways.first()
+  if ways.all(way => way == first) { first } else { none }
+}
+
 // A "]" closes the nearest "[" that's open, and a "[" that's never closed brackets nothing.
 pub fn of_line(line: Str) -> Direction? {
   var found: Direction? = none

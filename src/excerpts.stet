@@ -1,11 +1,13 @@
 // Short pieces of a page's text, by which a person can recognize it.
 import text_search
 import unicode
+import ../share/direction { Direction }
 
 const width = 48
 
 // Some words that were searched for, as the page spells them, with what's on either side.
-pub data Excerpt { before: Text, found: Text, after: Text }
+// `direction` is that of the line where they begin, or else the page's.
+pub data Excerpt { before: Text, found: Text, after: Text, direction: Direction? }
 
 // Line breaks count as spaces, since a phrase often runs from one line to the next.
 pub fn around(text: Str, wanted: Str) -> Excerpt? {
@@ -17,11 +19,12 @@ pub fn around(text: Str, wanted: Str) -> Excerpt? {
     before: unicode.truncate_start(on_one_line(page[..start]), width),
     found: on_one_line(page[start..end]),
     after: unicode.truncate(on_one_line(page[end..]), width),
+    direction: direction.at_place(page, start),
   }
 }
 
 expect around("On Light\nand color", " light  and")
-  == Excerpt { before: "On ", found: "Light and", after: " color" }
+  == Excerpt { before: "On ", found: "Light and", after: " color", direction: :ltr }
 
 expect around("كِتَابُ المناظر", "كتاب")?.found == "كِتَابُ"
 expect around("في كيفية الإبصار", "الابصار")?.found == "الإبصار"

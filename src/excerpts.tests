@@ -29,8 +29,10 @@ fn characters_where(is_wanted: fn(Char) -> Bool) -> List<Char> {
 // size when its case and marks are ignored.
 fn expect_to_match(a: Str, b: Str) {
   before = "Ⱥ\u{1dc4}ٱ\u{6e1} "
-  expect around("{before}{a} end", b) == Excerpt { before, found: a, after: " end" }
-  expect around("{before}{b} end", a) == Excerpt { before, found: b, after: " end" }
+  expect around("{before}{a} end", b)
+    == Excerpt { before, found: a, after: " end", direction: :ltr }
+  expect around("{before}{b} end", a)
+    == Excerpt { before, found: b, after: " end", direction: :ltr }
 }
 
 test "case is ignored in every alphabet" {

@@ -44,7 +44,7 @@ pub view PageSearch(id: Text, volume: OpenVolume) {
           >
             {folio.label()}
           </a>
-          <p dir="auto">
+          <p dir={hit.excerpt.direction?.name else "auto"}>
             {hit.excerpt.before} <mark>{hit.excerpt.found}</mark> {hit.excerpt.after}
           </p>
         </li>

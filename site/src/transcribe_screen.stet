@@ -5,6 +5,7 @@ import form_state
 import icons { Icon }
 import router
 import widgets/toasts
+import ../../share/direction
 import ../../share/foliation { Folio, Side }
 import ../../src/leaves
 import ../../src/state { PageText }
@@ -97,7 +98,7 @@ view PageBox(folio: Folio, edit text: Draft<PageText>, is_first: Bool) {
       "{if folio.side is :front { "Front" } else { "Back" }} ({folio.label()})"
       <textarea
         class="paper"
-        dir="auto"
+        dir={direction.agreed(@text.text())?.name else "auto"}
         spellcheck="false"
         autofocus={is_first}
         value={edit @text}
