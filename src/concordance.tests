@@ -7,7 +7,7 @@ import ../share/foliation { back, front, span }
 import ./granting { Room, stray_after_five }
 import ./leaves { write }
 import ./main { play }
-import ./turning { lettered_room, open_desk, open_order, save, turn }
+import ./turning { lettered_room, open_desk, open_order, save, swapped_room, turn }
 import ./volumes { catalogued }
 
 with scenarios
@@ -139,6 +139,26 @@ test "a scholar's rows say nothing of a page that's closed to them" with test_ta
     wait(3s)
     expect words(desk) == "Front is blank D1 E1 F1 G1 H1 Back is blank"
     expect not desk.received_text().contains("saffron")
+  })
+}
+
+test "pasted spaces and direction marks are blank on every screen" with test_tabs {
+  set_time_limit(2m)
+  play(() => {
+    room = swapped_room()
+    room.write_fronts([(4, "\u{a0}\n\u{200f}\nOn light"), (5, "\u{a0}")])
+    (tab, desk) = (open_numberings(room), open_desk(room))
+    expect words(tab) == "B1 A1 C1 On light E2 F1 G1 H1 I1 J1"
+    expect words(desk) == "C1 On light E2 F1 G1 H1 I1"
+    tab.click("Rearrange")
+    expect tab.texts(css(".opening"))[3..5] == ["On light", "E2"]
+    tab.click("Leaves")
+    expect tab.texts(css(".opening"))[6..10] == ["On light", "D2", "Front is blank", "E2"]
+
+    room.write_fronts([(3, "\u{200f}")])
+    wait(3s)
+    expect desk.is_visible("Nothing has been transcribed on this page.")
+    expect rows(desk)[0] == "3 3 C2 3r, 3v"
   })
 }
 
