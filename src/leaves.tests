@@ -78,6 +78,22 @@ test "a leaf that's cleared no longer counts as transcribed" {
   })
 }
 
+test "a leaf with nothing to see on it isn't transcribed, and can be taken out" with test_tabs {
+  set_time_limit(2m)
+  play(() => {
+    curator = signed_in("admin")
+    id = catalogued(curator, 3)
+    write(curator, id, 1, "\u{200f}", "\u{a0}\n\u{ad}\u{61c}")
+    write(curator, id, 2, "\u{200f}\n", "On light\u{200b}")
+    expect curator.send(Server.leaves.open(id, 2)).sides
+      == Sides { front: "\u{200f}\n", back: "On light\u{200b}" }
+    expect curator.send(Server.volumes.one(id)).transcribed_count == 1
+    tab = curator.open_tab("/volumes/{id}/order")
+    expect tab.texts(css(".opening")) == ["Blank", "On light", "Blank"]
+    expect tab.is_visible("Take out leaf 1") and not tab.is_visible("Take out leaf 2")
+  })
+}
+
 test "there's no leaf beyond a volume's own, or beyond the limit" {
   play(() => {
     curator = signed_in("admin")
