@@ -58,9 +58,7 @@ view ChangeMenu(person: Person, is_admin: Bool) {
   <menus.Menu class="ghost icon" aria-label="Change {person.email}">
     view label() { <Icon name={icons.ellipsis}/> }
     for role in Role.all.filter(it => is_admin and it != person.role) key role {
-      <menus.MenuItem on.click={await change_role(person, role)}>
-        "Make {role.name}"
-      </menus.MenuItem>
+      <menus.MenuItem on.click={await change_role(person, role)}>"Make {role.name}"</menus.MenuItem>
     }
     <menus.MenuItem on.click={await Server.people.set_disabled(person.id, not person.is_disabled)}>
       if person.is_disabled { "Enable" } else { "Disable" }
@@ -91,7 +89,7 @@ fn agrees_to_raise(person: Person, role: Role) -> Bool {
 table powers_of(role: Role) -> Str {
   :scholar => "read the pages that they're granted"
   :curator => "read and change every page, rearrange volumes, and invite scholars and grant them pages"
-  :admin => "read and change every page, and give out roles. That includes demoting or disabling you"
+  :admin   => "read and change every page, and give out roles. That includes demoting or disabling you"
 }
 
 fn withdraw(person: Person) {

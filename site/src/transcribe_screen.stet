@@ -25,7 +25,9 @@ view TranscribeScreen(id: Text, leaf: Int) at "/volumes/{id}/leaves/{leaf}" in V
   task guard_the_typing {
     run while form_state.is_dirty("transcription")
 
-    await router.ask_before_leaving("Leave without saving what you've typed? Signing out erases all unsaved text, on any leaf.")
+    await router.ask_before_leaving(
+      "Leave without saving what you've typed? Signing out erases all unsaved text, on any leaf."
+    )
   }
 
   task notice_a_turn {
