@@ -1,7 +1,7 @@
 # Notes
 
 ## Open questions
-- **Is it right that a scholar's table has words only from their own pages?** The ticket takes a row's words from the front, or the back if that's blank, and doesn't mention closed pages. Rule 5 forbids sending a word of those, or whether they're blank, so it's kept. With 3v–9r, leaf 3's row has the words of 3v, where a curator's has those of 3r, and a leaf that isn't theirs has none.
+None.
 
 ## Rules that must always hold
 A *page* is one side of one physical leaf. A *numbering* is one order of a volume's leaves, counted from 1, and says which way round each one lies. *Unseen characters* are Unicode's default ignorable ones, such as direction marks and zero-width spaces.
@@ -10,7 +10,7 @@ A *page* is one side of one physical leaf. A *numbering* is one order of a volum
 2. The ranges that are shown cover exactly those pages, in the current numbering.
 3. A grant made from a screen with outdated numbering is refused until the curator looks again.
 4. A grant is for exactly the pages that its range named when it was made. It can be revoked, but never altered or erased.
-5. A scholar is never sent a word of a page that they may not read, even the other side of one that they may. A search reveals nothing of such a page.
+5. A scholar is never sent a word of a page that they may not read, even the other side of one that they may. Neither a search nor opening words reveal anything of such a page.
 6. Whenever a page's number or side changes, the volume gets a new numbering, and the old one is kept as it was.
 7. No leaf is in a volume twice, and one that's transcribed or has ever been granted never leaves it.
 8. Only curators change volumes, transcriptions and grants.
@@ -19,7 +19,7 @@ A *page* is one side of one physical leaf. A *numbering* is one order of a volum
 11. Turning a run of leaves puts its pages in exactly the reverse order, and moves no other page. Turning it again restores them.
 12. The words in a row of the table of numbers are from that row's own leaf, however the volume has been moved or turned, and however the table is sorted.
 13. A curator is asked before leaving unsaved typing, and signing out leaves none of it in the browser.
-14. Unseen characters never change which pages a search finds.
+14. Unseen characters never change which pages a search finds, or which line gives a page's opening words.
 
 | Who | May see | May do |
 |-|-|-|
@@ -55,6 +55,7 @@ A *page* is one side of one physical leaf. A *numbering* is one order of a volum
 - An unsaved stray goes with its run, but never counts as turned, so its row has no button for that.
 - An unsaved order marks and counts as "Turned over" just the leaves that it turns, including any that it turns back. Their opening words are the new front's, or the back's if that's blank.
 - The table of numbers has one row for each leaf. One that lies differently in the two numberings is marked "Turned over", with both pairs, as in 4r → 6v and 4v → 6r. One that's in only one of them isn't.
+- A line or a page with only spaces, of any kind, and unseen characters is blank, on every screen. A leaf that's blank on both sides isn't transcribed, and saving it so empties it.
 - A page's opening words are its first line that isn't blank, cut to 48 columns. On every screen they run the way that the whole line does on a scholar's page, even if the cut falls inside a [note].
 - A row of the table has its leaf's opening words: those of the side that lies in front now, or of the back if that's blank, whichever old numbering is chosen. It says "Blank" if both sides are, and nothing for a leaf that's been taken out. An open table follows corrections and renumberings.
 - A scholar's row takes its words from just the sides that they may read. If that's one side and it's blank, the row says "Front is blank" or "Back is blank", whatever is on the other. A leaf that's wholly closed to them has neither words nor "Blank".

@@ -7,9 +7,11 @@ pub type Direction = ltr | rtl
 pub fn of_page(text: Str) -> Direction? { text.lines().filter_map(line => of_line(line)).first() }
 
 // The direction of the line that has the byte at `at`, or else the page's.
-pub fn at_place(text: Str, at: Int) -> Direction? {
+pub fn at_place(text: Str, at: Int) -> Direction? { of_line(line_at(text, at)) else of_page(text) }
+
+pub fn line_at(text: Str, at: Int) -> Str {
   start = text[..at].find_last('\n').map(end => end + 1) else 0
-  of_line(text[start..].cut('\n').0) else of_page(text)
+  text[start..].cut('\n').0
 }
 
 // The one direction of all the lines that have any.
@@ -29,7 +31,7 @@ pub fn of_line(line: Str) -> Direction? {
     match c {
       '[' => at_brackets.push(found)
       ']' => if at_brackets.pop() is some(earlier) { found = earlier }
-      else => if found is none and unicode.is_letter(c) { found = of_letter(c) }
+      else => if found is none and is_seen_letter(c) { found = of_letter(c) }
     }
 
     // No later bracket can take this back, and a line can be as long as a page.
@@ -45,6 +47,9 @@ expect of_line("١٢ On light") == :ltr
 expect of_line(each("", "12.", "[lacuna]")) is none
 expect of_page("[lacuna]\n\nفي البصر\nOn light") == :rtl
 expect of_page("[two lines\nlost] في البصر") == :ltr
+
+// Hangul's fillers are letters, though nothing shows.
+fn is_seen_letter(c: Char) -> Bool { unicode.is_letter(c) and not unicode.is_default_ignorable(c) }
 
 // Unicode keeps these ranges for the scripts that run right to left.
 table of_letter(letter: Char) -> Direction {

@@ -1,6 +1,7 @@
 // The first words of a page, by which people know it.
 import unicode
 import ./direction { Direction }
+import ./unseen
 
 const width = 48
 
@@ -10,8 +11,12 @@ pub data Opening { words: Text = "", direction: Direction? = none }
 pub fn Opening.is_blank(self) -> Bool { @words.is_empty() }
 
 pub fn of_page(text: Str) -> Opening {
-  (line, _) = text.trim().cut('\n')
-  Opening { words: unicode.truncate(line.trim(), width), direction: direction.of_line(line) }
+  line = direction.line_at(text, unseen.start_of_writing(text) else return Opening {})
+  way = direction.of_line(line)
+
+  // A line with no direction is left to the browser, which goes by its direction marks too.
+  words = if way is none { unicode.trim(line) } else { unseen.trim(line) }
+  Opening { words: unicode.truncate(words, width), direction: way }
 }
 
 expect of_page("\n On light\nand color") == Opening { words: "On light", direction: :ltr }

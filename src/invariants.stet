@@ -24,8 +24,14 @@ pub spec fn State.is_bound(self, volume_id: Str, leaf: LeafId) -> Bool {
   @volumes.row(volume_id) is some(volume) and volume.numbering.leaves.has(leaf)
 }
 
+pub spec fn State.is_transcribed(self, volume_id: Str, leaf: LeafId) -> Bool {
+  @transcriptions.row((volume_id, leaf)) is some(stored)
+    and stored.read(private_rows.read_as(stored.owner)) is some(text)
+    and not text.is_blank()
+}
+
 pub spec fn State.is_in_use(self, volume_id: Str, leaf: LeafId) -> Bool {
-  @transcriptions.row((volume_id, leaf)) is not none or any id: Text {
+  @is_transcribed(volume_id, leaf) or any id: Text {
     @grants.row(id) is some(saved) and saved.terms.volume_id == volume_id and saved.names(leaf)
   }
 }
@@ -53,10 +59,10 @@ fn State.all_volumes_are_sound(self) -> Bool {
 
 fn State.all_transcribed_leaves_are_bound(self) -> Bool {
   claim result == every id: Text, leaf: LeafId {
-    if @transcriptions.row((id, leaf)) is not none { @is_bound(id, leaf) }
+    if @is_transcribed(id, leaf) { @is_bound(id, leaf) }
   }
 
-  for (id, leaf) in @transcriptions.all().keys() {
+  for (id, leaf) in @transcriptions.all_by(it => it.written).keys() {
     if not @binds(id, leaf) { return false }
   }
 

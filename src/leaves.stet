@@ -6,6 +6,7 @@ import server/private_rows { Private }
 import ../share/foliation { LeafId, Page }
 import ../share/numbering { max_leaves }
 import ../share/opening { Opening }
+import ../share/unseen
 import ./access { opening_on, text_on }
 import ./state { PageText, State, Transcription, Volume }
 
@@ -80,14 +81,18 @@ export mutation transcribe(
   leaf: LeafId,
   change: Edit<Sides>,
 ) -> Sides {
-  // Each side gets what was typed for it, and a leaf with only spaces on it becomes blank.
+  // Each side gets what was typed for it, and a leaf with nothing to see on it is emptied.
   claim if succeeds { result.are_on(db, id, leaf) }
   claim every was: Sides {
     if was.are_on(old db, id, leaf) and (old db).is_bound(id, leaf) {
       if change.over(was) returns typed {
         succeeds
           and result
-            == (if typed.front.is_blank() and typed.back.is_blank() { Sides {} } else { typed })
+            == (if unseen.is_blank(typed.front) and unseen.is_blank(typed.back) {
+              Sides {}
+            } else {
+              typed
+            })
       }
     }
   }
@@ -104,16 +109,13 @@ export mutation transcribe(
 
   _ = number_in(access.volume(db, staff, id), leaf)
   text = change.over(Sides(access.transcription(db, staff, id, leaf)))
-  if text.front.is_blank() and text.back.is_blank() {
+  written = Transcription { front: text.front, back: text.back }
+  if written.is_blank() {
     db.transcriptions.remove((id, leaf))
     return Sides {}
   }
 
-  db.transcriptions.put((id, leaf), Private(id, Transcription {
-    front: text.front,
-    back: text.back,
-  }))
-
+  db.transcriptions.put((id, leaf), Private(id, written))
   text
 }
 

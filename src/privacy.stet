@@ -1,16 +1,12 @@
 // Proves that no reply to a scholar depends on a page that's closed to them. Nothing calls this
 // code, and main.stet only imports it to have it proved. Add a proof for each new query of theirs.
+// Each proof swaps all of the library's transcriptions for any others.
 import server/backend { Now, User }
-import server/private_rows { Private }
-import server/store
-import ../share/foliation { LeafId, Page }
+import ../share/foliation { Page }
 import ./access { may_read, text_on }
 import ./cairo
 import ./reading { SearchWords, their_opening }
-import ./state { State, Transcription }
-
-// Each proof swaps all of the library's transcriptions for any others.
-pub type Texts = store.Table<(Text, LeafId), Private<Transcription>>
+import ./state { State, Transcriptions }
 
 // A refusal can give something away too, so those are compared as well.
 type Outcome<T, E> = replied(T) | refused(E)
@@ -29,7 +25,7 @@ spec fn agree_on_open_pages(a: State, b: State, user: User, now: Now, id: Str) -
 
 pub fn shelf_ignores_all_texts(
   edit db: State,
-  others: Texts,
+  others: Transcriptions,
   user: User,
   now: Now,
 ) -> ProofOnly<Bool> fails nothing {
@@ -43,7 +39,7 @@ pub fn shelf_ignores_all_texts(
 
 pub fn open_volume_ignores_closed_pages(
   edit db: State,
-  others: Texts,
+  others: Transcriptions,
   user: User,
   now: Now,
   id: Text,
@@ -71,7 +67,7 @@ pub fn open_volume_ignores_closed_pages(
 
 pub fn open_page_ignores_closed_pages(
   edit db: State,
-  others: Texts,
+  others: Transcriptions,
   user: User,
   now: Now,
   id: Text,
@@ -87,7 +83,7 @@ pub fn open_page_ignores_closed_pages(
 
 pub fn search_ignores_closed_pages(
   edit db: State,
-  others: Texts,
+  others: Transcriptions,
   user: User,
   now: Now,
   id: Text,

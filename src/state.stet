@@ -11,6 +11,7 @@ import server/saved_state
 import server/store
 import ../share/foliation { LeafId, pages_in }
 import ../share/numbering { Numbering, max_leaves }
+import ../share/unseen
 import ./grant { Grant, GrantIndexes }
 import ./roles { Role }
 
@@ -45,14 +46,29 @@ pub type PageText = Text where it.char_count() <= 20_000, "A page holds up to 20
 
 pub data Transcription { front: PageText = "", back: PageText = "" }
 
+pub fn Transcription.is_blank(self) -> Bool { unseen.is_blank(@front) and unseen.is_blank(@back) }
+
+// `written` has the leaves that aren't blank, by their volume's id.
+pub data TranscriptionIndexes { written: store.Index<Text> }
+
+pub TranscriptionIndexes is store.Indexes<(Text, LeafId), Private<Transcription>> {
+  fn add_keys(edit self, key: (Text, LeafId), stored: Private<Transcription>) {
+    if not stored.read_for_index(@written).is_blank() { @written.add(key.0) }
+  }
+}
+
+pub type Transcriptions =
+  store.Table<(Text, LeafId), Private<Transcription>, store.InMemory, TranscriptionIndexes>
+
 pub type State {
   // By user id. Show these to others, and not email addresses.
   pub names: store.Table<Text, UserName> = store.Table(),
   pub volumes: store.Table<Text, Volume, store.InMemory, VolumeIndexes> = store.Table(),
   // By the volume's id and the numbering's serial. The current one is in the Volume.
   pub past_numberings: store.Table<(Text, Int), Numbering> = store.Table(),
-  // By the volume's id and the leaf's. A blank leaf has no row. Only access.stet can read these.
-  pub transcriptions: store.Table<(Text, LeafId), Private<Transcription>> = store.Table(),
+  // By the volume's id and the leaf's. Only access.stet can read these. A blank leaf has no row,
+  // unless an earlier release saved unseen characters on it.
+  pub transcriptions: Transcriptions = store.Table(),
   pub grants: store.Table<Text, Grant, store.InMemory, GrantIndexes> = store.Table(),
 }
 
@@ -158,7 +174,8 @@ pub fn State.past_numberings_of(self, volume_id: Str) -> List<Numbering> {
 pub fn State.leaves_in_use(self, volume_id: Str) -> Set<LeafId> {
   claim every leaf: LeafId { result.has(leaf) == @is_in_use(volume_id, leaf) }
 
-  var leaves = Set.of(@transcriptions.all().under(volume_id).keys().map(((_, leaf)) => leaf))
+  written = @transcriptions.all_with_key(it => it.written, volume_id).keys()
+  var leaves = Set.of(written.map(((_, leaf)) => leaf))
   grants = @grants.all_with_key(it => it.volume, volume_id).to_list()
   prove every (id, saved) in grants {
     @grants.row(id) == saved and saved.terms.volume_id == volume_id
@@ -173,8 +190,7 @@ pub fn State.leaves_in_use(self, volume_id: Str) -> Set<LeafId> {
   for done, (_, saved) in grants {
     invariant every leaf: LeafId {
       leaves.has(leaf)
-        == (@transcriptions.row((volume_id, leaf)) is not none
-          or any i in 0..done { grants[i].1.names(leaf) })
+        == (@is_transcribed(volume_id, leaf) or any i in 0..done { grants[i].1.names(leaf) })
     }
 
     leaves.extend(saved.terms.leaves())

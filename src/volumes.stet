@@ -24,7 +24,7 @@ fn listed(db: State, id: Str, volume: Volume) -> ListedVolume {
     id,
     details: volume.details,
     leaf_count: volume.numbering.leaves.size,
-    transcribed_count: db.transcriptions.count_under(id),
+    transcribed_count: db.transcriptions.count_by(it => it.written, id),
     serial: volume.numbering.serial,
   }
 }

@@ -2,6 +2,7 @@
 import icons { Icon }
 import ../../share/direction
 import ../../share/foliation { Folio, Range, next_in, previous_in }
+import ../../share/unseen
 
 pub view PageViewer(folio: Folio, text: Text, ranges: List<Range>, on.turn: Folio) {
   live previous = previous_in(ranges, folio)
@@ -29,7 +30,7 @@ pub view PageViewer(folio: Folio, text: Text, ranges: List<Range>, on.turn: Foli
         <Icon name={icons.chevron_right}/>
       </button>
     </header>
-    if text.is_blank() {
+    if unseen.is_blank(text) {
       <p class="empty">"Nothing has been transcribed on this page."</p>
     } else {
       <ol class="lines" dir={direction.of_page(text)?.name else "auto"}>
