@@ -34,6 +34,22 @@ test "no two volumes have the same shelfmark" {
   })
 }
 
+test "a shelfmark is taken whatever spaces and marks were pasted with it" {
+  play(() => {
+    curator = signed_in("admin")
+    (_, second) = (catalogued(curator), catalogued(curator, shelfmark: "MS 2"))
+    was = curator.send(Server.volumes.one(second)).details
+    taken = "“Optics” already has that shelfmark."
+    for shelfmark in ["ms 1", "MS  1", "MS\u{a0}1", "MS 1\u{200f}"] {
+      expect catalogued(curator, shelfmark: shelfmark) fails e and e.message == taken
+      change = Edit.of(was, Details { ..was, shelfmark })
+      expect curator.send(Server.volumes.describe(second, change)) fails e and e.message == taken
+    }
+
+    for shelfmark in ["MS1", "MS 11"] { _ = catalogued(curator, shelfmark: shelfmark) }
+  })
+}
+
 test "a curator catalogues a volume, and corrects its title" with test_tabs {
   play(() => {
     tab = signed_in("admin").open_tab("/")
