@@ -83,6 +83,16 @@ test "only curators change volumes, transcriptions and grants" {
   expect may == is_allowed(role, db => db.grants.put("second", sample_grant()))
 }
 
+fn shelved_as(shelfmark: Shelfmark) -> Volume {
+  Volume { ..volume_of(1, [1]), details: Details { shelfmark, title: "Algebra" } }
+}
+
+test "no change gives a volume a shelfmark that reads as another's" {
+  expect is_allowed(:curator, db => db.volumes.put("algebra", shelved_as("MS1")))
+  twin = shelved_as(each("MS\u{a0}1", "ms  1", "MS \u{200f}1"))
+  expect not is_allowed(:curator, db => db.volumes.put("algebra", twin))
+}
+
 test "a rearrangement can't change a grant or a transcription too" {
   expect is_allowed(:curator, db => renumber(edit db, [2, 1, 3, 4]))
   expect not is_allowed(:curator, db => {

@@ -1,3 +1,4 @@
+import random
 import test_tabs { css }
 import server/scenarios { TestClient, anonymous }
 import ./account { joined, signed_in }
@@ -47,6 +48,49 @@ test "a shelfmark is taken whatever spaces and marks were pasted with it" {
     }
 
     for shelfmark in ["MS1", "MS 11"] { _ = catalogued(curator, shelfmark: shelfmark) }
+  })
+}
+
+// What a reader takes each shelfmark for. Some differ only in where their gaps are.
+const plain_shelfmarks: List<Text> = ["ms 1", "ms1", "m s1", "ms 1 1", "ms 11", "é 1", "e 1"]
+
+fn pasted(edit rng: random.Rng, plain: Str) -> Text {
+  spaces: [Str] = [" ", "  ", "\u{a0}", "\u{202f}\t", " \u{200f} ", "\u{3000}"]
+  marks: [Str] = ["", "", "\u{200b}", "\u{200f}", "\u{feff}", "\u{ad}", "\u{34f}"]
+  var text = ""
+  for c in unicode.nfd(if rng.below(2) == 0 { plain } else { " {plain} " }).chars {
+    text.add(marks[rng.below(marks.size)])
+    if c == ' ' {
+      text.add(spaces[rng.below(spaces.size)])
+    } else {
+      text.push_char(if rng.below(2) == 0 { unicode.upper_char(c) } else { c })
+    }
+  }
+
+  if rng.below(2) == 0 { unicode.nfc(text) } else { text }
+}
+
+test "a shelfmark is refused exactly when a reader would take it for another's" (seed: u32) {
+  play(() => {
+    curator = signed_in("admin")
+    var rng = random.new(seed), shelved = Map<Text, Text>()
+    for _ in 0..15 {
+      plain = plain_shelfmarks[rng.below(plain_shelfmarks.size)]
+      details = Details { shelfmark: pasted(edit rng, plain), title: "Optics" }
+      renamed = shelved.keys().get(rng.below(2 * shelved.size + 1)).map(id => copy id)
+      reply = if renamed is some(id) {
+        was = curator.send(Server.volumes.one(id)).details
+        curator.post_call(Server.volumes.describe(id, Edit.of(was, details)))
+      } else {
+        curator.post_call(Server.volumes.add(details, 1))
+      }
+
+      is_taken = shelved.any((id, other) => other == plain and id != renamed)
+      expect reply.status() == (if is_taken { 400 } else { 200 })
+      for listed in curator.send(Server.volumes.list()) {
+        if not is_taken and listed.details == details { shelved[listed.id] = plain }
+      }
+    }
   })
 }
 
