@@ -39,7 +39,8 @@ A *page* is one side of one physical leaf. A *numbering* is one order of a volum
 - Raising a role asks first, with the person's address and what they'll be able to do. So does inviting someone again at a higher role. Lowering a role doesn't ask, and is refused if an outdated screen would make it a rise.
 - A request to join is refused, in the same words for any address, and nothing is mailed. Accounts that people once made for themselves stay, with their grants.
 - The grant form lists a scholar by their address and then their name, since an account can have any name. Typing a whole address offers only its owner, and Enter picks them. After anything else, the curator has to choose from the list.
-- No two volumes have the same shelfmark, ignoring case. A volume is never deleted.
+- A volume can't be given another's shelfmark. Two are the same if they differ only in case, unseen characters, or the kind or number of spaces in a gap. A pair that's already saved stays until either is renamed, and their other details can be edited meanwhile.
+- A volume is never deleted.
 - A volume has 1 to 2,000 leaves, and a page up to 20,000 characters.
 - A rearrangement needs a reason, even if it only turns a leaf. It's refused if the volume's leaves have changed since it was begun, or if it leaves every page where it was.
 - An unsaved order isn't stored, so the curator is asked before they leave its screen.

@@ -7,6 +7,14 @@ fn collection_is_untouched(before: State, after: State) -> Bool {
     and readings_are_untouched(before, after)
 }
 
+fn new_shelfmarks_are_free(before: State, after: State) -> Bool {
+  after.volumes.all_new_values(
+    before.volumes,
+    volume => volume.details.shelfmark,
+    shelfmark => after.volumes.count_by(it => it.shelfmark, shelfmark_key(shelfmark)) == 1,
+  )
+}
+
 // Grants and transcriptions name leaves by their ids, and are all that decides what a scholar
 // reads.
 fn readings_are_untouched(before: State, after: State) -> Bool {

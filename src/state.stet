@@ -34,11 +34,18 @@ pub Details is fields.Fields
 // Leaves get the ids 1, 2, 3 and so on as they join the volume, and `last_leaf_id` is the latest.
 pub data Volume { details: Details, numbering: Numbering, last_leaf_id: LeafId }
 
+// Two shelfmarks are the same if they have the same key.
+pub fn shelfmark_key(shelfmark: Str) -> Text {
+  seen = unicode.split_where(shelfmark, unicode.is_default_ignorable).join("")
+  unicode.name_key(unicode.words(seen).join(" "))
+}
+
+// Earlier releases let in some pairs that have one key, so a rule guards this, and not the index.
 pub data VolumeIndexes { shelfmark: store.Index<Text> }
 
 pub VolumeIndexes is store.Indexes<Text, Volume> {
   fn add_keys(edit self, _id: Text, volume: Volume) {
-    @shelfmark.add_unique(unicode.name_key(volume.details.shelfmark))
+    @shelfmark.add(shelfmark_key(volume.details.shelfmark))
   }
 }
 
@@ -101,6 +108,8 @@ pub State is saved_state.Stored {
 
     only_own_name = names.all_changes(before.names, (member_id, _, _) => member_id == tx.user_id)
     tx.guard_rule("only staff can set someone else's name", only_own_name or is_curator)
+
+    tx.guard_rule("a new shelfmark is no other volume's", new_shelfmarks_are_free(before, after))
 
     only_curators = tx.keeps_rule(
       "only curators change volumes, transcriptions and grants",

@@ -1,11 +1,10 @@
 // The catalogue of volumes, which only curators see.
 import calls { Edit }
 import fields
-import unicode
 import server/backend { Staff, Tx }
 import ../share/numbering { LeafCount, Numbering }
 import ./access
-import ./state { State, Volume }
+import ./state { State, Volume, shelfmark_key }
 
 pub type Details = state.Details
 
@@ -54,15 +53,21 @@ export mutation add(
 
 export mutation describe(staff: Staff, edit db: State, id: Text, change: Edit<Details>) -> Details {
   var volume = access.volume(db, staff, id)
-  volume.details = change.over(volume.details)
-  check_shelfmark_is_free(db, id, volume.details.shelfmark)
+  details = change.over(volume.details)
+
+  // A volume that has long shared its shelfmark can still have its other details corrected.
+  if details.shelfmark != volume.details.shelfmark {
+    check_shelfmark_is_free(db, id, details.shelfmark)
+  }
+
+  volume.details = details
   db.volumes.put(id, volume)
   volume.details
 }
 
 fn check_shelfmark_is_free(db: State, id: Str, shelfmark: Str) {
-  (other_id, other) = db.volumes.find(it => it.shelfmark, unicode.name_key(shelfmark)) else return
-  if other_id != id {
+  holders = db.volumes.all_with_key(it => it.shelfmark, shelfmark_key(shelfmark)).to_list()
+  if holders.first_where(((other_id, _)) => other_id != id) is some((_, other)) {
     fail calls.invalid("“{other.details.title}” already has that shelfmark.", field: "shelfmark")
   }
 }

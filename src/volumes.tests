@@ -1,5 +1,6 @@
 import random
 import test_tabs { css }
+import unicode
 import server/scenarios { TestClient, anonymous }
 import ./account { joined, signed_in }
 import ./main { play }
