@@ -15,10 +15,11 @@ pub fn around(text: Str, wanted: Str) -> Excerpt? {
   if phrase.is_empty() { return none }
   at = try simplified(page).find_bytes(phrase)
   (start, end) = place_in(page, at, at + phrase.size)
+  (before, after) = (page[..start], page[end..])
   Excerpt {
-    before: unicode.truncate_start(on_one_line(page[..start]), width),
+    before: unicode.truncate_start(enough_of(before, before.last_bytes(nearby_bytes)), width),
     found: on_one_line(page[start..end]),
-    after: unicode.truncate(on_one_line(page[end..]), width),
+    after: unicode.truncate(enough_of(after, after.first_bytes(nearby_bytes)), width),
     direction: direction.at_place(page, start),
   }
 }
@@ -29,6 +30,14 @@ expect around("On Light\nand color", " light  and")
 expect around("كِتَابُ المناظر", "كتاب")?.found == "كِتَابُ"
 expect around("في كيفية الإبصار", "الابصار")?.found == "الإبصار"
 expect around("On light", each(" ", "dark")) is none
+
+// Shortening a whole page is slow, and the part that's nearby nearly always has enough to show.
+const nearby_bytes = 1_000
+
+fn enough_of(text: Str, nearby: Str) -> Text {
+  line = on_one_line(nearby)
+  if unicode.display_width(line) > 2 * width { line } else { on_one_line(text) }
+}
 
 fn on_one_line(text: Str) -> Text {
   var line = ""
