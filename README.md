@@ -35,7 +35,7 @@ A *page* is one side of a physical leaf, and a *numbering* is one order of a vol
 - A rearrangement is accepted exactly when it was begun from the volume as it is, changes something, and has 1 to 2,000 leaves, with none repeated or unknown. It must also keep each leaf that's transcribed or has ever been granted.
 - The order that's saved is the one that was sent, and each leaf lies as it did unless that order turns it. A stray comes in blank, unturned and in nobody's grant.
 - Turning a run of leaves puts its pages in exactly the reverse order and moves no other page, and turning it again restores them. It's refused only if the run is backward or outside the volume.
-- Transcribing saves each physical side as it was typed, unless both are blank, and changes no other leaf.
+- Transcribing saves each physical side as it was typed, unless both are blank, and changes no other leaf. Here and above, a leaf is transcribed if a side isn't blank. Telling which characters are blank is only tested.
 
 **Of what scholars read**
 - A scholar can open a page exactly when a grant in force gives it to them, and the text that's sent is that page's own. While they may read something in a volume, asking for a closed page of it gets an empty reply, and not a refusal.
@@ -59,23 +59,28 @@ A *page* is one side of a physical leaf, and a *numbering* is one order of a vol
 - "Look again" works out where the chosen pages have gone, and gives exactly those that are still in the volume.
 - Each entry in the list of scholars begins with their own address, whatever their name is. Typing a scholar's whole address offers only them.
 
+**Of roles**
+- A screen only makes the call that sets a role after a question has been answered yes. What the question says, that the call for lowering a role never raises one, and that a second invitation asks too, are only tested.
+
 ## What's only checked or tested
-- **Checked at run time.** When a new release starts, it checks the saved volumes for a leaf that's repeated, or in use and missing, and doesn't start if it finds one. Each change is checked for a repeated shelfmark, and for a scholar setting someone else's name.
-- **Checked by the compiler.** Only an invitation from a curator or an admin, and the admin in the settings, can add an account. That goes by a list in src/main.stet of Stet's ways to add one. Only the views listed in site/src/app.stet can change screens without a link. That a curator is asked before leaving an unsaved order is tested.
+- **Checked at run time.** When a new release starts, it checks the saved volumes for a leaf that's repeated, or in use and missing, and doesn't start if it finds one. Each change is checked for giving a volume another's shelfmark, and for a scholar setting someone else's name.
+- **Checked by the compiler.** Only an invitation from a curator or an admin, and the admin in the settings, can add an account. That goes by a list in src/main.stet of Stet's ways to add one. Only the views listed in site/src/app.stet can change screens without a link. That a curator is asked before leaving an unsaved order or unsaved typing is tested.
 - **No proof says what a screen draws,** or which values it hands to a proved function. So it's only tested that the grant form shows the numbering that it holds and starts afresh only when asked, that the order which is sent is the one that was previewed, that each box for typing is tied to its own side, and that ranges, labels, opening words and the table of numbers are drawn rightly.
 - **The proofs leave out a call that panics,** so "accepted" means that nothing refuses it. A search through generated requests tests for panics.
 - Working out today's date in Cairo is only tested. So is that withdrawing an invitation ends that person's own grants.
 - That no other route gives away a closed page, and that nothing gives away another scholar's grants, is tested by comparing replies with the secret and without it.
 - A search is tested with every capital letter in Unicode, with its combining accents, Coptic strokes, Arabic marks and Syriac points, and with the letters that have several forms, such as ة and ϲ. It's also tested with every unseen character and every Arabic presentation form that Unicode spells out, and against a model on random pasted text.
+- Unsaved typing is tested against a model, through random typing, saves, reloads, links and sign-outs: the curator is asked exactly when something is unsaved, and a sign-out leaves none of it in the browser's storage.
+- Every space and unseen character is tested to be blank. Shelfmarks are tested against a model, with random pasted spellings.
 - The grant form is tested against a model, through random entries, renumberings and presses: each grant is what the form showed, and just the right fields are cleared.
 - The directions of lines, pages, excerpts and typing boxes are tested against a model, on random mixes of scripts and brackets.
 - Both tables of numbers are tested against a model, through random shuffles, turns, strays, grants of single sides and sorts: each row has its own leaf's words. At 2,000 leaves and 320 px, a test checks that no number or pair is cut off, nothing scrolls sideways and no row is taller than a turned leaf's was before it had words.
-- Scenes test a stranger who poses as a scholar, outdated forms, leaves that are added while a form is open, curators who act at once, a leaf that's turned while it's read or typed, a closed page at the desk, a lost reply and a restart. Scripts run the largest volume through the built server, and data that was saved before leaves could be turned.
+- Scenes test a stranger who poses as a scholar, outdated forms, leaves that are added while a form is open, curators who act at once, a leaf that's turned while it's read or typed, a closed page at the desk, a lost reply and a restart. Scripts run the largest volume through the built server, and data that was saved before leaves could be turned, or while unseen characters still counted.
 
 `stet test --thorough --scripts` runs all of those.
 
 ## Stet's parts
-The page uses the look, data_table, sortable, dialog, toasts, menus, combobox, shortcuts, avatar and icons. It leaves out tabs, since a volume's have to be links for a screen to ask before an unsaved order is left; panes, since the columns have to stack on a phone; tree_view, since leaves have no branches; diff_view, since a renumbering is read as a table; undo, since an unsaved order can be discarded; and tooltips, since hints are written on the screen.
+The page uses the look, data_table, sortable, dialog, toasts, menus, combobox, shortcuts, avatar and icons. It leaves out tabs, since a volume's have to be links for a screen to ask before unsaved work is left; panes, since the columns have to stack on a phone; tree_view, since leaves have no branches; diff_view, since a renumbering is read as a table; undo, since an unsaved order can be discarded; and tooltips, since hints are written on the screen.
 
 ## Putting it online
 Stet's pages are experimental, and `stet doc KNOWN.pages` lists their known bugs.
