@@ -156,10 +156,13 @@ pub State is saved_state.Stored {
   // A release starts from an empty `before`, and is refused unless the rows that it finds are
   // valid.
   fn invariants(before: State, after: State, edit checks: saved_state.Checks) {
-    checks.guard_rule(
-      "no leaf is in a volume twice, and each that's in use is in its volume",
-      before.volumes.size() > 0 or after.has_valid_rows(),
-    )
+    if before.volumes.size() == 0 {
+      checks.guard_rule(
+        "no leaf is in a volume twice, and each that's in use is in its volume",
+        after.has_valid_rows(),
+      )
+    }
+
     proved require if before.is_valid() and checks.have_passed() { after.is_valid() }
   }
 }
