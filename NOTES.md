@@ -29,46 +29,51 @@ A *page* is one side of one physical leaf. A *numbering* is one order of a volum
 | An admin | The same | All that a curator may, and give out roles |
 
 ## Other rules
+
+### Accounts and volumes
+- A request to join is refused, in the same words for any address, and nothing is mailed.
+- Raising a role, by the menu or by a second invitation, asks first, with the person's address and what they'll be able to do. Lowering one doesn't ask, and is refused if an outdated screen would make it a rise.
+- A volume has 1 to 2,000 leaves, and a page up to 20,000 characters. A volume is never deleted.
+- A volume can't be given another's shelfmark. Two are the same if they differ only in case, unseen characters, or the kind or number of spaces in a gap. A pair that's already saved stays until either is renamed, and their other details can be edited meanwhile.
+
+### Grants
 - A front is written "3r" (recto) and a back "3v" (verso). A range includes both of its ends.
-- On every screen, r, v, front and back mean the sides as they now lie. So do new grants, the next and previous page, and the order of search results. "Granted as" and the old numberings keep what they said.
 - A stray joins no grant. If it's put inside a granted range, that range is shown in two parts.
 - Grants may overlap. A scholar reads every page that's in any grant in force, and ranges that touch are shown as one.
 - A grant may have a last day, which can't be in the past. It lasts until the end of that day in Cairo.
-- Pages are granted only to scholars whose accounts aren't disabled. Withdrawing an invitation revokes that person's grants.
-- The register marks a disabled scholar "Disabled". If they have pages in force, it says that those will be open again if they're enabled. Their grants are unchanged, and can still be revoked.
-- Raising a role asks first, with the person's address and what they'll be able to do. So does inviting someone again at a higher role. Lowering a role doesn't ask, and is refused if an outdated screen would make it a rise.
-- A request to join is refused, in the same words for any address, and nothing is mailed. Accounts that people once made for themselves stay, with their grants.
+- Pages are granted only to scholars whose accounts aren't disabled. The register marks a disabled scholar "Disabled", and says that any pages in force will be open again if they're enabled. Withdrawing an invitation revokes that person's grants.
 - The grant form lists a scholar by their address and then their name, since an account can have any name. Typing a whole address offers only its owner, and Enter picks them. After anything else, the curator has to choose from the list.
-- A volume can't be given another's shelfmark. Two are the same if they differ only in case, unseen characters, or the kind or number of spaces in a gap. A pair that's already saved stays until either is renamed, and their other details can be edited meanwhile.
-- A volume is never deleted.
-- A volume has 1 to 2,000 leaves, and a page up to 20,000 characters.
-- A rearrangement needs a reason, even if it only turns a leaf. It's refused if the volume's leaves have changed since it was begun, or if it leaves every page where it was.
-- An unsaved order isn't stored, so the curator is asked before they leave its screen.
-- A leaf's unsaved typing is kept in that browser, and comes back when the leaf is next opened. Signing out asks first if there's any, on whichever leaf or tab, and erases it. It's also erased, unasked, if another account signs in there, and may be once the session has ended, as it does after 30 days.
-- An unsaved order has to be begun again after a colleague's work that affects it: rearranging the volume, adding a leaf at the end, or transcribing or granting one that the order leaves out.
-- If a leaf that an unsaved order leaves out is granted meanwhile, a warning takes the place of the preview.
-- A leaf that's added at the end doesn't outdate a grant form, which takes it in. Once a form is outdated, it keeps showing the volume as it last did.
-- Only "Look again", or opening the screen afresh, counts as looking again. "Look again" says where the chosen pages have gone.
-- An accepted grant clears the form's scholar, range and last day, and its confirmation gives that day or says that there's none. A refused grant clears nothing. "Look again" clears only the range.
-- A leaf that was added by mistake can be taken out while it's blank and has never been granted.
-- "Turn over" takes one leaf or a run, in the unsaved order's numbers, and turns it as a block, in place. A run that's backward or outside the volume is refused. Each leaf's row has a button that turns it alone.
-- Turns are saved with an order's moves and strays, as one numbering. A turned leaf stays turned when it's moved, and in later numberings, until it's turned again.
-- An unsaved stray goes with its run, but never counts as turned, so its row has no button for that.
-- An unsaved order marks and counts as "Turned over" just the leaves that it turns, including any that it turns back. Their opening words are the new front's, or the back's if that's blank.
-- The table of numbers has one row for each leaf. One that lies differently in the two numberings is marked "Turned over", with both pairs, as in 4r → 6v and 4v → 6r. One that's in only one of them isn't.
-- A line or a page with only spaces, of any kind, and unseen characters is blank, on every screen. A leaf that's blank on both sides isn't transcribed, and saving it so empties it.
-- A page's opening words are its first line that isn't blank, cut to 48 columns. On every screen they run the way that the whole line does on a scholar's page, even if the cut falls inside a [note].
-- A row of the table has its leaf's opening words: those of the side that lies in front now, or of the back if that's blank, whichever old numbering is chosen. It says "Blank" if both sides are, and nothing for a leaf that's been taken out. An open table follows corrections and renumberings.
-- A scholar's row takes its words from just the sides that they may read. If that's one side and it's blank, the row says "Front is blank" or "Back is blank", whatever is on the other. A leaf that's wholly closed to them has neither words nor "Blank".
-- The table never scrolls sideways, down to 320 px. Words may be cut short to fit, but numbers and pairs aren't.
-- A scholar sees the whole table of numbers, with the reason for each renumbering, for a volume in which they may read something. So a reason shouldn't quote a restricted page.
+- A grant form takes in a leaf that's added at the end. A new numbering outdates it, and it then shows the volume as it last did, until "Look again" is pressed or the screen is opened afresh. "Look again" says where the chosen pages have gone, and clears only the range.
+- An accepted grant clears the form's scholar, range and last day, and its confirmation gives that day or says that there's none. A refused grant clears nothing.
+
+### Rearranging
+- An order's moves, turns and strays are saved as one numbering, which needs a reason. It's refused if it has just the leaves that the volume has, in the same places and the same way round. So one that only adds a stray at the end is accepted, and makes a new numbering, which "Add a leaf at the end" doesn't.
+- An unsaved order isn't stored, so the curator is asked before they leave its screen. It's refused, and has to be begun again, if a colleague rearranges the volume, adds a leaf at the end, or transcribes or grants one that the order leaves out. After such a grant, a warning takes the place of the preview.
+- A leaf can be taken out while it's blank and has never been granted.
+- "Turn over" takes one leaf or a run, in the unsaved order's numbers, and refuses a run that's backward or outside the volume. Each leaf's row has a button that turns it alone, except an unsaved stray's: a stray goes with its run, but never counts as turned.
+- An unsaved order marks and counts as "Turned over" just the leaves that it turns, including any that it turns back. A turned leaf stays turned when it's moved, and in later numberings, until it's turned again.
+- Except in "Granted as" and the old numberings, r, v, front and back mean the sides as they now lie. That includes new grants, the next and previous page, and the order of search results.
 - A link, an open page and a search result stay with the physical page. So does text that's being typed, or is restored after a reload.
+
+### Typing
+- A line or a page with only spaces, of any kind, and unseen characters is blank, on every screen. A leaf that's blank on both sides isn't transcribed, and saving it so empties it.
+- A leaf's unsaved typing is kept in that browser, and comes back when the leaf is next opened. Signing out asks first if there's any, on whichever leaf or tab. It's erased unasked if another account signs in there, and may be once the session has ended, as it does after 30 days.
 - If a leaf is turned while it's open for typing, the screen says so and relabels the boxes, which stay where they are. When it's next opened, the front comes first.
 - Unsaved text from another tab is quoted under the label that it was typed under, which a turn can outdate. The screen says so, and "Continue here" puts it on its own side.
-- If a link names a page that's closed to a scholar, or the open page's grant ends, the desk stays for as long as they may read something in that volume. In the page's place it says that the page isn't open to them, and offers their first page. A link to a leaf that isn't in the volume gets the same.
+
+### Reading
+- If a link names a page that's closed to a scholar or isn't in the volume, or the open page's grant ends, the desk stays for as long as they may read something in that volume. In the page's place it says that the page isn't open to them, and offers their first page.
 - In finding a line's direction (README.md), brackets may nest: a "]" closes the nearest "[" that's open. Digits and marks aren't letters.
-- A search ignores case in every alphabet, accents, Coptic strokes, Syriac vowels and other points, and Arabic vowel and pause marks, including a Qur'an's. It takes ة and ه as one letter, and the lunate sigma (ϲ, Ϲ) for σ. All of that holds on the page and in what's typed, and an excerpt shows the page's own spelling.
-- On the page and in what's typed, a search also ignores unseen characters, square brackets, ۝, ۞ and tatweels, and takes the spaces around them as one. Typing only what's ignored finds nothing, or is refused. The limit of 100 characters counts them all.
-- A search takes Arabic presentation forms and ligatures, including ﷽, for their ordinary letters. If part of a ligature matches, the excerpt marks all of it.
-- A search takes a line break for a space, and lists each page once. It doesn't join a word that's split over two lines, and says so when it finds nothing.
-- A search's results are renumbered, and lose any page that's closed. They take in new grants and corrections only at the next search.
+- A page's opening words are its first line that isn't blank, cut to 48 columns. They run the way of the whole line, even if the cut falls inside a [note]. A leaf's are its front's, or its back's if that's blank, as it lies now or will in an unsaved order.
+
+### The table of numbers
+- It has one row for each leaf, and follows corrections and renumberings while it's open. A leaf that's in both numberings and lies differently is marked "Turned over", with both pairs, as in 4r → 6v and 4v → 6r.
+- A row has its leaf's opening words, whichever old numbering is chosen, from just the sides that the reader may read. With no words, it says "Blank" if they may read both sides, and "Front is blank" or "Back is blank" if only one. It says neither for a leaf that's wholly closed to them, or has been taken out.
+- A scholar sees the whole table, with the reason for each renumbering. So a reason shouldn't quote a restricted page.
+- It never scrolls sideways, down to 320 px. Words may be cut short to fit, but numbers and pairs aren't.
+
+### Searching
+- On the page and in what's typed, a search ignores case in every alphabet, accents, Coptic strokes, Syriac vowels and other points, Arabic vowel and pause marks (including a Qur'an's), tatweels, square brackets, ۝ and ۞. It takes a line break, or the spaces around what's ignored, as one space. Typing only what's ignored finds nothing, or is refused.
+- It takes ة and ه as one letter, the lunate sigma (ϲ, Ϲ) for σ, and Arabic presentation forms and ligatures, including ﷽, for their ordinary letters.
+- It takes up to 100 characters, counting those that it ignores. It doesn't join a word that's split over two lines, and says so when it finds nothing.
+- It lists each page once, with an excerpt in the page's own spelling, which marks the whole of a ligature if part of it matches. The results are renumbered, and lose any page that's closed, but take in new grants and corrections only at the next search.
