@@ -4,12 +4,13 @@ import server/request_search
 import server/scenarios { TestClient, anonymous }
 import server/two_worlds
 import ../share/foliation { Page, Side, back, front, span }
-import ./account { joined, signed_in }
-import ./binding { proposal_for, rebind }
-import ./granting { Room }
-import ./leaves { Sides, write }
+import ./binding
+import ./granting
+import ./helpers/accounts { invited, signed_in }
+import ./helpers/rooms { Room, proposal_for, rebind, write }
+import ./leaves { Sides }
 import ./main { play }
-import ./people { id_of, invited }
+import ./people
 import ./reading
 import ./volumes { Details }
 
@@ -102,11 +103,12 @@ const only_for_admins = """
 // This is called for each of two users, on one server. If the test can't make an export work, it
 // prints a line to add here, and a release waits for that.
 fn set_up_users(name: Str) -> Customer {
-  (user, signed_out, admin) = (joined(name), joined("old-{name}"), signed_in("admin"))
+  ((user, user_id), (signed_out, _)) = (invited(name), invited("old-{name}"))
+  admin = signed_in("admin")
   expect signed_out.post("/_calls/sign_out", "").status() == 204
   ((clerk, _), (leaver, leaver_id)) =
     (invited("clerk-{name}", :curator), invited("left-{name}", :curator))
-  set_up_volume(admin, name, id_of(admin, name))
+  set_up_volume(admin, name, user_id)
   Customer {
     people: [user],
     staff: [copy admin, copy clerk],  // They may see every user's data.

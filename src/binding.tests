@@ -1,26 +1,17 @@
 import tasks
 import test_tabs { css }
 import server/scenarios { TestClient, wait }
-import ../share/arrangement { slots_of }
 import ../share/foliation { back, front, span }
-import ./account { signed_in }
-import ./granting { Room, stray_after_five, third_turned }
-import ./leaves { Sides, transcribed, write }
+import ./granting
+import ./helpers/accounts { invited, signed_in }
+import ./helpers/rooms {
+  Room, catalogued, proposal_for, rebind, stray_after_five, third_turned, transcribed, write,
+}
+import ./leaves { Sides }
 import ./main { play }
-import ./people { invited }
-import ./volumes { catalogued }
+import ./volumes
 
 with scenarios
-
-// `order` has the leaves' ids, with a minus sign on each that's to be turned, and 0 for a stray.
-pub fn proposal_for(curator: TestClient, id: Str, order: [LeafId]) -> Proposal {
-  outline = curator.send(Server.leaves.outline(id))
-  Proposal { serial: outline.serial, leaf_count: outline.leaves.size, slots: slots_of(order) }
-}
-
-pub fn rebind(curator: TestClient, id: Str, order: [LeafId], reason: Str = "Rebound") {
-  curator.send(Server.binding.rearrange(id, proposal_for(curator, id, order), reason))
-}
 
 // The letter on each leaf of a volume that `transcribed` made, or "_" for a blank one.
 fn letters(curator: TestClient, id: Str) -> Text {

@@ -4,11 +4,11 @@ import random
 import test_tabs { BrowserTab, css }
 import server/scenarios { wait }
 import ../share/foliation { back, front, span }
-import ./granting { Room, stray_after_five }
-import ./leaves { write }
+import ./granting
+import ./helpers/rooms { Room, catalogued, lettered_room, stray_after_five, swapped_room, write }
+import ./helpers/screens { expect_to_fit, open_desk, open_order, save, turn }
+import ./leaves
 import ./main { play }
-import ./turning { lettered_room, open_desk, open_order, save, swapped_room, turn }
-import ./volumes { catalogued }
 
 with scenarios
 
@@ -239,18 +239,6 @@ test "through shuffles, turns, grants and sorts, each row has its own leaf's wor
 }
 
 // ## Fitting
-
-// A turned leaf's row at the desk was this tall before it had words.
-const tallest_row = 89.1
-
-// Words may be cut short, but nothing else in the table may.
-pub fn expect_to_fit(tab: BrowserTab) {
-  expect not tab.overflows_horizontally(
-    css("html, .concordance, .concordance :is(th, td, .change, .change *)")
-  )
-  expect tab.bounding_boxes(css(".concordance tr:has(.change)"))
-    .all(row => row.height <= tallest_row)
-}
 
 test "the largest volume's words, numbers and pairs fit beside the page and on a small phone"
     with test_tabs {

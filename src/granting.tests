@@ -3,41 +3,16 @@ import tasks
 import test_tabs { BrowserTab, css }
 import server/scenarios { TestClient, kill, start, wait }
 import ../share/foliation { LeafId, Side, back, front, label_all, span }
-import ./account { signed_in }
-import ./binding { proposal_for, rebind }
-import ./leaves { transcribed, write }
+import ./binding
+import ./helpers/accounts { id_of, invited, signed_in }
+import ./helpers/rooms {
+  Room, catalogued, proposal_for, rebind, stray_after_five, third_turned, write,
+}
+import ./leaves
 import ./main { play }
-import ./people { id_of, invited }
-import ./volumes { catalogued }
+import ./people
 
 with scenarios
-
-// A curator, a transcribed volume of ten leaves, and Sara, who is a scholar.
-pub data Room { curator: TestClient, id: Text, sara: TestClient, sara_id: Text }
-
-pub fn Room.new() -> Room {
-  (curator, (sara, sara_id)) = (signed_in("admin"), invited("sara"))
-  Room { id: transcribed(curator), curator, sara, sara_id }
-}
-
-pub fn Room.give(self, range: Range, serial: Int = 1, last_day: Str = "") -> ignorable Text {
-  @curator.send(Server.granting.give(@id, serial, @sara_id, range, time.Date.parse(last_day)))
-}
-
-pub fn Room.rebind(self, order: [LeafId]) { rebind(@curator, @id, order) }
-
-pub fn Room.write_fronts(self, fronts: [(LeafId, Str)]) {
-  for (leaf, text) in fronts {
-    write(@curator, @id, leaf, text, @curator.send(Server.leaves.open(@id, leaf)).sides.back)
-  }
-}
-
-pub fn Room.readers(self) -> List<Reader> { @curator.send(Server.granting.register(@id)).readers }
-
-pub fn Room.saras_ranges(self) -> Text { label_all(@readers().flat_map(it => it.ranges)) }
-
-pub const stray_after_five: List<LeafId> = [1, 2, 3, 4, 5, 0, 6, 7, 8, 9, 10]
-pub const third_turned: List<LeafId> = [1, 2, -3, 4, 5, 6, 7, 8, 9, 10]
 
 test "a grant follows its leaves, and leaves out a stray that's put among them" {
   play(() => {

@@ -1,26 +1,11 @@
 import test_tabs { css }
 import server/scenarios { TestClient }
-import ./account { signed_in }
+import ./helpers/accounts { invited, signed_in }
+import ./helpers/rooms { catalogued, transcribed, write }
 import ./main { play }
-import ./people { invited }
-import ./volumes { catalogued }
+import ./volumes
 
 with scenarios
-
-pub fn write(curator: TestClient, id: Str, leaf: LeafId, front: Str, back: Str) {
-  was = curator.send(Server.leaves.open(id, leaf)).sides
-  _ = curator.send(Server.leaves.transcribe(id, leaf, Edit.of(was, Sides { front, back })))
-}
-
-// Catalogues ten leaves whose pages say which they are, from "front of A" to "back of J".
-pub fn transcribed(curator: TestClient, shelfmark: Str = "MS 1") -> Text {
-  id = catalogued(curator, shelfmark: shelfmark)
-  for at, letter in ["A", "B", "C", "D", "E", "F", "G", "H", "I", "J"] {
-    write(curator, id, at + 1, "front of {letter}", "back of {letter}")
-  }
-
-  id
-}
 
 test "a curator types in a volume leaf by leaf" with test_tabs {
   play(() => {

@@ -1,29 +1,15 @@
 import test_tabs { css, open_tab }
 import server/scenarios { TestClient, anonymous, checkpoint, wait }
 import ../share/foliation { back, front, span }
-import ./account { mailed_code, sign_in_by_form, signed_in }
 import ./granting
-import ./leaves { transcribed }
+import ./helpers/accounts { id_of, invited, mailed_code, signed_in }
+import ./helpers/rooms { readable, swapped_room, transcribed }
+import ./helpers/screens { sign_in_by_form }
+import ./leaves
 import ./main { play }
 import ./people
-import ./reading { readable }
 import ./reset
 import ./roles { Role }
-import ./turning { swapped_room }
-
-// Returns someone whom the admin has invited, and their account's id. `name` is their mailbox at
-// example.com, and they also go by it unless they have an alias.
-pub fn invited(name: Str, role: Role = :scholar, alias: Str? = none) -> (TestClient, Text) {
-  (admin, since) = (signed_in("admin"), checkpoint())
-  admin.send(Server.people.invite(alias else name, "{name}@example.com", role))
-  anonymous().send(Server.reset.set_password(mailed_code(name, since), "a-password"))
-  (signed_in(name), id_of(admin, name))
-}
-
-pub fn id_of(staff: TestClient, name: Str) -> Text {
-  everyone = staff.send(Server.people.list())
-  copy (everyone.first_where(it => it.email == "{name}@example.com") else panic("not listed")).id
-}
 
 fn role_of(staff: TestClient, name: Str) -> Role? {
   staff.send(Server.people.list()).first_where(it => it.email == "{name}@example.com")?.role

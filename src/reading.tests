@@ -2,31 +2,17 @@ import random
 import test_tabs { BrowserTab, css }
 import server/scenarios { TestClient, wait }
 import ../share/foliation { Side, back, front, span }
-import ./account { joined, signed_in }
-import ./granting { Room, stray_after_five, third_turned }
-import ./leaves { transcribed, write }
+import ./granting
+import ./helpers/accounts { invited, signed_in }
+import ./helpers/rooms {
+  Room, readable, stray_after_five, swapped_room, third_turned, transcribed, write,
+}
+import ./helpers/screens { open_desk, search_for, shown_page }
+import ./leaves
 import ./main { play }
-import ./people { invited }
-import ./turning { open_desk, swapped_room }
+import ./people
 
 with scenarios
-
-// Asks for every page that the volume could have, and returns the texts that come.
-pub fn readable(scholar: TestClient, id: Str) -> List<Text> {
-  var texts = List<Text>()
-  for leaf in 0..=14 {
-    for side in Side.all {
-      opened = scholar.send(Server.reading.open_page(id, Page { leaf, side })) catch e {
-        expect e.kind is :not_found
-        continue
-      }
-
-      if opened is some(it) { texts.push(it.text) }
-    }
-  }
-
-  texts
-}
 
 test "a scholar reads just the granted sides, before and after a stray is put between them" {
   play(() => {
@@ -43,7 +29,7 @@ test "a grant opens nothing to another scholar, or in another volume" {
   play(() => {
     room = Room()
     room.give(span(front(1), back(10)))
-    omar = joined("omar")
+    (omar, _) = invited("omar")
     expect readable(omar, room.id).is_empty() and omar.send(Server.reading.shelf()) == Shelf {}
     expect omar.send(Server.reading.open_volume(room.id)) fails e and e.kind is :not_found
     expect readable(room.sara, transcribed(room.curator, shelfmark: "MS 2")).is_empty()
@@ -118,9 +104,6 @@ test "through grants, strays, shuffles and turns, what's read and shown is what 
 }
 
 // ## Through the page
-
-// The open page's heading, and then its lines.
-pub fn shown_page(tab: BrowserTab) -> List<Text> { tab.texts(css(".open-page h2, .lines li")) }
 
 test "a scholar turns through their pages, and passes over a stray" with test_tabs {
   play(() => {
@@ -333,13 +316,6 @@ test "a search finds only the scholar's pages, by their current numbers" with te
     tab.click(css(".hits a", text: "7r"))
     expect shown_page(tab) == ["7r the front of leaf 7", "front of F"]
   })
-}
-
-// Each page that's found, and then the words as that page spells them.
-pub fn search_for(tab: BrowserTab, words: Str) -> List<Text> {
-  tab.type("Search your pages", words)
-  tab.click("Search")
-  tab.texts(css(".hits a, .hits mark"))
 }
 
 test "a search finds other spellings in Arabic, Greek and Syriac, but only on open pages"

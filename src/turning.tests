@@ -3,48 +3,16 @@
 import test_tabs { BrowserTab, css }
 import server/scenarios { kill, start, wait }
 import ../share/foliation { Range, back, front, span }
-import ./account { signed_in }
-import ./concordance { expect_to_fit }
-import ./granting { Room, third_turned }
-import ./leaves { write }
+import ./helpers/accounts { invited, signed_in }
+import ./helpers/rooms { Room, catalogued, lettered_room, readable, third_turned, write }
+import ./helpers/screens {
+  expect_to_fit, open_desk, open_order, save, search_for, shown_page, turn,
+}
+import ./leaves
 import ./main { play }
-import ./people { invited }
-import ./reading { readable, search_for, shown_page }
-import ./volumes { catalogued }
+import ./volumes
 
 with scenarios
-
-pub fn lettered_room(saras: Range = span(back(3), front(9))) -> Room {
-  room = Room()
-  for at, letter in ["A", "B", "C", "D", "E", "F", "G", "H", "I", "J"] {
-    write(room.curator, room.id, at + 1, "{letter}1", "{letter}2")
-  }
-
-  room.give(saras)
-  room
-}
-
-// Sara has 3r–9v, and the first two leaves have been swapped, so there's a table of numbers.
-pub fn swapped_room() -> Room {
-  room = lettered_room(saras: span(front(3), back(9)))
-  room.rebind([2, 1, 3, 4, 5, 6, 7, 8, 9, 10])
-  room
-}
-
-pub fn open_order(room: Room) -> BrowserTab { room.curator.open_tab("/volumes/{room.id}/order") }
-
-pub fn open_desk(room: Room) -> BrowserTab { room.sara.open_tab("/read/{room.id}") }
-
-pub fn turn(tab: BrowserTab, first: Str, last: Str = "") {
-  tab.type("Turn leaves", first)
-  tab.type("Turn through", last)
-  tab.click("Turn over")
-}
-
-pub fn save(tab: BrowserTab) {
-  tab.type("Reason, which scholars will see", "Bound back to front")
-  tab.click("Save the new order")
-}
 
 fn openings(tab: BrowserTab) -> Text { tab.texts(css(".opening")).join(" ") }
 

@@ -2,10 +2,9 @@
 import random
 import test_tabs { BrowserTab, TabStorageArea, css }
 import server/scenarios
-import ./account { sign_in_by_form }
-import ./granting { Room }
+import ./helpers/rooms { Room, swapped_room }
+import ./helpers/screens { sign_in_by_form }
 import ./main { play }
-import ./turning { swapped_room }
 
 with scenarios, test_tabs
 

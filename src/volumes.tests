@@ -2,24 +2,17 @@ import random
 import test_tabs { css }
 import unicode
 import server/scenarios { TestClient, anonymous }
-import ./account { joined, signed_in }
+import ./helpers/accounts { invited, signed_in }
+import ./helpers/rooms { catalogued }
 import ./main { play }
 
 with scenarios
 
-// Catalogues a blank volume, and returns its id. Each leaf's id is its first number.
-pub fn catalogued(
-  curator: TestClient,
-  leaf_count: LeafCount = 10,
-  shelfmark: Str = "MS 1",
-) -> Text {
-  curator.send(Server.volumes.add(Details { shelfmark, title: "Optics" }, leaf_count))
-}
-
 test "only curators see the catalogue, which starts empty" {
   play(() => {
     expect signed_in("admin").send(Server.volumes.list()).is_empty()
-    expect joined("sara").send(Server.volumes.list()) fails e and e.kind is :forbidden
+    (sara, _) = invited("sara")
+    expect sara.send(Server.volumes.list()) fails e and e.kind is :forbidden
     expect anonymous().send(Server.volumes.list()) fails e and e.kind is :signed_out
   })
 }

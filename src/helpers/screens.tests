@@ -1,0 +1,52 @@
+// Opening a room's screens, using their controls and reading them back.
+import test_tabs { BrowserTab, css }
+import ./rooms { Room }
+
+pub fn sign_in_by_form(tab: BrowserTab, name: Str, password: Str) {
+  tab.type("Email", "{name}@example.com")
+  tab.type("Password", password)
+  tab.click("Sign in")
+}
+
+// ## Rearranging
+
+pub fn open_order(room: Room) -> BrowserTab { room.curator.open_tab("/volumes/{room.id}/order") }
+
+pub fn turn(tab: BrowserTab, first: Str, last: Str = "") {
+  tab.type("Turn leaves", first)
+  tab.type("Turn through", last)
+  tab.click("Turn over")
+}
+
+pub fn save(tab: BrowserTab) {
+  tab.type("Reason, which scholars will see", "Bound back to front")
+  tab.click("Save the new order")
+}
+
+// ## A scholar's desk
+
+pub fn open_desk(room: Room) -> BrowserTab { room.sara.open_tab("/read/{room.id}") }
+
+// The open page's heading, and then its lines.
+pub fn shown_page(tab: BrowserTab) -> List<Text> { tab.texts(css(".open-page h2, .lines li")) }
+
+// Each page that's found, and then the words as that page spells them.
+pub fn search_for(tab: BrowserTab, words: Str) -> List<Text> {
+  tab.type("Search your pages", words)
+  tab.click("Search")
+  tab.texts(css(".hits a, .hits mark"))
+}
+
+// ## The table of numbers
+
+// A turned leaf's row at the desk was this tall before it had words.
+const tallest_row = 89.1
+
+// Words may be cut short, but nothing else in the table may.
+pub fn expect_to_fit(tab: BrowserTab) {
+  expect not tab.overflows_horizontally(
+    css("html, .concordance, .concordance :is(th, td, .change, .change *)")
+  )
+  expect tab.bounding_boxes(css(".concordance tr:has(.change)"))
+    .all(row => row.height <= tallest_row)
+}
