@@ -7,7 +7,7 @@ import ../share/foliation { Page, Side, back, front, span }
 import ./binding
 import ./granting
 import ./helpers/accounts { invited, signed_in }
-import ./helpers/rooms { Room, proposal_for, rebind, write }
+import ./helpers/rooms { Room, granted_room, proposal_for, rebind, write }
 import ./leaves { Sides }
 import ./main { play }
 import ./people
@@ -43,8 +43,7 @@ test "a scholar learns nothing of the pages beside theirs, or of a stray among t
     with scenarios {
   set_time_limit(5m)
   two_worlds.run(play, worlds => {
-    room = Room()
-    room.give(span(back(3), front(9)))
+    room = granted_room()
     room.curator.send(Server.granting.revoke(room.give(span(front(1), back(1)))))
     room.rebind([1, 2, -3, 4, 5, 0, 6, 7, 8, 9, 10])  // Leaf 3 is turned, and leaf 9 isn't.
     _ = worlds.secretly_either(
@@ -66,8 +65,8 @@ test "a scholar learns nothing of the pages beside theirs, or of a stray among t
 
 fn write_on_closed_pages(room: Room, secret: Str) -> scenarios.Reply {
   write(room.curator, room.id, 1, secret, secret)
-  write(room.curator, room.id, 3, secret, "back of C")
-  write(room.curator, room.id, 9, "front of I", secret)
+  write(room.curator, room.id, 3, secret, "C2")
+  write(room.curator, room.id, 9, "I1", secret)
   change = Edit.of(Sides {}, Sides { front: secret, back: secret })
   room.curator.post_call(Server.leaves.transcribe(room.id, 11, change))
 }

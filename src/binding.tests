@@ -5,7 +5,8 @@ import ../share/foliation { back, front, span }
 import ./granting
 import ./helpers/accounts { invited, signed_in }
 import ./helpers/rooms {
-  Room, catalogued, proposal_for, rebind, stray_after_five, third_turned, transcribed, write,
+  Room, catalogued, granted_room, proposal_for, rebind, stray_after_five, third_turned, transcribed,
+  write,
 }
 import ./leaves { Sides }
 import ./main { play }
@@ -13,10 +14,10 @@ import ./volumes
 
 with scenarios
 
-// The letter on each leaf of a volume that `transcribed` made, or "_" for a blank one.
+// The letter on each leaf of the sample volume, or "_" for a blank one.
 fn letters(curator: TestClient, id: Str) -> Text {
   outline = curator.send(Server.leaves.outline(id))
-  outline.leaves.map(leaf => Text(leaf.front.words.strip_prefix("front of ") else "_")).join("")
+  outline.leaves.map(leaf => Text(leaf.front.words.strip_suffix("1") else "_")).join("")
 }
 
 test "a transcription moves with its leaf, and a stray comes in blank" {
@@ -31,8 +32,7 @@ test "a transcription moves with its leaf, and a stray comes in blank" {
 
 test "a turn alone makes a new numbering, and lasts through moves until it's turned again" {
   play(() => {
-    room = Room()
-    room.give(span(back(3), front(9)))
+    room = granted_room()
     begun = proposal_for(room.curator, room.id, stray_after_five)
     room.rebind(third_turned)
     expect room.saras_ranges() == "3r, 4r–9r"
@@ -108,8 +108,7 @@ test "a leaf that's taken out just as it's granted or transcribed is either kept
     id = catalogued(curator, 2)
     taking_out = Server.binding.rearrange(id, proposal_for(curator, id, [1]), "Miscounted")
     giving = Server.granting.give(id, 1, sara_id, span(front(2), front(2)), none)
-    writing =
-      Server.leaves.transcribe(id, 2, calls.Edit.of(Sides {}, Sides { front: "front of B" }))
+    writing = Server.leaves.transcribe(id, 2, calls.Edit.of(Sides {}, Sides { front: "B1" }))
     replies = simulate(only: [], () => {
       tasks.map_index(3, i => match i {
         0 => curator.post_call(taking_out)
@@ -136,7 +135,7 @@ test "a text is saved on its own leaf, though that was moved while it was typed"
     curator = signed_in("admin")
     id = catalogued(curator, 3)
     tab = curator.open_tab("/volumes/{id}/leaves/1")
-    tab.type("Front (1r)", "front of A")
+    tab.type("Front (1r)", "A1")
     tab.set_network(:late_request(2s))
     tab.click("Save")
     rebind(curator, id, [2, 3, 1])
@@ -167,8 +166,7 @@ test "the table links the numbers of any earlier numbering to today's" with test
 test "a curator moves a gathering, inserts a stray, and sees the effect before saving"
     with test_tabs {
   play(() => {
-    room = Room()
-    room.give(span(back(3), front(9)))
+    room = granted_room()
     tab = room.curator.open_tab("/volumes/{room.id}/order")
     tab.type("Move leaves", "9")
     tab.type("through", "10")
@@ -195,7 +193,7 @@ test "a curator moves a leaf by its handle, and takes out a blank one" with test
   play(() => {
     curator = signed_in("admin")
     id = catalogued(curator, 3)
-    write(curator, id, 1, "front of A", "")
+    write(curator, id, 1, "A1", "")
     tab = curator.open_tab("/volumes/{id}/order")
     expect not tab.is_visible("Take out leaf 1")
     tab.click("Take out leaf 3")
@@ -223,7 +221,7 @@ test "a plan isn't saved over a colleague's rearrangement" with test_tabs {
     expect tab.has_text(css("main"), "Nothing was saved")
     expect letters(room.curator, room.id) == "ABCDE_FGHIJ"
     tab.click("Start again")
-    expect tab.texts(css(".opening"))[4..7] == ["front of E", "Blank", "front of F"]
+    expect tab.texts(css(".opening"))[4..7] == ["E1", "Blank", "F1"]
   })
 }
 

@@ -1,18 +1,17 @@
-// Opening words in the table of old and new numbers. Each scene starts with ten leaves, A to J,
-// whose pages read A1 (1r), A2 (1v), B1 (2r) and so on. Sara has 3r–9v, or in some just 3v–9r.
+// Opening words in the table of old and new numbers.
 import random
 import test_tabs { BrowserTab, css }
 import server/scenarios { wait }
 import ../share/foliation { back, front, span }
 import ./granting
-import ./helpers/rooms { Room, catalogued, lettered_room, stray_after_five, swapped_room, write }
+import ./helpers/rooms { Room, catalogued, granted_room, stray_after_five, swapped_room, write }
 import ./helpers/screens { expect_to_fit, open_desk, open_order, save, turn }
 import ./leaves
 import ./main { play }
 
 with scenarios
 
-fn room_of_whole_leaves() -> Room { lettered_room(saras: span(front(3), back(9))) }
+fn room_of_whole_leaves() -> Room { granted_room(saras: span(front(3), back(9))) }
 
 fn open_numberings(room: Room) -> BrowserTab {
   room.curator.open_tab("/volumes/{room.id}/numberings")
@@ -26,7 +25,7 @@ test "a curator's table has each leaf's words, and takes in a stray and a correc
     with test_tabs {
   set_time_limit(2m)
   play(() => {
-    room = lettered_room()
+    room = granted_room()
     tab = open_numberings(room)
     expect tab.is_visible("This volume has never been renumbered.") and words(tab) == ""
     room.rebind(stray_after_five)
@@ -42,7 +41,7 @@ test "a curator's table has each leaf's words, and takes in a stray and a correc
 test "a leaf that's been taken out has no words, and isn't called blank" with test_tabs {
   set_time_limit(2m)
   play(() => {
-    room = lettered_room()
+    room = granted_room()
     _ = room.curator.send(Server.leaves.append(room.id))
     room.rebind([1, 2, 3, 4, 5, 6, 7, 8, 9, 10])
     tab = open_numberings(room)
@@ -119,7 +118,7 @@ test "both tables shorten a first line, and run it the way that a page does" wit
 test "a scholar's rows say nothing of a page that's closed to them" with test_tabs {
   set_time_limit(2m)
   play(() => {
-    room = lettered_room()
+    room = granted_room()
     brief = room.give(span(front(1), back(1)))
     room.rebind(stray_after_five)
     desk = open_desk(room)

@@ -6,7 +6,7 @@ import ../share/foliation { LeafId, Side, back, front, label_all, span }
 import ./binding
 import ./helpers/accounts { id_of, invited, signed_in }
 import ./helpers/rooms {
-  Room, catalogued, proposal_for, rebind, stray_after_five, third_turned, write,
+  Room, catalogued, granted_room, proposal_for, rebind, stray_after_five, third_turned, write,
 }
 import ./leaves
 import ./main { play }
@@ -16,8 +16,7 @@ with scenarios
 
 test "a grant follows its leaves, and leaves out a stray that's put among them" {
   play(() => {
-    room = Room()
-    room.give(span(back(3), front(9)))
+    room = granted_room()
     room.rebind(stray_after_five)
     expect room.saras_ranges() == "3v–5v, 7r–10r"
     room.rebind([9, 10, 1, 2, 3, 4, 5, 11, 6, 7, 8])
@@ -170,7 +169,7 @@ test "a curator grants a range, sees it follow a stray, and revokes it" with tes
     tab = room.curator.open_tab("/volumes/{room.id}")
     tab.click("Access")
     fill_in_grant(tab, "9r", "3v")
-    expect tab.texts(css(".range-end .opening")) == ["back of C", "front of I"]
+    expect tab.texts(css(".range-end .opening")) == ["C2", "I1"]
     expect tab.count(css(".page-map .lit")) == 12
     tab.type("Last day (optional)", "2027-04-30")
     tab.click("Grant")
@@ -191,8 +190,7 @@ test "a curator grants a range, sees it follow a stray, and revokes it" with tes
 
 test "a disabled scholar's grant can be revoked, and no pages are then promised" with test_tabs {
   play(() => {
-    room = Room()
-    room.give(span(back(3), front(9)))
+    room = granted_room()
     room.curator.send(Server.people.set_disabled(room.sara_id, true))
     tab = room.curator.open_tab("/volumes/{room.id}/access")
     tab.click("Revoke 3v–9r from sara")
@@ -395,12 +393,12 @@ test "a form keeps a leaf that was added while it was open, once it's outdated" 
     added = room.curator.send(Server.leaves.append(room.id))
     wait(3s)
     fill_in_grant(tab, "10r", "11v")
-    write(room.curator, room.id, added, "front of K", "back of K")
+    write(room.curator, room.id, added, "K1", "K2")
     wait(3s)
     room.rebind([11, 1, 2, 3, 4, 5, 6, 7, 8, 9, 10])
     wait(3s)
     expect tab.count(css(".page-map li")) == 11 and tab.count(css(".page-map .lit")) == 4
-    expect tab.texts(css(".range-end .opening")) == ["front of J", "back of K"]
+    expect tab.texts(css(".range-end .opening")) == ["J1", "K2"]
     tab.click("Grant")
     expect tab.has_text(css("form"), "Nothing was granted") and room.readers().is_empty()
 

@@ -30,7 +30,7 @@ test "a scholar whom a curator invites chooses a password, signs in, and reads t
     sign_in_by_form(tab, "omar", "omars-password")
     expect tab.texts(css(".range-summary *")) == ["3v–9r", "12 pages"]
     tab.click(css(".shelf a"))
-    expect tab.texts(css(".lines li")) == ["back of C"]
+    expect tab.texts(css(".lines li")) == ["C2"]
   })
 }
 

@@ -5,7 +5,7 @@ import ../share/foliation { Side, back, front, span }
 import ./granting
 import ./helpers/accounts { invited, signed_in }
 import ./helpers/rooms {
-  Room, readable, stray_after_five, swapped_room, third_turned, transcribed, write,
+  Room, blank_room, readable, stray_after_five, swapped_room, third_turned, transcribed, write,
 }
 import ./helpers/screens { open_desk, search_for, shown_page }
 import ./leaves
@@ -18,10 +18,10 @@ test "a scholar reads just the granted sides, before and after a stray is put be
   play(() => {
     room = Room()
     room.give(span(back(5), front(6)))
-    expect readable(room.sara, room.id) == ["back of E", "front of F"]
+    expect readable(room.sara, room.id) == ["E2", "F1"]
     room.rebind(stray_after_five)
-    write(room.curator, room.id, 11, "front of the stray", "back of the stray")
-    expect readable(room.sara, room.id) == ["back of E", "front of F"]
+    write(room.curator, room.id, 11, "K1", "K2")
+    expect readable(room.sara, room.id) == ["E2", "F1"]
   })
 }
 
@@ -44,9 +44,9 @@ test "a grant ends when it's revoked, or at midnight in Cairo after its last day
 
     // A scene starts at 11:00 in Cairo.
     wait(12h + 55m)
-    expect readable(signed_in("sara"), room.id) == ["front of A", "front of B"]
+    expect readable(signed_in("sara"), room.id) == ["A1", "B1"]
     wait(10m)
-    expect readable(room.sara, room.id) == ["front of B"]
+    expect readable(room.sara, room.id) == ["B1"]
     room.curator.send(Server.granting.revoke(lasting))
     expect readable(room.sara, room.id).is_empty()
     expect room.sara.send(Server.reading.shelf()) == Shelf { ended: ["Optics"] }
@@ -71,12 +71,18 @@ fn random_range(edit rng: random.Rng, leaf_count: Int) -> Range {
   span(ends[0], ends[1])
 }
 
+// Each page is told from the others by its text, and one search for "of" finds them all.
+fn write_sides_of(room: Room, leaf: LeafId) {
+  write(room.curator, room.id, leaf, "front of {leaf}", "back of {leaf}")
+}
+
 test "through grants, strays, shuffles and turns, what's read and shown is what was granted" (
   seed: u32,
 ) {
   set_time_limit(2m)
   play(() => {
-    room = Room()
+    room = blank_room(10)
+    for leaf in 1..=10 { write_sides_of(room, leaf) }
     var rng = random.new(seed), granted = Set<Text>()
     for serial in 1..=3 {
       leaf_count = 9 + serial
@@ -87,7 +93,7 @@ test "through grants, strays, shuffles and turns, what's read and shown is what 
       var order = List.filled_by(leaf_count + 1, leaf => leaf)
       rng.shuffle(edit order)
       room.rebind(order.map(leaf => if rng.below(2) == 0 { -leaf } else { leaf }))
-      write(room.curator, room.id, leaf_count + 1, "front of {serial}", "back of {serial}")
+      write_sides_of(room, leaf_count + 1)
 
       shown = room.sara.send(Server.reading.open_volume(room.id)).ranges
       expect readable(room.sara, room.id).sorted() == granted.keys().sorted()
@@ -113,18 +119,17 @@ test "a scholar turns through their pages, and passes over a stray" with test_ta
     tab = room.sara.open_tab("/")
     expect tab.texts(css(".range-summary *")) == ["5v, 7r–8r", "4 pages"]
     tab.click(css(".shelf a"))
-    expect shown_page(tab) == ["5v the back of leaf 5", "back of E"]
+    expect shown_page(tab) == ["5v the back of leaf 5", "E2"]
     expect tab.is_disabled("Previous page") and tab.is_disabled("Page 5r")
     expect tab.texts(css(".page-map span")) == ["5", "7", "8"]
     tab.click("Next page")
-    expect shown_page(tab) == ["7r the front of leaf 7", "front of F"]
+    expect shown_page(tab) == ["7r the front of leaf 7", "F1"]
     tab.press("right")
-    expect shown_page(tab) == ["7v the back of leaf 7", "back of F"]
+    expect shown_page(tab) == ["7v the back of leaf 7", "F2"]
     tab.click("Page 8r")
-    expect shown_page(tab) == ["8r the front of leaf 8", "front of G"]
-      and tab.is_disabled("Next page")
+    expect shown_page(tab) == ["8r the front of leaf 8", "G1"] and tab.is_disabled("Next page")
     for _ in 0..3 { tab.press("left") }
-    expect shown_page(tab) == ["5v the back of leaf 5", "back of E"]
+    expect shown_page(tab) == ["5v the back of leaf 5", "E2"]
   })
 }
 
@@ -138,12 +143,11 @@ test "an open page stays open through a renumbering, beside the new ranges and t
     room.rebind(stray_after_five)
     room.rebind([7, 1, 2, 3, 4, 5, 11, 6, 8, 9, 10])
     wait(3s)
-    expect shown_page(tab) == ["6v the back of leaf 6", "back of E"]
+    expect shown_page(tab) == ["6v the back of leaf 6", "E2"]
     expect tab.texts(css(".range-summary *")) == ["1r, 6v, 8r–8v", "4 pages"]
     expect tab.texts(css("td:nth-child(1)")) == ["7", "5", "6"]
     expect tab.texts(css("td:nth-child(2)")) == ["1", "6", "8"]
-    expect tab.texts(css("td:nth-child(3)"))
-      == ["front of G 1r", "back of E 6v", "front of F 8r, 8v"]
+    expect tab.texts(css("td:nth-child(3)")) == ["G1 1r", "E2 6v", "F1 8r, 8v"]
     tab.click("Include leaves that aren't mine")
     expect tab.texts(css("td:nth-child(1)")).join(" ") == "7 1 2 3 4 5 — 6 8 9 10"
   })
@@ -228,10 +232,10 @@ test "a page leaves the screen when its grant is revoked" with test_tabs {
     room = Room()
     grant_id = room.give(span(front(1), back(1)))
     tab = room.sara.open_tab("/read/{room.id}")
-    expect tab.is_visible("front of A")
+    expect tab.is_visible("A1")
     room.curator.send(Server.granting.revoke(grant_id))
     wait(3s)
-    expect not tab.is_visible("front of A")
+    expect not tab.is_visible("A1")
     expect tab.is_visible("No pages of this volume are open to you.")
     tab.click("Go to the reading room")
     expect tab.texts(css(".ended-volumes li")) == ["Optics"]
@@ -242,17 +246,18 @@ test "the desk stays when its page is closed, until nothing in the volume is ope
   set_time_limit(2m)
   play(() => {
     room = Room()
+    room.write_fronts([(3, "saffron")])
     (lasting, brief) = (room.give(span(back(3), front(9))), room.give(span(front(1), back(1))))
     (tab, notice) = (room.sara.open_tab("/read/{room.id}"), "This page isn't open to you.")
-    expect shown_page(tab) == ["1r the front of leaf 1", "front of A"]
-    expect search_for(tab, "front of A") == ["1r", "front of A"]
+    expect shown_page(tab) == ["1r the front of leaf 1", "A1"]
+    expect search_for(tab, "A1") == ["1r", "A1"]
     room.curator.send(Server.granting.revoke(brief))
     wait(3s)
-    expect not tab.has_text(css(".desk .paper, .hits"), "front of A") and tab.is_visible(notice)
-    expect tab.texts(css(".ranges")) == ["3v–9r"] and tab.value("Search your pages") == "front of A"
-    expect search_for(tab, "back of D") == ["4v", "back of D"]
+    expect not tab.has_text(css(".desk .paper, .hits"), "A1") and tab.is_visible(notice)
+    expect tab.texts(css(".ranges")) == ["3v–9r"] and tab.value("Search your pages") == "A1"
+    expect search_for(tab, "D2") == ["4v", "D2"]
     tab.click("Go to your first page, 3v")
-    expect shown_page(tab) == ["3v the back of leaf 3", "back of C"] and not tab.is_visible(notice)
+    expect shown_page(tab) == ["3v the back of leaf 3", "C2"] and not tab.is_visible(notice)
 
     // The other side of a granted page, and then a leaf that isn't in the volume.
     for leaf in [3, 99] {
@@ -264,7 +269,7 @@ test "the desk stays when its page is closed, until nothing in the volume is ope
     room.rebind(third_turned)
     wait(3s)
     expect tab.is_visible("Go to your first page, 3r")
-    expect not tab.received_text().contains("front of C")
+    expect not tab.received_text().contains("saffron")
 
     room.curator.send(Server.granting.revoke(lasting))
     wait(3s)
@@ -302,19 +307,20 @@ test "a search finds only the scholar's pages, by their current numbers" with te
     room = Room()
     room.give(span(back(5), front(7)))
     tab = room.sara.open_tab("/read/{room.id}")
-    tab.type("Search your pages", "front of E")
+    tab.type("Search your pages", "E1")
     tab.click("Search")
-    expect tab.is_visible("“front of E” is on none of your pages.")
-    tab.type("Search your pages", "FRONT")
+    expect tab.is_visible("“E1” is on none of your pages.")
+    expect search_for(tab, "f1") == ["6r", "F1"]
+    tab.type("Search your pages", "1")
     tab.click("Search")
-    expect tab.is_visible("“FRONT” is on 2 of your pages.")
+    expect tab.is_visible("“1” is on 2 of your pages.")
     expect tab.texts(css(".hits a")) == ["6r", "7r"]
 
     room.rebind([7, 1, 2, 3, 4, 5, 6, 8, 9, 10])
     wait(3s)
     expect tab.texts(css(".hits a")) == ["1r", "7r"]
     tab.click(css(".hits a", text: "7r"))
-    expect shown_page(tab) == ["7r the front of leaf 7", "front of F"]
+    expect shown_page(tab) == ["7r the front of leaf 7", "F1"]
   })
 }
 
@@ -362,12 +368,12 @@ test "each volume shows its own ranges and grants, with any that has ended" with
     tab.visit("/read/{room.id}")
     expect tab.texts(css(".grant p > *")) == ["6r–10v", "1r–2v", "Ended Mar 1, 2027"]
     tab.visit("/read/{room.id}?leaf_id=1&side=front")
-    expect tab.is_visible("This page isn't open to you.") and not tab.is_visible("front of A")
+    expect tab.is_visible("This page isn't open to you.") and not tab.is_visible("A1")
     expect tab.is_visible("Go to your first page, 6r")
   })
 }
 
-// ## Pasted text. These pages read A1, A2, B1 and so on, and Sara has 3r–9v.
+// ## Pasted text
 
 fn pages_found(tab: BrowserTab, words: Str) -> Text {
   _ = search_for(tab, words)

@@ -1,10 +1,9 @@
-// Turning leaves over, through the page. Each scene starts with ten leaves, A to J, whose pages
-// read A1 (1r), A2 (1v), B1 (2r) and so on. Sara has 3v–9r, which is C2 through I1.
+// Turning leaves over, through the page.
 import test_tabs { BrowserTab, css }
 import server/scenarios { kill, start, wait }
 import ../share/foliation { Range, back, front, span }
 import ./helpers/accounts { invited, signed_in }
-import ./helpers/rooms { Room, catalogued, lettered_room, readable, third_turned, write }
+import ./helpers/rooms { Room, catalogued, granted_room, readable, third_turned, write }
 import ./helpers/screens {
   expect_to_fit, open_desk, open_order, save, search_for, shown_page, turn,
 }
@@ -34,7 +33,7 @@ fn turned_rows(tab: BrowserTab) -> List<Text> {
 test "one leaf is turned by its row's button, and Sara keeps her side of it" with test_tabs {
   set_time_limit(2m)
   play(() => {
-    room = lettered_room()
+    room = granted_room()
     her_pages = readable(room.sara, room.id)
     tab = open_order(room)
     tab.click("Turn over leaf 3")
@@ -77,7 +76,7 @@ test "one leaf is turned by its row's button, and Sara keeps her side of it" wit
 test "a run is turned as a block, and is read and searched in its new order" with test_tabs {
   set_time_limit(2m)
   play(() => {
-    room = lettered_room()
+    room = granted_room()
     (tab, desk) = (open_order(room), open_desk(room))
     expect search_for(desk, "H") == ["8r", "H", "8v", "H"]
     turn(tab, "8", "10")
@@ -106,7 +105,7 @@ test "a run is turned as a block, and is read and searched in its new order" wit
 test "a whole volume is turned, and a leaf that's then added isn't" with test_tabs {
   set_time_limit(2m)
   play(() => {
-    room = lettered_room()
+    room = granted_room()
     tab = open_order(room)
     turn(tab, "1", "10")
     save(tab)
@@ -131,7 +130,7 @@ test "a whole volume is turned, and a leaf that's then added isn't" with test_ta
 test "turns mix with strays and moves, and are saved as one numbering" with test_tabs {
   set_time_limit(2m)
   play(() => {
-    room = lettered_room()
+    room = granted_room()
     tab = open_order(room)
     tab.type("A stray after", "5")
     tab.click("Insert")
@@ -174,7 +173,7 @@ test "a turned leaf stays turned when it's dragged, and isn't counted once it's 
 test "a bad run is refused, and turning twice restores the pages" with test_tabs {
   set_time_limit(2m)
   play(() => {
-    room = lettered_room()
+    room = granted_room()
     tab = open_order(room)
     as_bound = openings(tab)
     for (first, last) in [("6", "4"), ("0", ""), ("11", ""), ("9", "11")] {
@@ -231,7 +230,7 @@ test "a colleague's turn outdates an unsaved order, whose preview stays true to 
     with test_tabs {
   set_time_limit(2m)
   play(() => {
-    room = lettered_room()
+    room = granted_room()
     tab = open_order(room)
     turn(tab, "9")
     room.rebind(third_turned)
@@ -247,7 +246,7 @@ test "a colleague's turn outdates an unsaved order, whose preview stays true to 
 test "a turn outdates a grant form, which then grants the sides as they lie" with test_tabs {
   set_time_limit(2m)
   play(() => {
-    (room, (omar, _)) = (lettered_room(), invited("omar"))
+    (room, (omar, _)) = (granted_room(), invited("omar"))
     tab = room.curator.open_tab("/volumes/{room.id}/access")
     tab.type("Scholar", "omar@example.com (omar)")
     tab.click("Page 1r")
@@ -287,7 +286,7 @@ test "an open page and unsaved typing stay with their sides through a colleague'
     with test_tabs {
   set_time_limit(2m)
   play(() => {
-    room = lettered_room()
+    room = granted_room()
     (tab, desk) = (open_third_leaf(room), open_desk(room))
     link = desk.address()
     expect shown_page(desk) == ["3v the back of leaf 3", "C2"]
@@ -310,7 +309,7 @@ test "an open page and unsaved typing stay with their sides through a colleague'
 
 test "a turned leaf opens at its new front, and each further turn is announced" with test_tabs {
   play(() => {
-    room = lettered_room()
+    room = granted_room()
     room.rebind(third_turned)
     tab = open_third_leaf(room)
     expect tab.texts(css(".sides label")) == ["Front (3r)", "Back (3v)"]
@@ -332,7 +331,7 @@ test "typing comes back to its own side after a reload, whenever the leaf was tu
     with test_tabs {
   was_seen = each(false, true)
   play(() => {
-    room = lettered_room()
+    room = granted_room()
     tab = open_third_leaf(room)
     tab.type("Front (3r)", "C1 corrected")
     if not was_seen { tab.hide() }
@@ -348,7 +347,7 @@ test "typing comes back to its own side after a reload, whenever the leaf was tu
 
 test "another tab's typing is continued on its own side" with test_tabs {
   play(() => {
-    room = lettered_room()
+    room = granted_room()
     first = open_third_leaf(room)
     first.type("Front (3r)", "C1 corrected")
     room.rebind(third_turned)
@@ -364,7 +363,7 @@ test "another tab's typing is continued on its own side" with test_tabs {
 test "a save that a turn overtakes on its way goes to the side that it was typed for"
     with test_tabs {
   play(() => {
-    room = lettered_room()
+    room = granted_room()
     tab = open_third_leaf(room)
     tab.type("Front (3r)", "C1 corrected")
     tab.set_network(:late_request(2s))

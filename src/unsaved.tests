@@ -1,4 +1,4 @@
-// Typing that a curator hasn't saved. The pages read A1, A2, B1 and so on to J2.
+// Typing that a curator hasn't saved.
 import random
 import test_tabs { BrowserTab, TabStorageArea, css }
 import server/scenarios

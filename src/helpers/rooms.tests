@@ -23,11 +23,12 @@ pub fn catalogued(
   curator.send(Server.volumes.add(Details { shelfmark, title: "Optics" }, leaf_count))
 }
 
-// Catalogues ten leaves whose pages say which they are, from "front of A" to "back of J".
+// Catalogues the sample volume: ten leaves, A to J, whose pages read A1 (1r), A2 (1v), B1 (2r) and
+// so on to J2 (10v).
 pub fn transcribed(curator: TestClient, shelfmark: Str = "MS 1") -> Text {
   id = catalogued(curator, shelfmark: shelfmark)
   for at, letter in ["A", "B", "C", "D", "E", "F", "G", "H", "I", "J"] {
-    write(curator, id, at + 1, "front of {letter}", "back of {letter}")
+    write(curator, id, at + 1, "{letter}1", "{letter}2")
   }
 
   id
@@ -70,27 +71,30 @@ pub fn readable(scholar: TestClient, id: Str) -> List<Text> {
 
 // ## Rooms
 
-// A curator, a transcribed volume of ten leaves, and Sara, who is a scholar.
+// A curator, a volume, and Sara, who is a scholar.
 pub data Room { curator: TestClient, id: Text, sara: TestClient, sara_id: Text }
 
+// Has the sample volume, and no grants.
 pub fn Room.new() -> Room {
   (curator, (sara, sara_id)) = (signed_in("admin"), invited("sara"))
   Room { id: transcribed(curator), curator, sara, sara_id }
 }
 
-pub fn lettered_room(saras: Range = span(back(3), front(9))) -> Room {
-  room = Room()
-  for at, letter in ["A", "B", "C", "D", "E", "F", "G", "H", "I", "J"] {
-    write(room.curator, room.id, at + 1, "{letter}1", "{letter}2")
-  }
+pub fn blank_room(leaf_count: LeafCount) -> Room {
+  (curator, (sara, sara_id)) = (signed_in("admin"), invited("sara"))
+  Room { id: catalogued(curator, leaf_count), curator, sara, sara_id }
+}
 
+// Unless she's given another range, Sara has 3v–9r of the sample volume, which is C2 through I1.
+pub fn granted_room(saras: Range = span(back(3), front(9))) -> Room {
+  room = Room()
   room.give(saras)
   room
 }
 
 // Sara has 3r–9v, and the first two leaves have been swapped, so there's a table of numbers.
 pub fn swapped_room() -> Room {
-  room = lettered_room(saras: span(front(3), back(9)))
+  room = granted_room(saras: span(front(3), back(9)))
   room.rebind([2, 1, 3, 4, 5, 6, 7, 8, 9, 10])
   room
 }
