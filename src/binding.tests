@@ -5,9 +5,10 @@ import ../share/foliation { back, front, span }
 import ./granting
 import ./helpers/accounts { invited, signed_in }
 import ./helpers/rooms {
-  Room, catalogued, granted_room, proposal_for, rebind, stray_after_five, third_turned, transcribed,
-  write,
+  Room, blank_room, catalogued, granted_room, proposal_for, rebind, stray_after_five, third_turned,
+  transcribed, write,
 }
+import ./helpers/screens { insert_stray, open_numberings, open_order, save }
 import ./leaves { Sides }
 import ./main { play }
 import ./volumes
@@ -146,11 +147,10 @@ test "a text is saved on its own leaf, though that was moved while it was typed"
 
 test "the table links the numbers of any earlier numbering to today's" with test_tabs {
   play(() => {
-    curator = signed_in("admin")
-    id = catalogued(curator, 4)
-    rebind(curator, id, [1, 0, 2, 3, 4], reason: "A stray was found")
-    rebind(curator, id, [1, 3, 5, 2], reason: "Resewn")
-    tab = curator.open_tab("/volumes/{id}/numberings")
+    room = blank_room(4)
+    rebind(room.curator, room.id, [1, 0, 2, 3, 4], reason: "A stray was found")
+    rebind(room.curator, room.id, [1, 3, 5, 2], reason: "Resewn")
+    tab = open_numberings(room)
     (old_numbers, new_numbers) = (css("td:nth-child(1)"), css("td:nth-child(2)"))
     expect tab.texts(old_numbers) == ["1", "4", "2", "3", "5"]
     expect tab.texts(new_numbers) == ["1", "2", "3", "4", "—"]
@@ -167,7 +167,7 @@ test "a curator moves a gathering, inserts a stray, and sees the effect before s
     with test_tabs {
   play(() => {
     room = granted_room()
-    tab = room.curator.open_tab("/volumes/{room.id}/order")
+    tab = open_order(room)
     tab.type("Move leaves", "9")
     tab.type("through", "10")
     tab.type("to follow", "9")
@@ -175,14 +175,12 @@ test "a curator moves a gathering, inserts a stray, and sees the effect before s
     expect tab.has_text(css(".tools"), "another for them to follow")
     tab.type("to follow", "1")
     tab.click("Move")
-    tab.type("A stray after", "7")
-    tab.click("Insert")
+    insert_stray(tab, "7")
     expect tab.is_visible("1 leaf inserted, 9 leaves renumbered")
     expect tab.texts(css(".effects :is(p, small)")) == ["2r, 5v–7v, 9r–11v", "was 3v–9r"]
     expect letters(room.curator, room.id) == "ABCDEFGHIJ"
 
-    tab.type("Reason, which scholars will see", "Resewn")
-    tab.click("Save the new order")
+    save(tab)
     expect letters(room.curator, room.id) == "AIJBCDE_FGH"
     expect room.saras_ranges() == "2r, 5v–7v, 9r–11v"
     expect tab.is_visible("Numbering 3") and not tab.is_visible("Start again")
@@ -191,10 +189,9 @@ test "a curator moves a gathering, inserts a stray, and sees the effect before s
 
 test "a curator moves a leaf by its handle, and takes out a blank one" with test_tabs {
   play(() => {
-    curator = signed_in("admin")
-    id = catalogued(curator, 3)
-    write(curator, id, 1, "A1", "")
-    tab = curator.open_tab("/volumes/{id}/order")
+    room = blank_room(3)
+    room.write_fronts([(1, "A1")])
+    tab = open_order(room)
     expect not tab.is_visible("Take out leaf 1")
     tab.click("Take out leaf 3")
     tab.press_in(css(".planned-leaves li:first-child > button"), "space")
@@ -202,18 +199,16 @@ test "a curator moves a leaf by its handle, and takes out a blank one" with test
     tab.press("space")
     expect tab.is_visible("1 leaf taken out, 2 leaves renumbered")
     expect tab.texts(css(".planned-leaf .badge")) == ["was 2", "was 1"]
-    tab.type("Reason, which scholars will see", "Miscounted")
-    tab.click("Save the new order")
-    expect letters(curator, id) == "_A"
+    save(tab)
+    expect letters(room.curator, room.id) == "_A"
   })
 }
 
 test "a plan isn't saved over a colleague's rearrangement" with test_tabs {
   play(() => {
     room = Room()
-    tab = room.curator.open_tab("/volumes/{room.id}/order")
-    tab.type("A stray after", "0")
-    tab.click("Insert")
+    tab = open_order(room)
+    insert_stray(tab, "0")
     tab.type("Reason, which scholars will see", "A flyleaf")
     room.rebind(stray_after_five)
     wait(3s)
@@ -230,7 +225,7 @@ test "a plan that leaves out a leaf that has since been granted promises nobody 
   play(() => {
     room = Room()
     _ = room.curator.send(Server.leaves.append(room.id))
-    tab = room.curator.open_tab("/volumes/{room.id}/order")
+    tab = open_order(room)
     tab.click("Take out leaf 11")
     room.give(span(front(10), back(11)))
     wait(3s)
@@ -238,8 +233,7 @@ test "a plan that leaves out a leaf that has since been granted promises nobody 
     expect tab.is_visible(
       "This order leaves out a leaf that has been granted, so it can't be saved."
     )
-    tab.type("Reason, which scholars will see", "Miscounted")
-    tab.click("Save the new order")
+    save(tab)
     expect tab.has_text(css("main"), "Leaf 11 has been transcribed or granted")
     expect room.saras_ranges() == "10r–11v"
   })
@@ -247,8 +241,7 @@ test "a plan that leaves out a leaf that has since been granted promises nobody 
 
 test "an unsaved order isn't lost to a look at who has access" with test_tabs {
   play(() => {
-    curator = signed_in("admin")
-    tab = curator.open_tab("/volumes/{catalogued(curator, 3)}/order")
+    tab = open_order(blank_room(3))
     tab.click("Take out leaf 3")
     tab.click("Access")  // The browser asks whether to leave, and a test's tab says no.
     expect tab.is_visible("1 leaf taken out")

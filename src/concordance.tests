@@ -5,17 +5,13 @@ import server/scenarios { wait }
 import ../share/foliation { back, front, span }
 import ./granting
 import ./helpers/rooms { Room, catalogued, granted_room, stray_after_five, swapped_room, write }
-import ./helpers/screens { expect_to_fit, open_desk, open_order, save, turn }
+import ./helpers/screens { expect_to_fit, open_desk, open_numberings, open_order, save, turn }
 import ./leaves
 import ./main { play }
 
 with scenarios
 
 fn room_of_whole_leaves() -> Room { granted_room(saras: span(front(3), back(9))) }
-
-fn open_numberings(room: Room) -> BrowserTab {
-  room.curator.open_tab("/volumes/{room.id}/numberings")
-}
 
 fn words(tab: BrowserTab) -> Text { tab.texts(css(".concordance .opening")).join(" ") }
 

@@ -8,6 +8,7 @@ import ./helpers/accounts { id_of, invited, signed_in }
 import ./helpers/rooms {
   Room, catalogued, granted_room, proposal_for, rebind, stray_after_five, third_turned, write,
 }
+import ./helpers/screens { open_access }
 import ./leaves
 import ./main { play }
 import ./people
@@ -192,7 +193,7 @@ test "a disabled scholar's grant can be revoked, and no pages are then promised"
   play(() => {
     room = granted_room()
     room.curator.send(Server.people.set_disabled(room.sara_id, true))
-    tab = room.curator.open_tab("/volumes/{room.id}/access")
+    tab = open_access(room)
     tab.click("Revoke 3v–9r from sara")
     tab.click("Revoke the grant")
     expect room.saras_ranges() == ""
@@ -203,7 +204,7 @@ test "a disabled scholar's grant can be revoked, and no pages are then promised"
 test "an outdated form is refused at each press, until the curator looks again" with test_tabs {
   play(() => {
     room = Room()
-    tab = room.curator.open_tab("/volumes/{room.id}/access")
+    tab = open_access(room)
     fill_in_grant(tab, "3v", "9r")
     room.rebind(stray_after_five)
     wait(3s)
@@ -252,7 +253,7 @@ fn Room.granted(self) -> List<(Text, Text, Text)> {
 test "a grant's last day is confirmed, and doesn't go to the next scholar" with test_tabs {
   play(() => {
     (room, _) = (Room(), invited("omar"))
-    tab = room.curator.open_tab("/volumes/{room.id}/access")
+    tab = open_access(room)
     fill_in_grant(tab, "3v", "9r")
     tab.type("Last day (optional)", "2027-04-30")
     tab.click("Grant")
@@ -271,7 +272,7 @@ test "a grant's last day is confirmed, and doesn't go to the next scholar" with 
 test "looking again keeps the scholar and the last day, and clears the range" with test_tabs {
   play(() => {
     room = Room()
-    tab = room.curator.open_tab("/volumes/{room.id}/access")
+    tab = open_access(room)
     fill_in_grant(tab, "3v", "9r")
     tab.type("Last day (optional)", "2027-04-30")
     kept = Entries { scholar: "sara@example.com (sara)", last_day: "2027-04-30" }
@@ -331,7 +332,7 @@ test "whatever a curator does, a grant is what its form showed, and only the rig
   seed = each(0..10)  // Each is a slow run in Chromium.
   play(() => {
     (room, _) = (Room(), invited("omar"))
-    tab = room.curator.open_tab("/volumes/{room.id}/access")
+    tab = open_access(room)
     var rng = random.new(seed), order = List.filled_by(10, at => at + 1)
     var form = Entries {}, granted = room.granted(), is_outdated = false
     for _ in 0..16 {
@@ -365,7 +366,7 @@ test "whatever a curator does, a grant is what its form showed, and only the rig
 test "a grant that a rearrangement overtakes on its way is refused" with test_tabs {
   play(() => {
     room = Room()
-    tab = room.curator.open_tab("/volumes/{room.id}/access")
+    tab = open_access(room)
     fill_in_grant(tab, "3v", "9r")
     tab.set_network(:late_request(2s))
     tab.click("Grant")
@@ -378,7 +379,7 @@ test "a grant that a rearrangement overtakes on its way is refused" with test_ta
 test "numbers that were typed in one numbering don't come back in the next" with test_tabs {
   play(() => {
     room = Room()
-    tab = room.curator.open_tab("/volumes/{room.id}/access")
+    tab = open_access(room)
     tab.type("From leaf", "6")
     room.rebind(stray_after_five)
     tab.reload()
@@ -389,7 +390,7 @@ test "numbers that were typed in one numbering don't come back in the next" with
 test "a form keeps a leaf that was added while it was open, once it's outdated" with test_tabs {
   play(() => {
     room = Room()
-    tab = room.curator.open_tab("/volumes/{room.id}/access")
+    tab = open_access(room)
     added = room.curator.send(Server.leaves.append(room.id))
     wait(3s)
     fill_in_grant(tab, "10r", "11v")
@@ -410,7 +411,7 @@ test "a form keeps a leaf that was added while it was open, once it's outdated" 
 test "a leaf that's added while a form is being filled in can be granted from it" with test_tabs {
   play(() => {
     room = Room()
-    tab = room.curator.open_tab("/volumes/{room.id}/access")
+    tab = open_access(room)
     fill_in_grant(tab, "10r", "10v")
     _ = room.curator.send(Server.leaves.append(room.id))
     wait(3s)
@@ -428,7 +429,7 @@ test "a scholar's address picks them, and not a stranger who poses as them" with
     _ = invited("a.sara", alias: "sara")
     _ = invited("s\u{430}ra", alias: "sara")
     room = Room()
-    tab = room.curator.open_tab("/volumes/{room.id}/access")
+    tab = open_access(room)
     tab.type("From leaf", "3")
     tab.type("Through leaf", "9")
     tab.type("Scholar", "sara@example.com")
@@ -442,7 +443,7 @@ test "Enter picks nobody by a name or part of an address, but the curator can" w
   play(() => {
     _ = invited("eve", alias: "sara, or omar@example.com")
     room = Room()
-    tab = room.curator.open_tab("/volumes/{room.id}/access")
+    tab = open_access(room)
     tab.type("From leaf", "3")
     tab.type("Through leaf", "9")
     for typed in ["omar@example.com", "eve@example.co", "sara"] {

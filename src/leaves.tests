@@ -1,7 +1,8 @@
 import test_tabs { css }
 import server/scenarios { TestClient }
 import ./helpers/accounts { invited, signed_in }
-import ./helpers/rooms { catalogued, transcribed, write }
+import ./helpers/rooms { Room, blank_room, catalogued, transcribed, write }
+import ./helpers/screens { open_order }
 import ./main { play }
 import ./volumes
 
@@ -66,14 +67,14 @@ test "a leaf that's cleared no longer counts as transcribed" {
 test "a leaf with nothing to see on it isn't transcribed, and can be taken out" with test_tabs {
   set_time_limit(2m)
   play(() => {
-    curator = signed_in("admin")
-    id = catalogued(curator, 3)
+    room = blank_room(3)
+    Room { curator, id, .. } = room
     write(curator, id, 1, "\u{200f}", "\u{a0}\n\u{ad}\u{61c}")
     write(curator, id, 2, "\u{200f}\n", "On light\u{200b}")
     expect curator.send(Server.leaves.open(id, 2)).sides
       == Sides { front: "\u{200f}\n", back: "On light\u{200b}" }
     expect curator.send(Server.volumes.one(id)).transcribed_count == 1
-    tab = curator.open_tab("/volumes/{id}/order")
+    tab = open_order(room)
     expect tab.texts(css(".opening")) == ["Blank", "On light", "Blank"]
     expect tab.is_visible("Take out leaf 1") and not tab.is_visible("Take out leaf 2")
   })

@@ -7,7 +7,7 @@ import ./helpers/accounts { invited, signed_in }
 import ./helpers/rooms {
   Room, blank_room, readable, stray_after_five, swapped_room, third_turned, transcribed, write,
 }
-import ./helpers/screens { open_desk, search_for, shown_page }
+import ./helpers/screens { open_access, open_desk, pages_found, search_for, shown_page }
 import ./leaves
 import ./main { play }
 import ./people
@@ -138,7 +138,7 @@ test "an open page stays open through a renumbering, beside the new ranges and t
   play(() => {
     room = Room()
     room.give(span(back(5), front(7)))
-    tab = room.sara.open_tab("/read/{room.id}")
+    tab = open_desk(room)
     expect tab.is_visible("This volume has never been renumbered.")
     room.rebind(stray_after_five)
     room.rebind([7, 1, 2, 3, 4, 5, 11, 6, 8, 9, 10])
@@ -159,7 +159,7 @@ test "a note in brackets turns neither its line nor its page around" with test_t
     lines: List<Text> = ["[lacuna] في المقالة الأولى", "في البصر", "[كذا] On light"]
     write(room.curator, room.id, 1, lines.join("\n"), "[كذا]\n[lacuna] 12")
     room.give(span(front(1), back(1)))
-    tab = room.sara.open_tab("/read/{room.id}")
+    tab = open_desk(room)
     expect tab.texts(css(".lines li")) == lines
     expect tab.texts(css(".lines [dir=rtl]")) == lines[..2]
     expect tab.texts(css(".lines [dir=ltr]")) == lines[2..]
@@ -212,7 +212,7 @@ test "each line and page runs the way of its first letter outside brackets" (see
     pages = List.filled_by(6, _ => List.filled_by(1 + rng.below(60), _ => random_line(edit rng)))
     for at, lines in pages { write(room.curator, room.id, at + 1, lines.join("\n"), "") }
     room.give(span(front(1), back(6)))
-    tab = room.sara.open_tab("/read/{room.id}")
+    tab = open_desk(room)
     for at, lines in pages {
       tab.click("Page {at + 1}r")
       expect tab.texts(css(".lines li")) == lines
@@ -231,7 +231,7 @@ test "a page leaves the screen when its grant is revoked" with test_tabs {
   play(() => {
     room = Room()
     grant_id = room.give(span(front(1), back(1)))
-    tab = room.sara.open_tab("/read/{room.id}")
+    tab = open_desk(room)
     expect tab.is_visible("A1")
     room.curator.send(Server.granting.revoke(grant_id))
     wait(3s)
@@ -248,7 +248,7 @@ test "the desk stays when its page is closed, until nothing in the volume is ope
     room = Room()
     room.write_fronts([(3, "saffron")])
     (lasting, brief) = (room.give(span(back(3), front(9))), room.give(span(front(1), back(1))))
-    (tab, notice) = (room.sara.open_tab("/read/{room.id}"), "This page isn't open to you.")
+    (tab, notice) = (open_desk(room), "This page isn't open to you.")
     expect shown_page(tab) == ["1r the front of leaf 1", "A1"]
     expect search_for(tab, "A1") == ["1r", "A1"]
     room.curator.send(Server.granting.revoke(brief))
@@ -285,7 +285,7 @@ test "the register marks a disabled scholar, who reads the same pages once they'
     room.give(span(back(3), front(9)))
     _ = room.curator.send(Server.granting.give(room.id, 1, omar_id, span(front(1), back(2)), none))
     her_pages = readable(room.sara, room.id)
-    tab = room.curator.open_tab("/volumes/{room.id}/access")
+    tab = open_access(room)
     notice = "They can't sign in. Their pages will be open again if they're enabled."
 
     room.curator.send(Server.people.set_disabled(room.sara_id, true))
@@ -306,15 +306,11 @@ test "a search finds only the scholar's pages, by their current numbers" with te
   play(() => {
     room = Room()
     room.give(span(back(5), front(7)))
-    tab = room.sara.open_tab("/read/{room.id}")
-    tab.type("Search your pages", "E1")
-    tab.click("Search")
+    tab = open_desk(room)
+    expect search_for(tab, "E1").is_empty()
     expect tab.is_visible("“E1” is on none of your pages.")
     expect search_for(tab, "f1") == ["6r", "F1"]
-    tab.type("Search your pages", "1")
-    tab.click("Search")
-    expect tab.is_visible("“1” is on 2 of your pages.")
-    expect tab.texts(css(".hits a")) == ["6r", "7r"]
+    expect pages_found(tab, "1") == "6r 7r" and tab.is_visible("“1” is on 2 of your pages.")
 
     room.rebind([7, 1, 2, 3, 4, 5, 6, 8, 9, 10])
     wait(3s)
@@ -331,7 +327,7 @@ test "a search finds other spellings in Arabic, Greek and Syriac, but only on op
     write(room.curator, room.id, 3, "في المقالة", "λόγοϲ ܐܰܠܳܗܳܐ")
     write(room.curator, room.id, 4, "ΛΟΓΟΣ", "في المقالة λόγοϲ ܐܰܠܳܗܳܐ ΛΟΓΟΣ")
     room.give(span(front(3), front(4)))
-    tab = room.sara.open_tab("/read/{room.id}")
+    tab = open_desk(room)
     expect search_for(tab, "المقاله") == ["3r", "المقالة"]
     expect search_for(tab, "λογος") == ["3v", "λόγοϲ", "4r", "ΛΟΓΟΣ"]
     expect search_for(tab, "ܐܠܗܐ") == ["3v", "ܐܰܠܳܗܳܐ"]
@@ -345,7 +341,7 @@ test "a search that finds nothing says that a word split over two lines isn't fo
     room = Room()
     write(room.curator, room.id, 1, "ὁ λο\nγος ἦν", "")
     room.give(span(front(1), front(1)))
-    tab = room.sara.open_tab("/read/{room.id}")
+    tab = open_desk(room)
     notice = "A word that's split over two lines isn't found."
     expect not tab.is_visible(notice)
     expect search_for(tab, "λογος").is_empty() and tab.is_visible(notice)
@@ -374,11 +370,6 @@ test "each volume shows its own ranges and grants, with any that has ended" with
 }
 
 // ## Pasted text
-
-fn pages_found(tab: BrowserTab, words: Str) -> Text {
-  _ = search_for(tab, words)
-  tab.texts(css(".hits a")).join(" ")
-}
 
 test "unseen characters and a verse's end hide no phrase, but a note interrupts one"
     with test_tabs {

@@ -2,10 +2,11 @@
 import test_tabs { BrowserTab, css }
 import server/scenarios { kill, start, wait }
 import ../share/foliation { Range, back, front, span }
-import ./helpers/accounts { invited, signed_in }
-import ./helpers/rooms { Room, catalogued, granted_room, readable, third_turned, write }
+import ./helpers/accounts { invited }
+import ./helpers/rooms { Room, blank_room, catalogued, granted_room, readable, third_turned, write }
 import ./helpers/screens {
-  expect_to_fit, open_desk, open_order, save, search_for, shown_page, turn,
+  expect_to_fit, insert_stray, open_access, open_desk, open_order, save, search_for, shown_page,
+  turn,
 }
 import ./leaves
 import ./main { play }
@@ -132,8 +133,7 @@ test "turns mix with strays and moves, and are saved as one numbering" with test
   play(() => {
     room = granted_room()
     tab = open_order(room)
-    tab.type("A stray after", "5")
-    tab.click("Insert")
+    insert_stray(tab, "5")
     turn(tab, "3", "7")
     tab.type("Move leaves", "7")
     tab.type("to follow", "0")
@@ -152,11 +152,10 @@ test "a turned leaf stays turned when it's dragged, and isn't counted once it's 
     with test_tabs {
   set_time_limit(2m)
   play(() => {
-    curator = signed_in("admin")
-    id = catalogued(curator, 3)
-    write(curator, id, 1, "A1", "A2")
-    write(curator, id, 2, "B1", "")
-    tab = curator.open_tab("/volumes/{id}/order")
+    room = blank_room(3)
+    write(room.curator, room.id, 1, "A1", "A2")
+    write(room.curator, room.id, 2, "B1", "")
+    tab = open_order(room)
     for number in 1..=3 { tab.click("Turn over leaf {number}") }
     tab.click("Take out leaf 3")
     tab.press_in(css(".planned-leaves li:first-child > button"), "space")
@@ -247,7 +246,7 @@ test "a turn outdates a grant form, which then grants the sides as they lie" wit
   set_time_limit(2m)
   play(() => {
     (room, (omar, _)) = (granted_room(), invited("omar"))
-    tab = room.curator.open_tab("/volumes/{room.id}/access")
+    tab = open_access(room)
     tab.type("Scholar", "omar@example.com (omar)")
     tab.click("Page 1r")
     tab.click("Page 3r")

@@ -8,9 +8,16 @@ pub fn sign_in_by_form(tab: BrowserTab, name: Str, password: Str) {
   tab.click("Sign in")
 }
 
+pub fn open_access(room: Room) -> BrowserTab { room.curator.open_tab("/volumes/{room.id}/access") }
+
 // ## Rearranging
 
 pub fn open_order(room: Room) -> BrowserTab { room.curator.open_tab("/volumes/{room.id}/order") }
+
+pub fn insert_stray(tab: BrowserTab, after: Str) {
+  tab.type("A stray after", after)
+  tab.click("Insert")
+}
 
 pub fn turn(tab: BrowserTab, first: Str, last: Str = "") {
   tab.type("Turn leaves", first)
@@ -19,7 +26,7 @@ pub fn turn(tab: BrowserTab, first: Str, last: Str = "") {
 }
 
 pub fn save(tab: BrowserTab) {
-  tab.type("Reason, which scholars will see", "Bound back to front")
+  tab.type("Reason, which scholars will see", "Rebound")
   tab.click("Save the new order")
 }
 
@@ -37,7 +44,16 @@ pub fn search_for(tab: BrowserTab, words: Str) -> List<Text> {
   tab.texts(css(".hits a, .hits mark"))
 }
 
+pub fn pages_found(tab: BrowserTab, words: Str) -> Text {
+  _ = search_for(tab, words)
+  tab.texts(css(".hits a")).join(" ")
+}
+
 // ## The table of numbers
+
+pub fn open_numberings(room: Room) -> BrowserTab {
+  room.curator.open_tab("/volumes/{room.id}/numberings")
+}
 
 // A turned leaf's row at the desk was this tall before it had words.
 const tallest_row = 89.1
