@@ -1,17 +1,19 @@
 import random
 import tasks
 import test_tabs { BrowserTab, css }
-import server/scenarios { TestClient, kill, start, wait }
-import ../share/foliation { LeafId, Side, back, front, label_all, span }
+import server/scenarios { kill, start, wait }
+import ../share/foliation { Side, back, front, span }
 import ./binding
 import ./helpers/accounts { id_of, invited, signed_in }
 import ./helpers/rooms {
-  Room, catalogued, granted_room, proposal_for, rebind, stray_after_five, third_turned, write,
+  Room, catalogued, granted_room, proposal_for, readable, rebind, stray_after_five, third_turned,
+  write,
 }
 import ./helpers/screens { open_access }
 import ./leaves
 import ./main { play }
 import ./people
+import ./reading
 
 with scenarios
 
@@ -186,6 +188,30 @@ test "a curator grants a range, sees it follow a stray, and revokes it" with tes
     tab.click("Revoke the grant")
     expect tab.is_visible("No pages are open to them now.")
     expect tab.is_visible("Revoked Mar 1, 2027 by Admin")
+  })
+}
+
+test "the register marks a disabled scholar, who reads the same pages once they're enabled"
+    with test_tabs {
+  play(() => {
+    (room, (_, omar_id)) = (Room(), invited("omar"))
+    room.give(span(back(3), front(9)))
+    _ = room.curator.send(Server.granting.give(room.id, 1, omar_id, span(front(1), back(2)), none))
+    her_pages = readable(room.sara, room.id)
+    tab = open_access(room)
+    notice = "They can't sign in. Their pages will be open again if they're enabled."
+
+    room.curator.send(Server.people.set_disabled(room.sara_id, true))
+    wait(3s)
+    expect tab.texts(css(".reader h3, .reader .badge, .reader .ranges"))
+      == ["omar", "1r–2v", "sara", "Disabled", "3v–9r"]
+    expect tab.is_visible(notice)
+    expect room.sara.send(Server.reading.shelf()) fails e and e.kind is :signed_out
+
+    room.curator.send(Server.people.set_disabled(room.sara_id, false))
+    wait(3s)
+    expect not tab.is_visible("Disabled") and not tab.is_visible(notice)
+    expect her_pages.size == 12 and readable(signed_in("sara"), room.id) == her_pages
   })
 }
 

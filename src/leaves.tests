@@ -1,8 +1,8 @@
 import test_tabs { css }
-import server/scenarios { TestClient }
+import server/scenarios
 import ./helpers/accounts { invited, signed_in }
-import ./helpers/rooms { Room, blank_room, catalogued, transcribed, write }
-import ./helpers/screens { open_order }
+import ./helpers/rooms { Room, blank_room, catalogued, swapped_room, transcribed, write }
+import ./helpers/screens { open_order, open_typing }
 import ./main { play }
 import ./volumes
 
@@ -114,5 +114,22 @@ test "opening words run the way of their line, on each of a curator's screens" w
     tab.click("Page 2r")
     expect tab.texts(css(".range-end .opening[dir=rtl]")) == [arabic]
     expect tab.texts(css(".range-end .opening[dir=ltr]")) == [english]
+  })
+}
+
+test "a typing box runs the way of its lines, if they agree" with test_tabs {
+  set_time_limit(2m)
+  play(() => {
+    room = swapped_room()
+    room.write_fronts([
+      (7, "On light\n[lacuna] في البصر"),
+      (8, "[lacuna] قال الحسن [sic] في المقالة الأولى"),
+    ])
+    tab = open_typing(room, 8)
+    expect tab.attribute("Front (8r)", "dir") == "rtl"
+    tab.click("Previous leaf")
+    expect tab.attribute("Front (7r)", "dir") == "auto"
+    tab.type("Front (7r)", "[كذا] On light")
+    expect tab.attribute("Front (7r)", "dir") == "ltr"
   })
 }

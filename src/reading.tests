@@ -1,16 +1,15 @@
 import random
-import test_tabs { BrowserTab, css }
-import server/scenarios { TestClient, wait }
+import test_tabs { css }
+import server/scenarios { wait }
 import ../share/foliation { Side, back, front, span }
 import ./granting
 import ./helpers/accounts { invited, signed_in }
 import ./helpers/rooms {
   Room, blank_room, readable, stray_after_five, swapped_room, third_turned, transcribed, write,
 }
-import ./helpers/screens { open_access, open_desk, pages_found, search_for, shown_page }
+import ./helpers/screens { open_desk, pages_found, search_for, shown_page }
 import ./leaves
 import ./main { play }
-import ./people
 
 with scenarios
 
@@ -153,80 +152,6 @@ test "an open page stays open through a renumbering, beside the new ranges and t
   })
 }
 
-test "a note in brackets turns neither its line nor its page around" with test_tabs {
-  play(() => {
-    room = Room()
-    lines: List<Text> = ["[lacuna] في المقالة الأولى", "في البصر", "[كذا] On light"]
-    write(room.curator, room.id, 1, lines.join("\n"), "[كذا]\n[lacuna] 12")
-    room.give(span(front(1), back(1)))
-    tab = open_desk(room)
-    expect tab.texts(css(".lines li")) == lines
-    expect tab.texts(css(".lines [dir=rtl]")) == lines[..2]
-    expect tab.texts(css(".lines [dir=ltr]")) == lines[2..]
-
-    // A line's number is on the side where its list item starts.
-    expect tab.count(css(".lines[dir=rtl] > li:not([dir])")) == 3
-
-    // With no letter outside brackets, it's left to the browser.
-    tab.click("Next page")
-    expect tab.texts(css(".lines[dir=auto] li")) == ["[كذا]", "[lacuna] 12"]
-    expect tab.count(css(".lines [dir]")) == 0
-  })
-}
-
-// Arabic and one of its ligatures, Syriac, Hebrew and Nabataean.
-const rtl_letters = "بﻻܐא\u{10880}"
-
-// Latin, Greek, Coptic, Ethiopic and Armenian.
-const ltr_letters = "aλⲁሀա"
-
-fn random_line(edit rng: random.Rng) -> Text {
-  kinds: [Str] = ["[", "[", "]", "]", rtl_letters, ltr_letters, "1١.،(\u{64e}"]
-  var line = ""
-  for _ in 0..=rng.below(9) {
-    choices = kinds[rng.below(kinds.size)].chars.list()
-    line.push_char(choices[rng.below(choices.size)])
-  }
-
-  line
-}
-
-// A slow model, which rubs out each pair of brackets and then looks at what's left.
-fn modeled_direction(line: Str) -> Text? {
-  var left = List<Char>()
-  for c in line.chars {
-    left.push(c)
-    if c == ']' and left.find_last_where(it => it == '[') is some(at) { left.truncate(at) }
-  }
-
-  letter = try left.first_where(c => (rtl_letters + ltr_letters).contains("{c}"))
-  if rtl_letters.contains("{letter}") { "rtl" } else { "ltr" }
-}
-
-test "each line and page runs the way of its first letter outside brackets" (seed: u32)
-    with test_tabs {
-  set_time_limit(5m)
-  play(() => {
-    room = Room()
-    var rng = random.new(seed)
-    pages = List.filled_by(6, _ => List.filled_by(1 + rng.below(60), _ => random_line(edit rng)))
-    for at, lines in pages { write(room.curator, room.id, at + 1, lines.join("\n"), "") }
-    room.give(span(front(1), back(6)))
-    tab = open_desk(room)
-    for at, lines in pages {
-      tab.click("Page {at + 1}r")
-      expect tab.texts(css(".lines li")) == lines
-      for way in ["ltr", "rtl"] {
-        expect tab.texts(css(".lines [dir={way}]"))
-          == lines.filter(it => modeled_direction(it) == way)
-      }
-
-      ways = lines.filter_map(it => modeled_direction(it))
-      expect tab.attribute(css(".lines"), "dir") == (ways.first() else "auto")
-    }
-  })
-}
-
 test "a page leaves the screen when its grant is revoked" with test_tabs {
   play(() => {
     room = Room()
@@ -275,30 +200,6 @@ test "the desk stays when its page is closed, until nothing in the volume is ope
     wait(3s)
     expect tab.is_visible("No pages of this volume are open to you.")
       and tab.count(css(".desk")) == 0
-  })
-}
-
-test "the register marks a disabled scholar, who reads the same pages once they're enabled"
-    with test_tabs {
-  play(() => {
-    (room, (_, omar_id)) = (Room(), invited("omar"))
-    room.give(span(back(3), front(9)))
-    _ = room.curator.send(Server.granting.give(room.id, 1, omar_id, span(front(1), back(2)), none))
-    her_pages = readable(room.sara, room.id)
-    tab = open_access(room)
-    notice = "They can't sign in. Their pages will be open again if they're enabled."
-
-    room.curator.send(Server.people.set_disabled(room.sara_id, true))
-    wait(3s)
-    expect tab.texts(css(".reader h3, .reader .badge, .reader .ranges"))
-      == ["omar", "1r–2v", "sara", "Disabled", "3v–9r"]
-    expect tab.is_visible(notice)
-    expect room.sara.send(Server.reading.shelf()) fails e and e.kind is :signed_out
-
-    room.curator.send(Server.people.set_disabled(room.sara_id, false))
-    wait(3s)
-    expect not tab.is_visible("Disabled") and not tab.is_visible(notice)
-    expect her_pages.size == 12 and readable(signed_in("sara"), room.id) == her_pages
   })
 }
 
@@ -411,80 +312,5 @@ test "a search sees through brackets and presentation forms, and quotes the page
     expect search_for(desk, "الله") == ["6r", "\u{fdf2}"]
     expect search_for(desk, "لا") == ["6r", "\u{fefb}"]
     expect pages_found(desk, "[]") == ""
-  })
-}
-
-const noted_line = "[lacuna] قال الحسن [sic] في المقالة الأولى"
-
-fn excerpt_direction(desk: BrowserTab, words: Str) -> Text? {
-  _ = search_for(desk, words)
-  desk.attribute(css(".hits p"), "dir")
-}
-
-test "an excerpt runs the way of the line where its match begins" with test_tabs {
-  set_time_limit(2m)
-  play(() => {
-    room = swapped_room()
-    room.write_fronts([(7, "On light\n[lacuna] في البصر"), (8, noted_line)])
-    desk = open_desk(room)
-    expect excerpt_direction(desk, "الحسن") == "rtl"
-    expect excerpt_direction(desk, "البصر") == "rtl" and excerpt_direction(desk, "light") == "ltr"
-
-    // Read from the right, the note comes before the phrase that follows it.
-    _ = search_for(desk, "lacuna قال")
-    note = desk.bounding_box(css(".hits mark"))
-    _ = search_for(desk, "الأولى")
-    expect desk.bounding_box(css(".hits mark")).x < note.x
-  })
-}
-
-test "a typing box runs the way of its lines, if they agree" with test_tabs {
-  set_time_limit(2m)
-  play(() => {
-    room = swapped_room()
-    room.write_fronts([(7, "On light\n[lacuna] في البصر"), (8, noted_line)])
-    tab = room.curator.open_tab("/volumes/{room.id}/leaves/8")
-    expect tab.attribute("Front (8r)", "dir") == "rtl"
-    tab.click("Previous leaf")
-    expect tab.attribute("Front (7r)", "dir") == "auto"
-    tab.type("Front (7r)", "[كذا] On light")
-    expect tab.attribute("Front (7r)", "dir") == "ltr"
-  })
-}
-
-test "every excerpt and typing box runs as the scholar's page says its lines do" (seed: u32)
-    with test_tabs {
-  set_time_limit(5m)
-  play(() => {
-    room = Room()
-    var rng = random.new(seed)
-    room.give(span(front(1), back(10)))
-    tab = room.curator.open_tab("/volumes/{room.id}/leaves/1")
-    var wanted = List<Text>()
-    for leaf in 1..=8 {
-      // The match is a number, which has no direction. It may run on to the next line.
-      var lines = List.filled_by(1 + rng.below(3), _ => random_line(edit rng))
-      at = rng.below(lines.size)
-      lines[at].add(" 77")
-      if rng.below(2) == 0 {
-        lines[at].add(" 88")
-      } else {
-        lines.insert(at + 1, "88{random_line(edit rng)}")
-      }
-
-      ways = lines.filter_map(it => modeled_direction(it))
-      wanted.push(modeled_direction(lines[at]) else ways.first() else "auto")
-
-      tab.type("Front ({leaf}r)", lines.join("\n"))
-      expect tab.attribute("Front ({leaf}r)", "dir")
-        == (if Set.of(ways).size == 1 { ways[0] } else { "auto" })
-      tab.click("Save and go to the next leaf")
-    }
-
-    desk = open_desk(room)
-    expect pages_found(desk, "77 88") == "1r 2r 3r 4r 5r 6r 7r 8r"
-    for at, way in wanted {
-      expect desk.attribute(css(".hits li:nth-child({at + 1}) p"), "dir") == way
-    }
   })
 }

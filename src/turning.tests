@@ -1,12 +1,12 @@
 // Turning leaves over, through the page.
 import test_tabs { BrowserTab, css }
 import server/scenarios { kill, start, wait }
-import ../share/foliation { Range, back, front, span }
+import ../share/foliation { back, front, span }
 import ./helpers/accounts { invited }
 import ./helpers/rooms { Room, blank_room, catalogued, granted_room, readable, third_turned, write }
 import ./helpers/screens {
-  expect_to_fit, insert_stray, open_access, open_desk, open_order, save, search_for, shown_page,
-  turn,
+  expect_to_fit, insert_stray, open_access, open_desk, open_order, open_typing, save, search_for,
+  shown_page, turn,
 }
 import ./leaves
 import ./main { play }
@@ -269,10 +269,6 @@ test "a turn outdates a grant form, which then grants the sides as they lie" wit
 
 // ## Typing
 
-fn open_third_leaf(room: Room) -> BrowserTab {
-  room.curator.open_tab("/volumes/{room.id}/leaves/3")
-}
-
 // What's in the boxes that are labelled as the front and the back.
 fn boxes(tab: BrowserTab) -> (Text, Text) { (tab.value("Front (3r)"), tab.value("Back (3v)")) }
 
@@ -286,7 +282,7 @@ test "an open page and unsaved typing stay with their sides through a colleague'
   set_time_limit(2m)
   play(() => {
     room = granted_room()
-    (tab, desk) = (open_third_leaf(room), open_desk(room))
+    (tab, desk) = (open_typing(room, 3), open_desk(room))
     link = desk.address()
     expect shown_page(desk) == ["3v the back of leaf 3", "C2"]
     tab.type("Front (3r)", "C1 corrected")
@@ -310,7 +306,7 @@ test "a turned leaf opens at its new front, and each further turn is announced" 
   play(() => {
     room = granted_room()
     room.rebind(third_turned)
-    tab = open_third_leaf(room)
+    tab = open_typing(room, 3)
     expect tab.texts(css(".sides label")) == ["Front (3r)", "Back (3v)"]
       and tab.is_focused("Front (3r)")
     expect boxes(tab) == ("C2", "C1") and tab.count(css(".alert")) == 0
@@ -331,7 +327,7 @@ test "typing comes back to its own side after a reload, whenever the leaf was tu
   was_seen = each(false, true)
   play(() => {
     room = granted_room()
-    tab = open_third_leaf(room)
+    tab = open_typing(room, 3)
     tab.type("Front (3r)", "C1 corrected")
     if not was_seen { tab.hide() }
     room.rebind(third_turned)
@@ -347,11 +343,11 @@ test "typing comes back to its own side after a reload, whenever the leaf was tu
 test "another tab's typing is continued on its own side" with test_tabs {
   play(() => {
     room = granted_room()
-    first = open_third_leaf(room)
+    first = open_typing(room, 3)
     first.type("Front (3r)", "C1 corrected")
     room.rebind(third_turned)
     wait(3s)
-    (second, caution) = (open_third_leaf(room), "headed as the leaf lay when it was typed")
+    (second, caution) = (open_typing(room, 3), "headed as the leaf lay when it was typed")
     wait(3s)
     expect second.has_text(css("form"), caution) and not first.has_text(css("form"), caution)
     second.click("Continue here")
@@ -363,7 +359,7 @@ test "a save that a turn overtakes on its way goes to the side that it was typed
     with test_tabs {
   play(() => {
     room = granted_room()
-    tab = open_third_leaf(room)
+    tab = open_typing(room, 3)
     tab.type("Front (3r)", "C1 corrected")
     tab.set_network(:late_request(2s))
     tab.click("Save")

@@ -1,7 +1,7 @@
 import random
 import test_tabs { css }
 import unicode
-import server/scenarios { TestClient, anonymous }
+import server/scenarios { anonymous }
 import ./helpers/accounts { invited, signed_in }
 import ./helpers/rooms { catalogued }
 import ./main { play }

@@ -1,11 +1,17 @@
 // Opening a room's screens, using their controls and reading them back.
 import test_tabs { BrowserTab, css }
+import ../../share/foliation { LeafId }
 import ./rooms { Room }
 
 pub fn sign_in_by_form(tab: BrowserTab, name: Str, password: Str) {
   tab.type("Email", "{name}@example.com")
   tab.type("Password", password)
   tab.click("Sign in")
+}
+
+// `leaf` is the leaf's id, which is its number in the first numbering.
+pub fn open_typing(room: Room, leaf: LeafId) -> BrowserTab {
+  room.curator.open_tab("/volumes/{room.id}/leaves/{leaf}")
 }
 
 pub fn open_access(room: Room) -> BrowserTab { room.curator.open_tab("/volumes/{room.id}/access") }
