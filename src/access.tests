@@ -1,4 +1,5 @@
 import calls { Edit }
+import test_tabs { BrowserTab, css }
 import server/access_test { Customer }
 import server/request_search
 import server/scenarios { TestClient, anonymous }
@@ -8,6 +9,7 @@ import ./binding
 import ./granting
 import ./helpers/accounts { invited, signed_in }
 import ./helpers/rooms { Room, granted_room, proposal_for, rebind, write }
+import ./helpers/screens { open_typing }
 import ./leaves { Sides }
 import ./main { play }
 import ./people
@@ -86,6 +88,28 @@ test "a scholar can't tell what another has been granted" with scenarios {
     taking_out = Server.binding.rearrange(room.id, proposal_for(room.curator, room.id, [9]), "Mine")
     expect room.sara.send(taking_out) fails e and e.kind is :forbidden
   })
+}
+
+test "a scholar who opens a curator's address is refused, and is sent none of its text"
+    with scenarios, test_tabs {
+  play(() => {
+    room = granted_room()
+    tab = room.sara.open_tab("/volumes/{room.id}/leaves/1")
+    expect_to_be_refused(tab)
+    tab.visit("/people")
+    expect_to_be_refused(tab)
+
+    // The quotes keep an id from passing for the text.
+    for text in [`"A1"`, `"A2"`] {
+      expect not tab.received_text().contains(text)
+      expect open_typing(room, 1).received_text().contains(text)
+    }
+  })
+}
+
+fn expect_to_be_refused(tab: BrowserTab) {
+  expect tab.texts(css("main h1, main a"))
+    == ["You don't have permission to do that.", "Go to the reading room"]
 }
 
 test "no request breaks a rule" (seed: request_search.Seed) with scenarios {

@@ -50,3 +50,10 @@ test "a visitor is only offered a sign-in, and is told to ask for an invitation"
     expect tab.is_visible("No account yet? Ask a curator for an invitation.")
   })
 }
+
+test "a visitor is shown how a range follows its leaves" with scenarios, test_tabs {
+  play(() => {
+    expect open_tab("/").texts(css(".range-summary *"))
+      == ["3v–9r", "12 pages", "3v–5v, 7r–10r", "12 pages"]
+  })
+}

@@ -187,6 +187,27 @@ test "a curator moves a gathering, inserts a stray, and sees the effect before s
   })
 }
 
+test "a stray needs a place in the volume, and taking it out again leaves nothing to save"
+    with test_tabs {
+  set_time_limit(2m)
+  play(() => {
+    room = granted_room()
+    tab = open_order(room)
+    insert_stray(tab, "11")
+    expect tab.is_visible("Choose a leaf from 1 to 10, or 0 for the start.")
+    expect not tab.is_visible("Save the new order")
+
+    insert_stray(tab, "9")
+    expect tab.is_visible("1 leaf inserted, 1 leaf renumbered")
+    expect tab.texts(css(".effects :is(p, small)")) == ["3v–9r", "as before"]
+
+    tab.click("Take out leaf 10")
+    expect not tab.is_visible("Save the new order")
+    tab.click("Access")
+    expect tab.address() == "/volumes/{room.id}/access" and tab.browser_messages().is_empty()
+  })
+}
+
 test "a curator moves a leaf by its handle, and takes out a blank one" with test_tabs {
   play(() => {
     room = blank_room(3)

@@ -79,6 +79,24 @@ test "the words are those that lie in front now, whichever numbering is chosen" 
   })
 }
 
+test "a scholar's old numbers are those of her oldest grant that's in force" with test_tabs {
+  set_time_limit(2m)
+  play(() => {
+    room = Room()
+    first = room.give(span(back(3), front(9)))
+    room.rebind(stray_after_five)
+    room.give(span(front(7), back(7)), serial: 2)
+    room.rebind([6, 1, 2, 3, 4, 5, 11, 7, 8, 9, 10])
+    desk = open_desk(room)
+    expect desk.value("Old numbers from") == "1" and rows(desk)[0] == "6 1 F1 1r, 1v"
+
+    room.curator.send(Server.granting.revoke(first))
+    wait(3s)
+    expect desk.value("Old numbers from") == "2" and rows(desk) == ["7 1 F1 1r, 1v"]
+    expect desk.texts(css(".ranges")) == ["1r–1v"]
+  })
+}
+
 test "an open desk takes in corrections" with test_tabs {
   set_time_limit(2m)
   play(() => {

@@ -191,6 +191,24 @@ test "a curator grants a range, sees it follow a stray, and revokes it" with tes
   })
 }
 
+test "a scholar with no pages left goes to the end of the register, and out of a preview"
+    with test_tabs {
+  set_time_limit(2m)
+  play(() => {
+    (room, (_, omar_id)) = (granted_room(), invited("omar"))
+    _ = room.curator.send(Server.granting.give(room.id, 1, omar_id, span(front(1), back(2)), none))
+    tab = open_access(room)
+    expect tab.texts(css(".reader h3")) == ["omar", "sara"]
+    tab.click("Revoke 1r–2v from omar")
+    tab.click("Revoke the grant")
+    expect tab.texts(css(".reader h3")) == ["sara", "omar"]
+
+    tab.click("Rearrange")
+    tab.click("Turn over leaf 1")
+    expect tab.texts(css(".effects :is(bdi, p, small)")) == ["sara", "3v–9r", "as before"]
+  })
+}
+
 test "the register marks a disabled scholar, who reads the same pages once they're enabled"
     with test_tabs {
   play(() => {
@@ -431,6 +449,22 @@ test "a form keeps a leaf that was added while it was open, once it's outdated" 
 
     tab.click("Look again")
     expect tab.is_visible("What you had chosen as 10r–11v is now 1r–1v, 11r–11v.")
+  })
+}
+
+test "looking again says so if the chosen leaves have been taken out" with test_tabs {
+  set_time_limit(2m)
+  play(() => {
+    room = granted_room()
+    _ = room.curator.send(Server.leaves.append(room.id))
+    tab = open_access(room)
+    fill_in_grant(tab, "11r", "11v")
+    room.rebind([1, 2, 3, 4, 5, 6, 7, 8, 9, 10])
+    wait(3s)
+    tab.click("Look again")
+    expect tab.is_visible("The leaves of 11r–11v have been taken out.")
+    expect entries(tab) == Entries { scholar: "sara@example.com (sara)" }
+    expect tab.count(css(".page-map li")) == 10 and tab.count(css(".page-map .lit")) == 0
   })
 }
 

@@ -5,7 +5,8 @@ import ../share/foliation { Side, back, front, span }
 import ./granting
 import ./helpers/accounts { invited, signed_in }
 import ./helpers/rooms {
-  Room, blank_room, readable, stray_after_five, swapped_room, third_turned, transcribed, write,
+  Room, blank_room, granted_room, readable, stray_after_five, swapped_room, third_turned,
+  transcribed, write,
 }
 import ./helpers/screens { open_desk, pages_found, search_for, shown_page }
 import ./leaves
@@ -247,6 +248,17 @@ test "a search that finds nothing says that a word split over two lines isn't fo
     expect not tab.is_visible(notice)
     expect search_for(tab, "λογος").is_empty() and tab.is_visible(notice)
     expect search_for(tab, "γος") == ["1r", "γος"] and not tab.is_visible(notice)
+  })
+}
+
+test "a search takes up to 100 characters" with test_tabs {
+  play(() => {
+    room = granted_room()
+    room.write_fronts([(4, "a".repeat(101))])
+    (desk, refusal) = (open_desk(room), "Enter up to 100 characters.")
+    expect pages_found(desk, "a".repeat(100)) == "4r" and not desk.is_visible(refusal)
+    _ = search_for(desk, "a".repeat(101))
+    expect desk.is_visible(refusal)
   })
 }
 

@@ -2,9 +2,10 @@
 import random
 import test_tabs { BrowserTab, TabStorageArea, css }
 import server/scenarios
-import ./helpers/rooms { Room, swapped_room }
-import ./helpers/screens { sign_in_by_form }
+import ./helpers/rooms { Room, granted_room, swapped_room }
+import ./helpers/screens { open_typing, sign_in_by_form }
 import ./main { play }
+import ./leaves
 
 with scenarios, test_tabs
 
@@ -44,6 +45,26 @@ test "a curator is asked before leaving unsaved typing, and not once it's saved"
     expect tab.value("Front (5r)") == "E1"
     tab.click("All leaves")
     expect tab.texts(css(".opening"))[6] == "saffron" and tab.browser_messages().size == 3
+  })
+}
+
+test "a page that's too long isn't saved, and its text is kept and asked about" {
+  set_time_limit(2m)
+  play(() => {
+    room = granted_room()
+    (tab, longest) = (open_typing(room, 4), "ض".repeat(20_000))
+    tab.type("Front (4r)", "{longest}ض")
+    tab.click("Save and go to the next leaf")
+    expect tab.is_visible("A page holds up to 20,000 characters.")
+    expect tab.is_visible("Leaf 4") and tab.value("Front (4r)") == "{longest}ض"
+    tab.click("Next leaf")
+    expect tab.browser_messages() == [leaving]
+    expect room.curator.send(Server.leaves.open(room.id, 4)).sides.front == "D1"
+
+    tab.type("Front (4r)", longest)
+    tab.click("Save and go to the next leaf")
+    expect tab.value("Front (5r)") == "E1" and tab.browser_messages() == [leaving]
+    expect room.curator.send(Server.leaves.open(room.id, 4)).sides.front == longest
   })
 }
 
