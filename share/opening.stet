@@ -1,6 +1,7 @@
 // The first words of a page, by which people know it.
 import unicode
 import ./direction { Direction }
+import ./foliation { Side }
 import ./unseen
 
 const width = 48
@@ -25,7 +26,11 @@ expect of_page(" ") == Opening {}
 expect of_page("[{"lost ".repeat(12)}] في البصر").direction == :rtl
 expect of_page("[lacuna]\nفي البصر") == Opening { words: "[lacuna]" }
 
-// The sides are as the leaf lies.
-pub fn of_leaf(front: Opening, back: Opening) -> Opening {
-  if front.is_blank() { back } else { front }
+// A leaf's words are its front's, or else its back's. `words_on` gives those of a side as the leaf
+// lies, or none if that's closed to the reader. An open desk asks every few seconds, so the back is
+// only read if it's needed.
+pub fn of_leaf(words_on: fn(Side) -> Opening?) -> Opening? {
+  front = words_on(:front)
+  if front is some(words) and not words.is_blank() { return front }
+  words_on(:back) else return front
 }

@@ -40,10 +40,7 @@ export query history(staff: Staff, db: State, id: Text) -> History {
   current = access.volume(db, staff, id).numbering
   past = db.past_numberings_of(id)
   if past.is_empty() { return History { past, current, openings: Map() } }
-  openings = Map.of(
-    leaves.outline(staff, db, id).leaves,
-    leaf => (leaf.id, opening.of_leaf(leaf.front, leaf.back)),
-  )
+  openings = Map.of(leaves.outline(staff, db, id).leaves, leaf => (leaf.id, leaf.words()))
   History { past, current, openings }
 }
 

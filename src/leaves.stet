@@ -5,7 +5,8 @@ import server/backend { Staff }
 import server/private_rows { Private }
 import ../share/foliation { LeafId, Page }
 import ../share/numbering { max_leaves }
-import ../share/opening { Opening }
+import ../share/opening
+import ../share/outline { Leaf, Outline }
 import ../share/unseen
 import ./access { opening_on, text_on }
 import ./state { PageText, State, Transcription, Volume }
@@ -19,12 +20,6 @@ spec fn Sides.are_on(self, db: State, id: Str, leaf: LeafId) -> Bool {
   @front == text_on(db, id, Page { leaf, side: :front })
     and @back == text_on(db, id, Page { leaf, side: :back })
 }
-
-// `front` and `back` are each side's opening words, as the leaf now lies.
-pub data Leaf { key id: LeafId, front: Opening, back: Opening, is_in_use: Bool }
-
-// The leaves in the order of the numbering that has this serial.
-pub data Outline { serial: Int, leaves: List<Leaf>, turned: Set<LeafId> }
 
 // While `is_turned`, `sides.back` lies in front.
 pub data OpenLeaf { number: Int, is_turned: Bool, previous: LeafId?, next: LeafId?, sides: Sides }
@@ -46,12 +41,15 @@ export query outline(staff: Staff, db: State, id: Text) -> Outline {
   }
 
   current = access.volume(db, staff, id).numbering
-  in_use = db.leaves_in_use(id)
+  (order, in_use) = (current.order(), db.leaves_in_use(id))
   leaves = current.leaves.map(leaf => {
     text = access.transcription(db, staff, id, leaf)
-    var front = opening.of_page(text.front), back = opening.of_page(text.back)
-    if current.turned.has(leaf) { (front, back) = (back, front) }
-    Leaf { id: leaf, front, back, is_in_use: in_use.has(leaf) }
+    Leaf {
+      id: leaf,
+      front: opening.of_page(text.on(order.page_on(leaf, :front))),
+      back: opening.of_page(text.on(order.page_on(leaf, :back))),
+      is_in_use: in_use.has(leaf),
+    }
   })
 
   Outline { serial: current.serial, leaves, turned: current.turned }

@@ -157,14 +157,9 @@ fn openings_for(db: State, pass: access.Pass) -> List<(LeafId, Opening)> {
   openings
 }
 
-// A closed side is passed over. An open desk asks every few seconds, so the back is only read if
-// it's needed.
 fn opening_for(db: State, pass: access.Pass, leaf: LeafId) -> Opening? {
   order = pass.volume.numbering.order()
-  front = pass.read(db, order.page_on(leaf, :front)).map(text => opening.of_page(text))
-  if front is some(words) and not words.is_blank() { return front }
-  back = pass.read(db, order.page_on(leaf, :back)) else return front
-  opening.of_page(back)
+  opening.of_leaf(side => opening.of_page(try pass.read(db, order.page_on(leaf, side))))
 }
 
 pub data OpenPage { page: Page, text: Text }

@@ -9,7 +9,7 @@ import server/members
 import server/private_rows { Private }
 import server/saved_state
 import server/store
-import ../share/foliation { LeafId, pages_in }
+import ../share/foliation { LeafId, Page, pages_in }
 import ../share/numbering { Numbering, max_leaves }
 import ../share/unseen
 import ./grant { Grant, GrantIndexes }
@@ -52,6 +52,11 @@ pub VolumeIndexes is store.Indexes<Text, Volume> {
 pub type PageText = Text where it.char_count() <= 20_000, "A page holds up to 20,000 characters."
 
 pub data Transcription { front: PageText = "", back: PageText = "" }
+
+// The text of one of this leaf's pages.
+pub fn Transcription.on(self, page: Page) -> Str {
+  if page.side is :front { @front } else { @back }
+}
 
 pub fn Transcription.is_blank(self) -> Bool { unseen.is_blank(@front) and unseen.is_blank(@back) }
 

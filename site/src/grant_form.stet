@@ -4,7 +4,7 @@ import locale
 import time
 import widgets/toasts
 import ../../share/foliation { Range, label_all }
-import ../../src/leaves { Outline }
+import ../../share/outline { Outline }
 import ./layout { Field }
 import ./leaves_screen { OpeningWords }
 import ./range_views { PageMap, RangeSummary }
@@ -118,7 +118,7 @@ view EndFields(label: Str, edit end: End, outline: Outline) {
     if @end.number is some(number)
         and number >= 1
         and outline.leaves.get(number - 1) is some(leaf) {
-      <OpeningWords of={if @end.side is :front { leaf.front } else { leaf.back }}/>
+      <OpeningWords of={leaf.words_on(@end.side)}/>
     }
   </div>
 }

@@ -7,9 +7,10 @@ import widgets/toasts
 import ../../share/arrangement { move_run, preview }
 import ../../share/foliation { label_all }
 import ../../share/numbering { Reason }
+import ../../share/outline { Outline }
 import ../../src/binding
 import ../../src/granting { Register }
-import ../../src/leaves { Outline }
+import ../../src/leaves
 import ./layout { Field }
 import ./leaves_screen { OpeningWords }
 import ./plan { Plan, PlannedLeaf, row_id }

@@ -2,8 +2,8 @@
 import calls
 import ../../share/arrangement { Slot, turn_run }
 import ../../share/opening { Opening }
+import ../../share/outline { Outline }
 import ../../src/binding { Proposal }
-import ../../src/leaves { Outline }
 
 // `base` is the volume as it was when the work began.
 pub data Plan { base: Outline, slots: List<Slot>, strays_made: Int = 0 }
@@ -52,13 +52,12 @@ pub fn Plan.planned_leaves(self) -> List<PlannedLeaf> {
     place = places.get(row_id(slot)) else return PlannedLeaf { slot, number }
     leaf = @base.leaves[place]
     is_turned = slot is :turned(_)
-    (front, back) = if is_turned { (leaf.back, leaf.front) } else { (leaf.front, leaf.back) }
     PlannedLeaf {
       slot,
       number,
       was: place + 1,
       is_turned,
-      opening: opening.of_leaf(front, back),
+      opening: leaf.words(turned_over: is_turned),
       is_in_use: leaf.is_in_use,
     }
   })

@@ -1,8 +1,8 @@
 // The range that a curator is choosing, together with the numbering that they're choosing it in.
 import time
 import ../../share/foliation { Folio, Order, Range, Side, covers, page_at, reaches, rewrite }
+import ../../share/outline { Outline }
 import ../../src/granting
-import ../../src/leaves { Outline }
 
 // One end of a range, as far as it has been filled in.
 pub data End { number: Int? = none, side: Side }

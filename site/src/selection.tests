@@ -1,6 +1,6 @@
 import ../../share/foliation { LeafId, back, front, label_all, span }
 import ../../share/opening { Opening }
-import ../../src/leaves { Leaf }
+import ../../share/outline { Leaf }
 
 pub fn outline_of(serial: Int, ids: [LeafId], turned: [LeafId] = []) -> Outline {
   leaves = ids.map(id => Leaf { id, front: Opening {}, back: Opening {}, is_in_use: false })
