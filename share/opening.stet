@@ -1,13 +1,18 @@
 // The first words of a page, by which people know it.
 import unicode
 import ./direction { Direction }
-import ./foliation { Side }
+import ./foliation { LeafId, Side }
 import ./unseen
 
 const width = 48
 
 // `direction` is the whole line's, since the words may be cut off inside a note.
 pub data Opening { words: Text = "", direction: Direction? = none }
+
+// The words for a table of numbers, with the leaves in their current order. It's a list and not a
+// Map, since `==` ignores a Map's order, and privacy.stet has to prove that the order tells
+// nothing.
+pub type Openings = List<(LeafId, Opening)>
 
 pub fn Opening.is_blank(self) -> Bool { @words.is_empty() }
 

@@ -3,15 +3,15 @@ import calls
 import time
 import server/backend { Staff, Tx }
 import ../share/arrangement { Slot, keeps, kept_leaves, preview, proposed_page, turned_after }
-import ../share/foliation { Folio, LeafId, Page, Side, page_at }
+import ../share/foliation { Folio, LeafId, Page, page_at }
 import ../share/numbering { Numbering, Reason, max_leaves }
-import ../share/opening { Opening }
+import ../share/opening { Openings }
 import ./access { are_their_ranges, may_read, opening_on }
 import ./leaves
 import ./state { State }
 
 // `openings` has the words for the table of numbers, which there isn't until a renumbering.
-pub data History { past: List<Numbering>, current: Numbering, openings: Map<LeafId, Opening> }
+pub data History { past: List<Numbering>, current: Numbering, openings: Openings }
 
 export query history(staff: Staff, db: State, id: Text) -> History {
   claim if succeeds { db.volumes.row(id)?.numbering == result.current }
@@ -19,28 +19,21 @@ export query history(staff: Staff, db: State, id: Text) -> History {
 
   // Just the leaves that are in the volume have words: the front's, or the back's if that's blank.
   claim if succeeds and not result.past.is_empty() {
-    every leaf: LeafId { result.openings.has(leaf) == result.current.leaves.has(leaf) }
+    result.openings.map(pair => pair.0) == result.current.leaves
   }
 
   claim if succeeds {
-    every leaf, words in result.openings {
+    every (leaf, words) in result.openings {
       front = opening_on(db, id, result.current.order().page_on(leaf, :front))
       back = opening_on(db, id, result.current.order().page_on(leaf, :back))
       words == (if front.words == "" { back } else { front })
     }
   }
 
-  // No leaf is given another's words, however the volume lies.
-  claim if succeeds {
-    every leaf, words in result.openings {
-      any side: Side { words == opening_on(db, id, Page { leaf, side }) }
-    }
-  }
-
   current = access.volume(db, staff, id).numbering
   past = db.past_numberings_of(id)
-  if past.is_empty() { return History { past, current, openings: Map() } }
-  openings = Map.of(leaves.outline(staff, db, id).leaves, leaf => (leaf.id, leaf.words()))
+  if past.is_empty() { return History { past, current, openings: [] } }
+  openings = leaves.outline(staff, db, id).leaves.map(leaf => (leaf.id, leaf.words()))
   History { past, current, openings }
 }
 

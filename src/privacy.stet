@@ -53,13 +53,10 @@ pub fn open_volume_ignores_closed_pages(
   // The table's words are the only part of the reply that comes from a page.
   prove if agree_on_open_pages(old db, db, user, now, id) and db.volumes.row(id) is some(volume) {
     order = volume.numbering.order()
-    volume.numbering.leaves.flat_map(
-      leaf => their_opening(old db, user, now, id, order, leaf).map(words => [(leaf, words)])
-        else []
-    )
-      == volume.numbering.leaves.flat_map(
-        leaf => their_opening(db, user, now, id, order, leaf).map(words => [(leaf, words)]) else []
-      )
+    every leaf in order.leaves {
+      their_opening(old db, user, now, id, order, leaf)
+        == their_opening(db, user, now, id, order, leaf)
+    }
   }
 
   proof_only(if agree_on_open_pages(old db, db, user, now, id) { identical(before, after) })

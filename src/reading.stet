@@ -2,7 +2,7 @@
 import server/backend { Now, User }
 import ../share/foliation { Folio, LeafId, Order, Page, Range, Side, covers, page_at, ranges_of }
 import ../share/numbering { Numbering }
-import ../share/opening { Opening }
+import ../share/opening { Opening, Openings }
 import ./access { are_their_ranges, may_enter, may_read, opening_on, text_on }
 import ./cairo
 import ./excerpts { Excerpt }
@@ -70,7 +70,7 @@ pub data OpenVolume {
   details: Details,
   numbering: Numbering,
   past_numberings: List<Numbering>,
-  openings: List<(LeafId, Opening)>,
+  openings: Openings,
   ranges: List<Range>,
   grants: List<ShownGrant>,
 }
@@ -148,8 +148,8 @@ pub spec fn their_opening(
   }
 }
 
-fn openings_for(db: State, pass: access.Pass) -> List<(LeafId, Opening)> {
-  var openings = List<(LeafId, Opening)>()
+fn openings_for(db: State, pass: access.Pass) -> Openings {
+  var openings: Openings = []
   for leaf in pass.volume.numbering.leaves {
     if opening_for(db, pass, leaf) is some(words) { openings.push((leaf, words)) }
   }

@@ -3,9 +3,9 @@ import fields
 import locale
 import extra/data_table { column }
 import ../../share/concordance
-import ../../share/foliation { Folio, LeafId, Range, Side }
+import ../../share/foliation { Folio, Range, Side }
 import ../../share/numbering { Numbering }
-import ../../share/opening { Opening }
+import ../../share/opening { Openings }
 import ./leaves_screen { OpeningWords }
 
 // `yours` has the sides of the leaf that the scholar may read. `pairs` says where each page of a
@@ -26,7 +26,7 @@ Row is fields.Fields
 pub view Concordance(
   past: List<Numbering>,
   current: Numbering,
-  openings: Map<LeafId, Opening>,
+  openings: Openings,
   ranges: List<Range> = [],
   since: Int? = none,
 ) {
@@ -91,7 +91,9 @@ fn blank_label(yours: [Folio]) -> Str {
   if only.side is :front { "Front is blank" } else { "Back is blank" }
 }
 
-view LinkTable(rows: List<Row>, openings: Map<LeafId, Opening>, is_for_scholar: Bool) {
+view LinkTable(rows: List<Row>, openings: Openings, is_for_scholar: Bool) {
+  live words_by_leaf = Map.of(openings, pair => copy pair)
+
   // A fourth column would leave the words no room on a phone, or beside the page.
   live columns = [
     column("was", "Old", width: 52),
@@ -111,7 +113,9 @@ view LinkTable(rows: List<Row>, openings: Map<LeafId, Opening>, is_for_scholar: 
         "was" => "{number_or_dash(row.was)}"
         "now" => <span class.renumbered={row.was != row.now}>{number_or_dash(row.now)}</span>
         else => {
-          if openings.get(row.leaf) is some(words) { <OpeningWords of={words} blank={row.blank}/> }
+          if @words_by_leaf.get(row.leaf) is some(words) {
+            <OpeningWords of={words} blank={row.blank}/>
+          }
           <Change row={row} is_for_scholar={is_for_scholar}/>
         }
       }

@@ -72,7 +72,7 @@ view ReadingScreen(id: Text, leaf_id: Int? = none, side: Side = :front) at "/rea
           <Concordance
             past={@volume.past_numberings}
             current={@volume.numbering}
-            openings={Map.of(@volume.openings, pair => copy pair)}
+            openings={@volume.openings}
             ranges={@volume.ranges}
             since={first_serial(@volume)}
           />
