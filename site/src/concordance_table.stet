@@ -6,7 +6,7 @@ import ../../share/concordance
 import ../../share/foliation { Folio, Range, Side }
 import ../../share/numbering { Numbering }
 import ../../share/opening { Openings }
-import ./leaves_screen { OpeningWords }
+import ./opening_words { OpeningWords }
 
 // `yours` has the sides of the leaf that the scholar may read. `pairs` says where each page of a
 // turned leaf has gone, and is empty for any other. `blank` is what to say if there are no words.

@@ -6,7 +6,7 @@ import widgets/toasts
 import ../../share/foliation { Range, label_all }
 import ../../share/outline { Outline }
 import ./layout { Field }
-import ./leaves_screen { OpeningWords }
+import ./opening_words { OpeningWords }
 import ./range_views { PageMap, RangeSummary }
 import ./scholar_picker { ScholarPicker }
 import ./selection { Choice, End, Selection }

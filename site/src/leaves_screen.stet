@@ -1,8 +1,8 @@
 // A volume's leaves, laid out in order.
 import icons { Icon }
 import router
-import ../../share/opening { Opening }
 import ../../src/leaves
+import ./opening_words { OpeningWords }
 import ./volume_layout { VolumeLayout }
 
 view LeavesScreen(id: Text) at "/volumes/{id}" in VolumeLayout {
@@ -36,11 +36,4 @@ view LeavesScreen(id: Text) at "/volumes/{id}" in VolumeLayout {
       </li>
     }
   </ol>
-}
-
-// A page's first words.
-pub view OpeningWords(of: Opening, blank: Str = "Blank") {
-  <span class="opening" class.muted={of.is_blank()} dir={of.direction?.name else "auto"}>
-    if of.is_blank() { {blank} } else { {of.words} }
-  </span>
 }

@@ -12,7 +12,7 @@ import ../../src/binding
 import ../../src/granting { Register }
 import ../../src/leaves
 import ./layout { Field }
-import ./leaves_screen { OpeningWords }
+import ./opening_words { OpeningWords }
 import ./plan { Plan, PlannedLeaf, row_id }
 import ./volume_layout { VolumeLayout }
 

@@ -1,7 +1,7 @@
 // Searching a scholar's own pages of one volume.
 import ../../share/foliation { Folio }
 import ../../src/reading { Hit, OpenVolume, SearchWords }
-import ./reading_screen { address_of }
+import ./page_address { address_of }
 
 pub view PageSearch(id: Text, volume: OpenVolume) {
   var searched = ""

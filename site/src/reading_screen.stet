@@ -1,12 +1,12 @@
-// A scholar's desk: one page, their ranges, and the table of old and new numbers. The address has
-// the leaf's id, so a bookmark opens the same page after a renumbering.
+// A scholar's desk: one page, their ranges, and the table of old and new numbers.
 import router
 import widgets/shortcuts
 import ../../share/foliation { Folio, Page, Side, next_in, page_at, previous_in }
 import ../../src/reading { OpenVolume }
-import ./access_screen { GrantRecord }
 import ./concordance_table { Concordance, NumberingHistory }
+import ./grant_record { GrantRecord }
 import ./layout { Shell }
+import ./page_address { address_of }
 import ./page_search { PageSearch }
 import ./page_viewer { ClosedPage, PageViewer }
 import ./range_views { PageMap, RangeSummary }
@@ -91,10 +91,6 @@ view ReadingScreen(id: Text, leaf_id: Int? = none, side: Side = :front) at "/rea
       </section>
     </div>
   </div>
-}
-
-pub fn address_of(id: Str, page: Page) -> Href {
-  "/read/{id}?leaf_id={page.leaf}&side={page.side.name}"
 }
 
 fn turns(volume: OpenVolume, current: Folio?) -> List<shortcuts.Command<Folio>> {
