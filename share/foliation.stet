@@ -157,6 +157,13 @@ fn Folio.follows(self, other: Folio) -> Bool {
   }
 }
 
+// Whether any of the ranges has this folio.
+pub fn includes(ranges: [Range], folio: Folio) -> Bool {
+  claim result == covers(ranges, folio)
+
+  ranges.any(range => range.has(folio))
+}
+
 pub spec fn covers(ranges: [Range], folio: Folio) -> Bool {
   any i in 0..ranges.size { ranges[i].has(folio) }
 }

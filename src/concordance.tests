@@ -54,6 +54,11 @@ test "a scholar's words stay beside their numbers when the table is sorted" with
     expect words(desk) == "C1 D1 E1 F1 G1 H1 I1" and rows(desk)[3] == "6 7 F1 7r, 7v"
     for _ in 0..2 { desk.click("Old") }
     expect words(desk) == "I1 H1 G1 F1 E1 D1 C1" and rows(desk)[3] == "6 7 F1 7r, 7v"
+
+    // New ranges don't start the table afresh.
+    room.give(span(front(11), back(11)), serial: 2)
+    wait(3s)
+    expect words(desk) == "J1 I1 H1 G1 F1 E1 D1 C1"
   })
 }
 

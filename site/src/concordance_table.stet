@@ -3,7 +3,7 @@ import fields
 import locale
 import extra/data_table { column }
 import ../../share/concordance
-import ../../share/foliation { Folio, Range, Side }
+import ../../share/foliation { Folio, Range, Side, includes }
 import ../../share/numbering { Numbering }
 import ../../share/opening { Openings }
 import ./opening_words { OpeningWords }
@@ -22,12 +22,15 @@ data Row {
 
 Row is fields.Fields
 
-// A scholar passes their `ranges`, and `since`, the serial of the numbering that they knew first.
+// Whom the table is for. A scholar's marks the pages in their ranges.
+pub type Audience = curator | scholar(ranges: List<Range>)
+
+// The old numbers start from the numbering whose serial is `since`, or else the last one in `past`.
 pub view Concordance(
   past: List<Numbering>,
   current: Numbering,
   openings: Openings,
-  ranges: List<Range> = [],
+  audience: Audience,
   since: Int? = none,
 ) {
   var chosen: Int? = none
@@ -45,25 +48,28 @@ pub view Concordance(
         }
       </select>
     </label>
-    if not ranges.is_empty() {
-      <label>
-        <input type="checkbox" checked={edit @shows_all}/>"Include leaves that aren't mine"
-      </label>
+    match audience {
+      :curator => <LinkTable rows={rows_for(earlier, current)} openings={openings}/>
+      :scholar(ranges) => {
+        <label>
+          <input type="checkbox" checked={edit @shows_all}/>"Include leaves that aren't mine"
+        </label>
+        <LinkTable
+          rows={rows_for(earlier, current, own_ranges: ranges)
+            .filter(row => @shows_all or not row.yours.is_empty())}
+          openings={openings}
+          is_for_scholar
+        />
+      }
     }
-    <LinkTable
-      rows={rows_for(earlier, current, ranges)
-        .filter(row => @shows_all or ranges.is_empty() or not row.yours.is_empty())}
-      openings={openings}
-      is_for_scholar={not ranges.is_empty()}
-    />
   } else {
     <p class="muted">"This volume has never been renumbered."</p>
   }
 }
 
-fn rows_for(earlier: Numbering, current: Numbering, ranges: [Range]) -> List<Row> {
+fn rows_for(earlier: Numbering, current: Numbering, own_ranges: [Range] = []) -> List<Row> {
   concordance.links(earlier, current).map(link => {
-    yours = link.now.map(number => sides_within(ranges, number)) else []
+    yours = link.now.map(number => sides_within(own_ranges, number)) else []
     Row {
       leaf: link.leaf,
       was: link.was,
@@ -82,7 +88,7 @@ fn rows_for(earlier: Numbering, current: Numbering, ranges: [Range]) -> List<Row
 
 fn sides_within(ranges: [Range], number: Int) -> List<Folio> {
   folios = Side.all.map(side => Folio { number, side })
-  folios.filter(folio => ranges.any(range => range.has(folio)))
+  folios.filter(folio => includes(ranges, folio))
 }
 
 // A scholar who has one side of a leaf isn't told whether the other is blank.
@@ -91,7 +97,7 @@ fn blank_label(yours: [Folio]) -> Str {
   if only.side is :front { "Front is blank" } else { "Back is blank" }
 }
 
-view LinkTable(rows: List<Row>, openings: Openings, is_for_scholar: Bool) {
+view LinkTable(rows: List<Row>, openings: Openings, is_for_scholar: Bool = false) {
   live words_by_leaf = Map.of(openings, pair => copy pair)
 
   // A fourth column would leave the words no room on a phone, or beside the page.

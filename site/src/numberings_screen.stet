@@ -8,7 +8,12 @@ view NumberingsScreen(id: Text) at "/volumes/{id}/numberings" in VolumeLayout {
 
   <div class="halves">
     <div class="stack">
-      <Concordance past={@history.past} current={@history.current} openings={@history.openings}/>
+      <Concordance
+        past={@history.past}
+        current={@history.current}
+        openings={@history.openings}
+        audience={:curator}
+      />
     </div>
     <div class="stack"><NumberingHistory past={@history.past} current={@history.current}/></div>
   </div>

@@ -1,5 +1,5 @@
 // Searching a scholar's own pages of one volume.
-import ../../share/foliation { Folio }
+import ../../share/foliation { Folio, includes }
 import ../../src/reading { Hit, OpenVolume, SearchWords }
 import ./page_address { address_of }
 
@@ -57,6 +57,6 @@ pub view PageSearch(id: Text, volume: OpenVolume) {
 fn numbered(hits: [Hit], volume: OpenVolume) -> List<(Folio, Hit)> {
   hits
     .filter_map(hit => volume.numbering.folio_of(hit.page).map(folio => (folio, copy hit)))
-    .filter(((folio, _)) => volume.ranges.any(range => range.has(folio)))
+    .filter(((folio, _)) => includes(volume.ranges, folio))
     .sorted_by(((folio, _)) => folio.pages_before())
 }

@@ -1,5 +1,5 @@
 // Ways to show some ranges of a volume: in words, as a bar, and as a map of its pages.
-import ../../share/foliation { Folio, Range, Side, label_all, page_count }
+import ../../share/foliation { Folio, Range, Side, includes, label_all, page_count }
 
 pub view RangeSummary(ranges: List<Range>) {
   <p class="range-summary">
@@ -36,7 +36,7 @@ pub view PageMap(
       <li>
         for side in Side.all {
           folio = Folio { number, side }
-          is_lit = ranges.any(range => range.has(folio))
+          is_lit = includes(ranges, folio)
           <button
             type="button"
             class="plain"

@@ -73,7 +73,7 @@ view ReadingScreen(id: Text, leaf_id: Int? = none, side: Side = :front) at "/rea
             past={@volume.past_numberings}
             current={@volume.numbering}
             openings={@volume.openings}
-            ranges={@volume.ranges}
+            audience={:scholar(@volume.ranges)}
             since={first_serial(@volume)}
           />
         </div>
