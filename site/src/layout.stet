@@ -1,13 +1,13 @@
 // What the screens share.
 import avatar { Avatar }
 import drafts
-import form_state
 import icons { Icon }
 import router
 import widgets/dialog
 import widgets/toasts
 import ../../src/account
 import ./sign_in { SignInAgain }
+import ./unsaved_typing
 
 // Goes around every screen, including those for visitors.
 pub view Layout(children: view()) {
@@ -61,20 +61,8 @@ pub view Shell(children: view()) in Layout {
   </div>
 }
 
-// This erases the account's drafts, from every leaf and tab. If the leaf on the screen is unsaved,
-// its own question covers that.
 fn sign_out() {
-  if not drafts.all.is_empty() and not form_state.is_dirty("transcription") {
-    is_sure = await dialog.confirm(
-      "Sign out, and erase your unsaved text?",
-      detail: "You've typed on a leaf and haven't saved it. That text is only in this browser.",
-      accept: "Erase and sign out",
-      is_destructive: true,
-    )
-    if not is_sure { return }
-  }
-
-  Server.sign_out("/")
+  if await unsaved_typing.allows_sign_out() { Server.sign_out("/") }
 }
 
 // An input and its label. If what's typed is refused, Stet puts the reason after the label, inside

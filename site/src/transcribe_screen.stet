@@ -1,7 +1,6 @@
 // Typing in the two sides of one leaf. The address has the leaf's id, and not its number.
 import drafts
 import editing { Draft }
-import form_state
 import icons { Icon }
 import router
 import widgets/toasts
@@ -9,6 +8,7 @@ import ../../share/direction
 import ../../share/foliation { Folio, Side }
 import ../../src/leaves
 import ../../src/state { PageText }
+import ./unsaved_typing
 import ./volume_layout { VolumeLayout }
 
 view TranscribeScreen(id: Text, leaf: Int) at "/volumes/{id}/leaves/{leaf}" in VolumeLayout {
@@ -21,13 +21,10 @@ view TranscribeScreen(id: Text, leaf: Int) at "/volumes/{id}/leaves/{leaf}" in V
   var was_turned = @opened.is_turned
   var has_been_turned = false
 
-  // A sign-out asks this too.
   task guard_the_typing {
-    run while form_state.is_dirty("transcription")
+    run while unsaved_typing.is_on_screen()
 
-    await router.ask_before_leaving(
-      "Leave without saving what you've typed? Signing out erases all unsaved text, on any leaf."
-    )
+    await unsaved_typing.ask_before_leaving()
   }
 
   task notice_a_turn {
@@ -53,7 +50,7 @@ view TranscribeScreen(id: Text, leaf: Int) at "/volumes/{id}/leaves/{leaf}" in V
     </nav>
   </div>
   <form
-    id="transcription"
+    id={unsaved_typing.form_name}
     edits={edit @draft}
     key={leaf}
     on.submit={
@@ -77,7 +74,7 @@ view TranscribeScreen(id: Text, leaf: Int) at "/volumes/{id}/leaves/{leaf}" in V
         }
       }
     </div>
-    <drafts.Autosave name="transcription"/>
+    <drafts.Autosave name={unsaved_typing.form_name}/>
 
     // Autosave quotes another tab's text under the label that its box had at the time.
     if drafts.all.any(it => it.has_form and it.can_continue and not it.unshown.is_empty()) {
