@@ -4,11 +4,11 @@ import time
 import server/backend { Now, Staff, Tx }
 import ../share/foliation { Folio, Page, Range, covers, page_at, pages_in, ranges_of, reaches }
 import ../share/numbering { Numbering }
+import ../share/roles { Role }
 import ./access { are_their_ranges, may_read }
 import ./account
 import ./cairo
 import ./grant { Grant, Signature, Terms }
-import ./roles { Role }
 import ./state { State }
 
 pub type Status = grant.Status

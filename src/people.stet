@@ -9,13 +9,12 @@ import fields
 import server/backend { After, Staff, Tx }
 import server/members
 import server/password_reset
+import ../share/roles { Role }
 import ./access
 import ./account
 import ./account { UserName }
 import ./account_mail
 import ./granting
-import ./roles
-import ./roles { Role }
 import ./state { database, State }
 
 // If the role went to whoever joined first, a stranger could take over a new server. If no admin

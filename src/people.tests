@@ -1,6 +1,7 @@
 import test_tabs { css, open_tab }
 import server/scenarios { TestClient, anonymous, checkpoint, wait }
 import ../share/foliation { back, front, span }
+import ../share/roles { Role }
 import ./granting
 import ./helpers/accounts { id_of, invited, mailed_code, signed_in }
 import ./helpers/rooms { readable, swapped_room, transcribed }
@@ -9,7 +10,6 @@ import ./leaves
 import ./main { play }
 import ./people
 import ./reset
-import ./roles { Role }
 
 fn role_of(staff: TestClient, name: Str) -> Role? {
   staff.send(Server.people.list()).first_where(it => it.email == "{name}@example.com")?.role

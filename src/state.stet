@@ -11,9 +11,9 @@ import server/saved_state
 import server/store
 import ../share/foliation { LeafId, Page, pages_in }
 import ../share/numbering { Numbering, max_leaves }
+import ../share/roles { Role }
 import ../share/unseen
 import ./grant { Grant, GrantIndexes }
-import ./roles { Role }
 
 // A form shows the message that follows each `where`.
 pub type UserName = Text

@@ -5,9 +5,9 @@ import unicode
 import extra/data_table { DataTable, column }
 import widgets/dialog
 import widgets/menus
+import ../../share/roles { Role }
 import ../../src/account { UserName }
 import ../../src/people { Person }
-import ../../src/roles { Role }
 import ./layout { Field, Shell }
 
 view PeopleScreen() at "/people" in Shell {
@@ -70,7 +70,7 @@ view ChangeMenu(person: Person, is_admin: Bool) {
 }
 
 fn change_role(person: Person, role: Role) {
-  if Int(role) < Int(person.role) {
+  if person.role.outranks(role) {
     await Server.people.lower_role(person.id, role)
   } else if await agrees_to_raise(person, role) {
     await Server.people.set_role(person.id, role)
@@ -107,7 +107,7 @@ view InviteDialog(everyone: List<Person>, is_admin: Bool, on.close) {
   fn invite(name: UserName, email: Text, role: Role) {
     if everyone.first_where(it => unicode.equals_no_case(it.email, email.trim())) is some(person)
         and person.is_invited
-        and Int(person.role) < Int(role) {
+        and role.outranks(person.role) {
       if not await agrees_to_raise(person, role) { return }
     }
 

@@ -4,10 +4,10 @@
 import server/scenarios {
   Checkpoint, TestClient, anonymous, as_user, becomes_true, checkpoint, last_as_reply,
 }
+import ../../share/roles { Role }
 import ../account
 import ../people
 import ../reset
-import ../roles { Role }
 
 // The settings in `play` add an admin, who is `signed_in("admin")`.
 pub fn signed_in(name: Str) -> TestClient {

@@ -4,7 +4,7 @@ import calls
 
 pub type Role = scholar | curator | admin
 
-// The gap is for roles that you add later, since a saved rank can't change its meaning.
+// These are saved, so none can change its meaning.
 pub table Role.rank(self) -> Int {
   :scholar => 0
   :curator => 1
@@ -15,8 +15,10 @@ pub table Role.rank(self) -> Int {
 // A new account starts at the rank 0.
 claim Role.scholar.rank() == 0 and 0 < Role.curator.rank() < Role.admin.rank()
 
-// The page has no ranks, so it tells a rise by the order of the cases.
-claim every a: Role, b: Role { (Int(a) < Int(b)) == (a.rank() < b.rank()) }
+pub fn Role.outranks(self, other: Role) -> Bool { @rank() > other.rank() }
+
+// Menus list the cases in order, from the lowest role up.
+claim every a: Role, b: Role { (Int(a) < Int(b)) == b.outranks(a) }
 
 pub fn with_rank(rank: Int) -> Role {
   Role.all.filter(role => role.rank() <= rank).max_by(role => role.rank()) else :scholar
