@@ -1,6 +1,7 @@
 // Which way a transcription runs. An editor's notes are in square brackets, and may be in another
 // script, so only the letters outside them count.
 import unicode
+import ./unseen { is_unseen }
 
 pub type Direction = ltr | rtl
 
@@ -49,7 +50,7 @@ expect of_page("[lacuna]\n\nفي البصر\nOn light") == :rtl
 expect of_page("[two lines\nlost] في البصر") == :ltr
 
 // Hangul's fillers are letters, though nothing shows.
-fn is_seen_letter(c: Char) -> Bool { unicode.is_letter(c) and not unicode.is_default_ignorable(c) }
+fn is_seen_letter(c: Char) -> Bool { unicode.is_letter(c) and not is_unseen(c) }
 
 // Unicode keeps these ranges for the scripts that run right to left.
 table of_letter(letter: Char) -> Direction {

@@ -2,6 +2,7 @@
 // simplified, and then compared.
 import text_search
 import unicode
+import ../share/unseen { is_unseen }
 
 // Returns where the words first begin and end in the text, however either spells them.
 pub fn find(text: Str, words: Str) -> (Int, Int)? {
@@ -43,7 +44,7 @@ table spelled_out(form: Char) -> Text {
 
 fn is_ignored(c: Char) -> Bool {
   match c {
-    _ if unicode.is_default_ignorable(c) or is_bracket_or_verse_sign(c) => true
+    _ if is_unseen(c) or is_bracket_or_verse_sign(c) => true
     // A tatweel only stretches a word.
     '\u{640}' => true
     // The small waw and yeh are vowel marks, though Unicode calls them letters.

@@ -36,8 +36,7 @@ pub data Volume { details: Details, numbering: Numbering, last_leaf_id: LeafId }
 
 // Two shelfmarks are the same if they have the same key.
 pub fn shelfmark_key(shelfmark: Str) -> Text {
-  seen = unicode.split_where(shelfmark, unicode.is_default_ignorable).join("")
-  unicode.name_key(unicode.words(seen).join(" "))
+  unicode.name_key(unicode.words(unseen.removed_from(shelfmark)).join(" "))
 }
 
 // Earlier releases let in some pairs that have one key, so a rule guards this, and not the index.
