@@ -10,6 +10,10 @@ PORT = int(os.environ["PORT"])
 PASSWORD = "a-long-test-password"
 
 
+class Refused(Exception):
+    """The server turned a call down, with a status of 400 to 499."""
+
+
 class Client:
     cookie = ""
 
@@ -25,6 +29,8 @@ class Client:
         connection.request("POST", f"/_calls/{name}", json.dumps(arguments), headers)
         reply = connection.getresponse()
         body = reply.read()
+        if 400 <= reply.status < 500:
+            raise Refused(f"{name}: {reply.status} {body.decode()}")
         assert reply.status < 300, (name, reply.status, body[:300])
         if name != "leaves/transcribe":
             print(f"{name}: {time.monotonic() - began:.3f} s, {len(body)} bytes")

@@ -8,7 +8,7 @@ no-break space. Herbal and Psalter are "MS 2", the second with a right-to-left m
 import pathlib
 import subprocess
 
-from built_server import PASSWORD, Client, with_server
+from built_server import PASSWORD, Client, Refused, with_server
 
 
 def volume(title):
@@ -35,7 +35,7 @@ def describe(title, **changes):
 def is_refused(title, shelfmark):
     try:
         describe(title, shelfmark=shelfmark)
-    except AssertionError as refusal:
+    except Refused as refusal:
         assert "already has that shelfmark" in str(refusal), refusal
         return True
     return False
