@@ -53,10 +53,10 @@ pub fn links(earlier: Numbering, current: Numbering) -> List<Link> {
   })
 }
 
-spec fn is_number_of(leaf: LeafId, number: Int?, order: Numbering) -> Bool {
+spec fn is_number_of(leaf: LeafId, number: Int?, numbering: Numbering) -> Bool {
   match number {
-    some(n) => 1 <= n <= order.leaves.size and order.leaves[n - 1] == leaf
-    none => not order.leaves.has(leaf)
+    some(n) => 1 <= n <= numbering.leaves.size and numbering.leaves[n - 1] == leaf
+    none => not numbering.leaves.has(leaf)
   }
 }
 

@@ -190,6 +190,10 @@ spec fn are_tidy(ranges: [Range]) -> Bool {
 
 pub fn Folio.pages_before(self) -> Int { 2 * (@number - 1) + Int(@side) }
 
+fn folio_with_pages_before(count: Int) -> Folio {
+  Folio { number: count / 2 + 1, side: if count % 2 == 0 { :front } else { :back } }
+}
+
 pub fn Range.page_count(self) -> Int { @last.pages_before() - @first.pages_before() + 1 }
 
 pub fn page_count(ranges: [Range]) -> Int { ranges.sum(range => range.page_count()) }
@@ -198,16 +202,12 @@ pub fn page_count(ranges: [Range]) -> Int { ranges.sum(range => range.page_count
 
 pub fn next_in(ranges: [Range], folio: Folio) -> Folio? {
   range = try ranges.first_where(it => folio.is_before(it.last))
-  if range.has(folio) { folio_after(folio.pages_before() + 1) } else { range.first }
+  if range.has(folio) { folio_with_pages_before(folio.pages_before() + 1) } else { range.first }
 }
 
 pub fn previous_in(ranges: [Range], folio: Folio) -> Folio? {
   range = try ranges.last_where(it => it.first.is_before(folio))
-  if range.has(folio) { folio_after(folio.pages_before() - 1) } else { range.last }
-}
-
-fn folio_after(pages: Int) -> Folio {
-  Folio { number: pages / 2 + 1, side: if pages % 2 == 0 { :front } else { :back } }
+  if range.has(folio) { folio_with_pages_before(folio.pages_before() - 1) } else { range.last }
 }
 
 // ## As people write them

@@ -157,9 +157,9 @@ export mutation give(
 
   // It's refused for no other reasons than these.
   claim succeeds
-    == ((old db).volumes.row(id)?.numbering is some(order)
-      and order.serial == serial
-      and range.fits(order.leaves.size)
+    == ((old db).volumes.row(id)?.numbering is some(numbering)
+      and numbering.serial == serial
+      and range.fits(numbering.leaves.size)
       and (old tx.members).get(scholar_id) is some(member)
       and (member.role == Role.scholar.rank() and not member.disabled)
       and if last_day is some(day) { cairo.date_at(old tx.now) <= day })

@@ -27,10 +27,10 @@ pub data OpenLeaf { number: Int, is_turned: Bool, previous: LeafId?, next: LeafI
 export query outline(staff: Staff, db: State, id: Text) -> Outline {
   // The grant form and a plan both take this serial to stand for this order.
   claim if succeeds {
-    db.volumes.row(id)?.numbering is some(order)
-      and result.serial == order.serial
-      and result.leaves.map(leaf => leaf.id) == order.leaves
-      and result.turned == order.turned
+    db.volumes.row(id)?.numbering is some(numbering)
+      and result.serial == numbering.serial
+      and result.leaves.map(leaf => leaf.id) == numbering.leaves
+      and result.turned == numbering.turned
   }
 
   claim if succeeds and db.volumes.row(id)?.numbering is some(numbering) {

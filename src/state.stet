@@ -72,7 +72,8 @@ pub type Transcriptions =
   store.Table<(Text, LeafId), Private<Transcription>, store.InMemory, TranscriptionIndexes>
 
 pub type State {
-  // By user id. Show these to others, and not email addresses.
+  // By user id. Two accounts can have one name, so the grant form goes by email address, which only
+  // staff are sent.
   pub names: store.Table<Text, UserName> = store.Table(),
   pub volumes: store.Table<Text, Volume, store.InMemory, VolumeIndexes> = store.Table(),
   // By the volume's id and the numbering's serial. The current one is in the Volume.
@@ -93,7 +94,7 @@ pub const store_options: saved_state.Options = saved_state.Options {
     token_transport: :cookie,
     names: :confirmed_emails,
     // So that an admin who leaves can be removed by another. Any admin can then demote or disable
-    // the rest, so say that in your README.
+    // the rest.
     top_role: Role.admin.rank(),
   },
 }
@@ -173,8 +174,9 @@ pub State is saved_state.Stored {
 
 // Whether these are all of a volume's earlier numberings, and no other volume's.
 pub spec fn State.are_past_numberings(self, listed: [Numbering], volume_id: Str) -> Bool {
-  every order: Numbering {
-    listed.has(order) == (any serial: Int { @past_numberings.row((volume_id, serial)) == order })
+  every numbering: Numbering {
+    listed.has(numbering)
+      == (any serial: Int { @past_numberings.row((volume_id, serial)) == numbering })
   }
 }
 
@@ -182,8 +184,11 @@ pub fn State.past_numberings_of(self, volume_id: Str) -> List<Numbering> {
   claim @are_past_numberings(result, volume_id)
 
   rows = @past_numberings.all().under(volume_id).to_list()
-  prove every ((_, serial), order) in rows { @past_numberings.row((volume_id, serial)) == order }
-  rows.map(((_, order)) => copy order)
+  prove every ((_, serial), numbering) in rows {
+    @past_numberings.row((volume_id, serial)) == numbering
+  }
+
+  rows.map(((_, numbering)) => copy numbering)
 }
 
 // The leaves of a volume that are transcribed, or have ever been granted.

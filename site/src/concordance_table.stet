@@ -157,4 +157,6 @@ pub view NumberingHistory(past: List<Numbering>, current: Numbering) {
   </ul>
 }
 
-fn first_day(order: Numbering) -> Text { locale.moment_date(order.since, zone: "Africa/Cairo") }
+fn first_day(numbering: Numbering) -> Text {
+  locale.moment_date(numbering.since, zone: "Africa/Cairo")
+}
