@@ -33,12 +33,10 @@ A *page* is one side of one physical leaf. A *numbering* is one order of a volum
 ### Accounts and volumes
 - A request to join is refused, in the same words for any address, and nothing is mailed.
 - Raising a role, by the menu or by a second invitation, asks first, with the person's address and what they'll be able to do. Lowering one doesn't ask, and is refused if an outdated screen would make it a rise.
-- A volume has 1 to 2,000 leaves, and a page up to 20,000 characters. A volume is never deleted.
+- A volume is never deleted.
 - A volume can't be given another's shelfmark. Two are the same if they differ only in case, unseen characters, or the kind or number of spaces in a gap. A pair that's already saved stays until either is renamed, and their other details can be edited meanwhile.
 
 ### Grants
-- A front is written "3r" (recto) and a back "3v" (verso). A range includes both of its ends.
-- A stray joins no grant. If it's put inside a granted range, that range is shown in two parts.
 - Grants may overlap. A scholar reads every page that's in any grant in force, and ranges that touch are shown as one.
 - A grant may have a last day, which can't be in the past. It lasts until the end of that day in Cairo.
 - Pages are granted only to scholars whose accounts aren't disabled. The register marks a disabled scholar "Disabled", and says that any pages in force will be open again if they're enabled. Withdrawing an invitation revokes that person's grants.
@@ -63,17 +61,18 @@ A *page* is one side of one physical leaf. A *numbering* is one order of a volum
 
 ### Reading
 - If a link names a page that's closed to a scholar or isn't in the volume, or the open page's grant ends, the desk stays for as long as they may read something in that volume. In the page's place it says that the page isn't open to them, and offers their first page.
-- In finding a line's direction (README.md), brackets may nest: a "]" closes the nearest "[" that's open. Digits and marks aren't letters.
+- A line runs the way of its first letter outside square brackets, so "[lacuna] في المقالة" runs right to left. Digits and marks aren't letters. A "]" closes the nearest "[" that's open, and a "[" that isn't closed on its line brackets nothing. The page's direction, which places the line numbers, is found in the same way. With no such letter, the browser decides.
+- An excerpt runs the way of the line where its match begins, or the page's if that line has none. A typing box runs the way of its lines, even while they're being typed, if all that have a direction agree, and is otherwise left to the browser.
 - A page's opening words are its first line that isn't blank, cut to 48 columns. They run the way of the whole line, even if the cut falls inside a [note]. A leaf's are its front's, or its back's if that's blank, as it lies now or will in an unsaved order.
 
 ### The table of numbers
 - It has one row for each leaf, and follows corrections and renumberings while it's open. A leaf that's in both numberings and lies differently is marked "Turned over", with both pairs, as in 4r → 6v and 4v → 6r.
 - A row has its leaf's opening words, whichever old numbering is chosen, from just the sides that the reader may read. With no words, it says "Blank" if they may read both sides, and "Front is blank" or "Back is blank" if only one. It says neither for a leaf that's wholly closed to them, or has been taken out.
-- A scholar sees the whole table, with the reason for each renumbering. So a reason shouldn't quote a restricted page.
+- A scholar can see the whole table, with the reason for each renumbering. So a reason shouldn't quote a restricted page.
 - It never scrolls sideways, down to 320 px. Words may be cut short to fit, but numbers and pairs aren't.
 
 ### Searching
-- On the page and in what's typed, a search ignores case in every alphabet, accents, Coptic strokes, Syriac vowels and other points, Arabic vowel and pause marks (including a Qur'an's), tatweels, square brackets, ۝ and ۞. It takes a line break, or the spaces around what's ignored, as one space. Typing only what's ignored finds nothing, or is refused.
+- On the page and in what's typed, a search ignores case in every alphabet, accents, Coptic strokes, Syriac vowels and other points, Arabic vowel and pause marks (including a Qur'an's), tatweels, unseen characters, ۝, ۞ and square brackets, though not what's inside them. So المناظر finds الم[نا]ظر. It takes a line break, or the spaces around what's ignored, as one space. Typing only what's ignored finds nothing, or is refused.
 - It takes ة and ه as one letter, the lunate sigma (ϲ, Ϲ) for σ, and Arabic presentation forms and ligatures, including ﷽, for their ordinary letters.
-- It takes up to 100 characters, counting those that it ignores. It doesn't join a word that's split over two lines, and says so when it finds nothing.
+- It takes up to 100 characters, counting those that it ignores. When it finds nothing, it says that a word that's split over two lines isn't found.
 - It lists each page once, with an excerpt in the page's own spelling, which marks the whole of a ligature if part of it matches. The results are renumbered, and lose any page that's closed, but take in new grants and corrections only at the next search.

@@ -1,83 +1,61 @@
 # Access Leaf by Leaf
 
-A manuscript reading room, where a scholar's permission stays with the same physical leaves however the volume is reordered.
+This is a manuscript reading room, where a scholar's permission stays with the same physical leaves however the volume is reordered.
 
-Curators transcribe the front and back of each leaf, and grant ranges such as 3v–9r. They can move leaves, turn them over or insert a stray, and see what that does to everyone's ranges before they save. Scholars read and search their pages, beside their ranges in today's numbers (now 3v–5v, 7r–10r) and a table of old and new ones, which has the opening words of their leaves. Transcriptions can be in any script, including Arabic. The app's own words are in English.
+Curators type in the front and back of each leaf, in any script, and grant scholars ranges of pages. Later they may move leaves, turn them over or insert a stray. Scholars go on reading and searching the same pages, and see their ranges in today's numbers, beside a table that links the old numbers to the new.
 
-    ADMIN_EMAIL=you@example.com ADMIN_PASSWORD=a-long-password stet run --watch
+## Your first grant
+A *page* is one side of a leaf: 3r (recto) is the front of leaf 3, and 3v (verso) is its back. A range includes both of its ends. A *numbering* is one order of a volume's leaves.
 
-Then open http://127.0.0.1:8081 and sign in. Add a volume, and invite curators and scholars under People. Nobody can join without an invitation. `stet run` prints the mail that it would send. It needs Node 22.15 or later, and the tests need Chromium too. Any admin can demote or disable another.
+You need Stet, and Node 22.15 or later. Start the server from this folder:
 
-## How it works
-A grant is saved as a list of physical pages, and numbers are only worked out to be shown. A page's saved side is the one that it had when its leaf joined the volume, and each numbering lists the leaves that lie the other way round. So turning a leaf touches no grant, transcription or link. Start with [share/foliation.stet](share/foliation.stet), which works out numbers and sides from pages. [src/state.stet](src/state.stet) has the data and its rules, and [src/access.stet](src/access.stet) says who may read what. The screens are in site/src/, and [NOTES.md](NOTES.md) has the rules in words.
+    ADMIN_EMAIL=you@example.com ADMIN_PASSWORD=a-long-password stet run
 
-On a scholar's open page, a line's direction is that of its first letter outside square brackets, so "[lacuna] في المقالة" runs right to left. The page's direction, which places the line numbers, is found in the same way. A "[" that isn't closed on its line brackets nothing. A line or a page with no such letter is left to the browser, which goes by its first letter, even in brackets. Opening words run the way of their line on every screen. An excerpt runs the way of the line where its match begins, or the page's if that line has none. The saved text doesn't change.
+1. Open http://127.0.0.1:8080, and sign in with that address and password. You're an admin, who can do all that a curator can.
+2. Press **New volume**. Enter the title "Optics", the shelfmark "MS 1" and 10 leaves, and press **Add the volume**.
+3. Choose leaf 6, type "On light" on its front, and press **Save**.
+4. Under **People**, press **Invite someone**. Enter "Sara" and sara@example.com, leave her role as scholar, and press **Invite**. The server prints her invitation in the terminal, since it hasn't been set up to send mail.
+5. Under **Volumes**, open Optics and then **Access**. Type sara@example.com under Scholar, and press Enter. Click the v of leaf 3 and the r of leaf 9, and press **Grant**. Sara now has 3v–9r.
+6. Under **Rearrange**, type 5 under "A stray after", and press **Insert**. The preview shows what Sara's range will become. Give a reason, and press **Save the new order**.
+7. Open the invitation's link in a private window, so that you stay signed in. Set a password, and sign in with it as sara@example.com.
 
-A typing box can only be given one direction. It has that of its lines, even while they're being typed, if all that have one agree. Any other box is left to the browser, so on a page that mixes directions, an Arabic line that begins with a Latin [note] still runs left to right in its box.
+Sara sees **3v–5v, 7r–10r**. Those are the same 12 pages, and the stray, which is the new leaf 6, isn't among them. If she opens Optics, she finds "On light" on 7r, and the table shows that leaf 6 has become leaf 7.
 
-A search ignores square brackets, but what's inside them still counts. So المناظر finds الم[نا]ظر, while a [note] interrupts a phrase, as a verse's number does. The signs for blessings that Unicode added in 2025 (U+FBC3 to U+FBD2, U+FD90, U+FD91 and U+FDC8 to U+FDCE) only match themselves.
+## Limits
+- A volume has 1 to 2,000 leaves, and a page up to 20,000 characters. The app's own words are in English.
+- Saving a transcription replaces the earlier text without asking, even if both boxes are empty, and no screen keeps that text.
+- The list of leaves doesn't mark one that has unsaved typing.
+- An open Rearrange screen doesn't take in a colleague's transcriptions. A leaf that has just been filled still says "Blank", and an order that takes it out is only refused when it's saved.
+- A typing box has one direction. So on a page that mixes directions, an Arabic line that begins with a Latin [note] runs left to right in its box, though scholars see it the right way.
+- A search doesn't join a word that's split over two lines, and a [note] or a verse's number interrupts a phrase. The signs for blessings that Unicode added in 2025 only match themselves. A few rare Greek letters, and some in the scripts of India and its neighbours, don't match the same letter typed as a base and a mark.
+- Any admin can demote or disable another, even the first.
+- If the mail relay refuses an invitation, only the server's log says so, and People still lists the person as invited. Disabling someone who is invited ends their link, so invite them again once they're enabled.
+- At 2,000 full leaves, a search takes a second or so. A review found that each change under Rearrange took 0.4 seconds with 200 scholars, and that such a volume took 3 seconds for a scholar to open with 200 numberings and 100 grants.
 
 ## What's proved
-`stet prove --thorough` proves these, taking Stet's store, sign-in and page runtime on trust. They're about what's saved, sent and worked out. What a screen then draws is only tested.
+`stet prove --thorough` proves the following about what's saved, sent and worked out. It takes Stet's store, sign-in and page runtime on trust, and leaves out a call that panics.
 
-A *page* is one side of a physical leaf, and a *numbering* is one order of a volume's leaves. A scholar has a *shelf* of volumes, and reads each at a *desk*. The curators' *register* lists a volume's grants.
+- **A permission stays with its pages.** Reordering, inserting or turning leaves gives nobody a page, takes none away and changes no transcription. A grant has exactly the pages that its range named, and can then only be revoked. Old numberings are kept, and a leaf that's transcribed or has ever been granted stays in its volume. Only curators and admins change any of these. All of that covers routes that are added later.
+- **An outdated grant is refused.** A grant is accepted exactly when it names the current numbering, a range inside the volume, a scholar whose account is open, and no day that has passed. The form sends the numbering that it holds, which a colleague's renumbering doesn't change. "Look again" does, and clears the range.
+- **What a curator sends is what's saved.** That holds for a new order, and for the text of each side unless both are blank. Turning a run of leaves reverses its pages and moves no others. Revoking ends only the grant that was named.
+- **Scholars read just their own pages.** They can open a page exactly when a grant in force gives it to them, and a search lists just those of their pages that match. Their list of volumes, an open volume, an open page and a search give the same reply whatever is written on the pages that are closed to them. That says nothing of how long a reply takes.
+- **The numbers are right.** The ranges that are sent cover exactly the pages that the scholar may read, in the current numbering, and a preview works out the ranges that they'll have. The table works out each leaf's old and new numbers and sides. Its opening words come from that leaf, and from a side that the reader may read.
+- **Setting a role needs a yes.** A screen only makes that call after a question has been answered yes.
 
-**Of every change, including any route that's added later**
-- Reordering, inserting or turning leaves gives nobody a page and takes none away, and changes no transcription.
-- No leaf is in a volume twice, and one that's transcribed or has ever been granted never leaves it.
-- A grant has exactly the pages of its range, in the numbering that was current. After that it can only be revoked.
-- A page's number or side only changes in a new numbering, and the old numbering is kept unaltered.
-- Only curators and admins change volumes, transcriptions and grants.
+## What's only tested
+`stet test --thorough --scripts` runs the tests, which need Chromium. They include comparisons with simple models, curators who act at once, a search for panics, the largest volume, data from earlier releases and the example above.
 
-**Of what curators do**
-- A grant is accepted exactly when it names the current numbering, a range inside the volume, a scholar whose account is open, and no day that has passed. That scholar gains those pages until that day, and nobody gains or loses any other.
-- Revoking ends the grant that was named, and no other. Withdrawing an invitation ends nobody else's.
-- A rearrangement is accepted exactly when it was begun from the volume as it is, changes something, and has 1 to 2,000 leaves, with none repeated or unknown. It must also keep each leaf that's transcribed or has ever been granted.
-- The order that's saved is the one that was sent, and each leaf lies as it did unless that order turns it. A stray comes in blank, unturned and in nobody's grant.
-- Turning a run of leaves puts its pages in exactly the reverse order and moves no other page, and turning it again restores them. It's refused only if the run is backward or outside the volume.
-- Transcribing saves each physical side as it was typed, unless both are blank, and changes no other leaf. Here and above, a leaf is transcribed if a side isn't blank. Telling which characters are blank is only tested.
+- No proof says what a screen draws, or which values it hands to proved code. That includes whether the grant form shows the numbering that it holds and clears only when it should, and whether the order that's sent is the one that was previewed.
+- It's only tested that a curator is asked before losing unsaved work, that a second invitation asks before raising a role, and that the call for lowering a role never raises one.
+- The handling of text is only tested: matching a search, cutting an excerpt, choosing opening words, finding a line's direction, and telling what's blank or which shelfmarks are the same.
+- Only tests show that today's date in Cairo is worked out rightly, that withdrawing an invitation ends that person's grants, that no other route gives away a closed page, and that none gives away another scholar's grants.
 
-**Of what scholars read**
-- A scholar can open a page exactly when a grant in force gives it to them, and the text that's sent is that page's own. While they may read something in a volume, asking for a closed page of it gets an empty reply, and not a refusal.
-- A search lists just those of their pages that match, in reading order as the leaves now lie, each with an excerpt of its own text. Matching the words and cutting the excerpt are only tested.
-- The shelf, the desk, an open page and a search give the same reply or refusal whatever is written on the pages that are closed to the scholar ([src/privacy.stet](src/privacy.stet)). That says nothing of how long a reply takes.
+The server checks each change for a repeated shelfmark, or a scholar setting someone else's name. A new release checks the saved volumes for a repeated or missing leaf before it starts. The compiler checks that only an invitation or the settings can add an account, going by a list in src/main.stet of Stet's ways to add one.
 
-**Of the ranges that are shown**
-- The ranges that are sent for the shelf, the desk and the register cover exactly the pages that the scholar may read, in the current numbering, and no page goes by two numbers. Ranges are worked out in order, and any that touch are joined.
-- Each grant is sent with ranges that cover exactly its pages, and with its own last day and the range that it was granted as.
-- The shelf has every volume in which the scholar may read something. The register has every grant in its volume, and the desk has just the scholar's own.
-- The preview of a rearrangement works out the ranges that each scholar will have once it's saved. It gives none if the order would lose one of their pages.
-- The table of old and new numbers is sent all of its volume's numberings, and no other's. For any two of them, it works out each leaf's right number in both, and which side each old front and back has become.
+No test or review has covered a mail relay with TLS or a login, restoring a backup, or any browser but Chromium.
 
-**Of the opening words in that table**
-- Once a volume has been renumbered, a curator is sent words for each leaf that's in it, and for no other. They're from that leaf's own front as it now lies, or from its back if no words are found on the front.
-- A scholar is sent them by the same rule, from just the sides that they may read, and none for a leaf that's closed on both.
-- That proves which page the words come from, and not that a page with writing gives any. Telling whether a line or a side is blank, choosing the line, shortening it and finding its direction are only tested.
-
-**Of the grant form**
-- The form has one way to grant, which sends the chosen range with the numbering that the form holds. A colleague's renumbering doesn't change that numbering. "Look again" does, and clears the range. That nothing else resets the form, and that the scholar and the last day are the ones on the screen, is only tested.
-- "Look again" works out where the chosen pages have gone, and gives exactly those that are still in the volume.
-- Each entry in the list of scholars begins with their own address, whatever their name is. Typing a scholar's whole address offers only them.
-
-**Of roles**
-- A screen only makes the call that sets a role after a question has been answered yes. What the question says, that the call for lowering a role never raises one, and that a second invitation asks too, are only tested.
-
-## What's only checked or tested
-- **Checked at run time.** When a new release starts, it checks the saved volumes for a leaf that's repeated, or in use and missing, and doesn't start if it finds one. Each change is checked for giving a volume another's shelfmark, and for a scholar setting someone else's name.
-- **Checked by the compiler.** Only an invitation from a curator or an admin, and the admin in the settings, can add an account. That goes by a list in src/main.stet of Stet's ways to add one. Only the views listed in site/src/app.stet can change screens without a link. That a curator is asked before leaving an unsaved order or unsaved typing is tested.
-- **No proof says what a screen draws,** or which values it hands to a proved function. So it's only tested that the grant form shows the numbering that it holds and starts afresh only when asked, that the order which is sent is the one that was previewed, that each box for typing is tied to its own side, and that ranges, labels, opening words and the table of numbers are drawn rightly.
-- **The proofs leave out a call that panics,** so "accepted" means that nothing refuses it. A search through generated requests tests for panics.
-- Working out today's date in Cairo is only tested. So is that withdrawing an invitation ends that person's own grants.
-- That no other route gives away a closed page, and that nothing gives away another scholar's grants, is tested by comparing replies with the secret and without it.
-- A search is tested with every capital letter in Unicode, with its combining accents, Coptic strokes, Arabic marks and Syriac points, and with the letters that have several forms, such as ة and ϲ. It's also tested with every unseen character and every Arabic presentation form that Unicode spells out, and against a model on random pasted text.
-- Unsaved typing is tested against a model, through random typing, saves, reloads, links and sign-outs: the curator is asked exactly when something is unsaved, and a sign-out leaves none of it in the browser's storage.
-- Every space and unseen character is tested to be blank. Shelfmarks are tested against a model, with random pasted spellings.
-- The grant form is tested against a model, through random entries, renumberings and presses: each grant is what the form showed, and just the right fields are cleared.
-- The directions of lines, pages, excerpts and typing boxes are tested against a model, on random mixes of scripts and brackets.
-- Both tables of numbers are tested against a model, through random shuffles, turns, strays, grants of single sides and sorts: each row has its own leaf's words. At 2,000 leaves and 320 px, a test checks that no number or pair is cut off, nothing scrolls sideways and no row is taller than a turned leaf's was before it had words.
-- Scenes test a stranger who poses as a scholar, outdated forms, leaves that are added while a form is open, curators who act at once, a leaf that's turned while it's read or typed, a closed page at the desk, a lost reply and a restart. Scripts run the largest volume through the built server, and data that was saved before leaves could be turned, or while unseen characters still counted.
-
-`stet test --thorough --scripts` runs all of those.
+## Finding your way in the code
+A grant is saved as a list of physical pages, and numbers are only worked out to be shown, so a renumbering touches no grant, transcription or link. Start with [share/foliation.stet](share/foliation.stet), which works out those numbers. [src/state.stet](src/state.stet) has the data and its rules, [src/access.stet](src/access.stet) says who may read what, and the screens are in site/src/. [NOTES.md](NOTES.md) has the rest of the rules in words, and [AGENTS.md](AGENTS.md) has advice for programmers.
 
 ## Stet's parts
 The page uses the look, data_table, sortable, dialog, toasts, menus, combobox, shortcuts, avatar and icons. It leaves out tabs, since a volume's have to be links for a screen to ask before unsaved work is left; panes, since the columns have to stack on a phone; tree_view, since leaves have no branches; diff_view, since a renumbering is read as a table; undo, since an unsaved order can be discarded; and tooltips, since hints are written on the screen.
